@@ -1,0 +1,15 @@
+import server/db
+
+pub type Migrations {}
+
+// At startup the server runs any of these that it hasn't run before. To change a table, add a step
+// at the end, and never edit one that has run.
+pub Migrations is db.Schema {
+  steps = [
+    db.app_id("2ff56205177c2770"),
+    db.step(
+      "create_feature",
+      "create table feature (name text primary key, description text not null)",
+    ),
+  ]
+}
