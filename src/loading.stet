@@ -1,0 +1,105 @@
+// What fallbacks add to a browser. A fallback runs only once its own needs are met, by the browser
+// or by fallbacks that were loaded before it. So two that need each other never run.
+
+pub type ScriptSize = Int where 0 <= it <= 1_000_000_000
+
+pub data Fallback { name: Text, bytes: ScriptSize, provides: List<Text>, needs: List<Text> }
+
+pub data Loaded {
+  order: List<Size>,    // Positions in the list of fallbacks, in the order to load them.
+  features: Set<Text>,  // All that works afterward, whether it's native or not.
+}
+
+// Whether the feature works in a browser that has `native`, once `order` has been loaded.
+pub spec fn works(native: Set<Text>, fallbacks: [Fallback], order: [Size], feature: Text) -> Bool {
+  native.has(feature)
+    or any at in order { at < fallbacks.size and fallbacks[at].provides.has(feature) }
+}
+
+// Whether each fallback in `order` has all of its needs met by the time that it's loaded.
+pub spec fn is_loadable(native: Set<Text>, fallbacks: [Fallback], order: [Size]) -> Bool {
+  every step in 0..order.size {
+    order[step] < fallbacks.size and every need in fallbacks[order[step]].needs {
+      works(native, fallbacks, order[..step], need)
+    }
+  }
+}
+
+// Whether there's no way to load fallbacks that makes the feature work.
+pub spec fn is_out_of_reach(native: Set<Text>, fallbacks: [Fallback], feature: Text) -> Bool {
+  every order: List<Size> {
+    if is_loadable(native, fallbacks, order) { not works(native, fallbacks, order, feature) }
+  }
+}
+
+// Loads each fallback that can run and has something to add.
+pub fn load(native: Set<Text>, fallbacks: [Fallback]) -> Loaded {
+  claim is_loadable(native, fallbacks, result.order)
+  claim every feature: Text {
+    result.features.has(feature) == works(native, fallbacks, result.order, feature)
+  }
+
+  claim every feature: Text {
+    result.features.has(feature) or is_out_of_reach(native, fallbacks, feature)
+  } by {
+    prove every order: List<Size> {
+      if is_loadable(native, fallbacks, order) and works(native, fallbacks, order, feature) {
+        result.features.has(feature)
+      }
+    } by {
+      nothing_more_loads(native, fallbacks, result.features, order)
+    }
+  }
+
+  var order = List<Size>(), features = copy native
+  loop {
+    invariant is_loadable(native, fallbacks, order)
+    invariant every feature: Text {
+      features.has(feature) == works(native, fallbacks, order, feature)
+    }
+
+    loaded_before = order.size
+    for at, fallback in fallbacks {
+      invariant is_loadable(native, fallbacks, order)
+      invariant every feature: Text {
+        features.has(feature) == works(native, fallbacks, order, feature)
+      }
+
+      invariant order.size >= loaded_before
+      invariant if order.size == loaded_before {
+        every done in fallbacks[..at] { not done.would_add_to(features) }
+      }
+
+      if fallback.would_add_to(features) {
+        order.push(at)
+        features.extend(fallback.provides)
+      }
+    }
+
+    if order.size == loaded_before { return Loaded { order, features } }
+  }
+}
+
+fn Fallback.would_add_to(self, features: Set<Text>) -> Bool {
+  @provides.any(feature => not features.has(feature)) and @needs.all(need => features.has(need))
+}
+
+// If no fallback can add to `features`, then no order of loading gets beyond them.
+proof fn nothing_more_loads(
+  native: Set<Text>,
+  fallbacks: [Fallback],
+  features: Set<Text>,
+  order: [Size],
+) {
+  require every feature in native { features.has(feature) }
+  require every fallback in fallbacks { not fallback.would_add_to(features) }
+  claim if is_loadable(native, fallbacks, order) {
+    every feature: Text {
+      if works(native, fallbacks, order, feature) { features.has(feature) }
+    }
+  }
+
+  if order.size > 0 {
+    nothing_more_loads(native, fallbacks, features, order[..order.size - 1])
+  }
+}
