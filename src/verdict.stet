@@ -1,0 +1,71 @@
+// How one version of a browser fares with a set of needs, if any of the fallbacks may be shipped.
+import ./loading { Fallback, is_loadable, is_out_of_reach, works }
+
+// What a version provides by itself.
+pub data Abilities {
+  certain: Set<Text>,   // The features that are recorded as present.
+  possible: Set<Text>,  // Those, and the ones that the records say nothing of.
+}
+
+pub type Verdict =
+  | fully_served
+  | degraded
+  | unsupported(blockers: List<Text>)  // The needs that nothing could meet.
+  | unknown(in_doubt: List<Text>)      // The needs that more records would settle.
+
+pub fn judge(needs: [Text], abilities: Abilities, fallbacks: [Fallback]) -> Verdict {
+  claim (result is :fully_served) == every need in needs { abilities.certain.has(need) }
+
+  claim if result is :degraded {
+    every need in needs { not is_out_of_reach(abilities.certain, fallbacks, need) }
+  }
+
+  // Nobody is shut out by a guess: each blocker stays one even if every gap in the records turns
+  // out well. And no blocker is left out.
+  claim if result is :unsupported(blockers) {
+    blockers.size > 0 and every feature: Text {
+      blockers.has(feature)
+        == (needs.has(feature) and is_out_of_reach(abilities.possible, fallbacks, feature))
+    }
+  }
+
+  // It's unknown only if the gaps in the records decide it.
+  claim if result is :unknown(_) {
+    needs_more(needs, abilities.certain, fallbacks)
+      and not needs_more(needs, abilities.possible, fallbacks)
+  }
+
+  if needs.all(need => abilities.certain.has(need)) { return :fully_served }
+
+  in_doubt = out_of_reach(needs, abilities.certain, fallbacks)
+  if in_doubt.is_empty() { return :degraded }
+
+  blockers = out_of_reach(needs, abilities.possible, fallbacks)
+  if blockers.is_empty() { :unknown(in_doubt) } else { :unsupported(blockers) }
+}
+
+spec fn needs_more(needs: [Text], native: Set<Text>, fallbacks: [Fallback]) -> Bool {
+  any need in needs { is_out_of_reach(native, fallbacks, need) }
+}
+
+fn out_of_reach(needs: [Text], native: Set<Text>, fallbacks: [Fallback]) -> List<Text> {
+  claim every feature: Text {
+    result.has(feature) == (needs.has(feature) and is_out_of_reach(native, fallbacks, feature))
+  }
+
+  loaded = loading.load(native, fallbacks)
+  needs.filter(need => not loaded.features.has(need))
+}
+
+// An order to load the fallbacks in that meets every need, if there is one.
+pub fn load_order(needs: [Text], native: Set<Text>, fallbacks: [Fallback]) -> List<Size>? {
+  claim if result is some(order) {
+    is_loadable(native, fallbacks, order)
+      and every need in needs { works(native, fallbacks, order, need) }
+  }
+
+  claim if result is none { needs_more(needs, native, fallbacks) }
+
+  loaded = loading.load(native, fallbacks)
+  if needs.all(need => loaded.features.has(need)) { loaded.order } else { none }
+}
