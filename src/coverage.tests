@@ -1,0 +1,37 @@
+import ./examples { Feature, Few, Sketches, fallbacks_of, names }
+import ./verdict
+
+test "agrees with loading each version by itself" (
+  needs: Few,
+  versions: List<List<Feature>>,
+  sketches: Sketches,
+) {
+  (natives, fallbacks) = (versions.map(version => Set.of(names(version))), fallbacks_of(sketches))
+  var coverage = Coverage(names(needs), natives, fallbacks)
+  expect coverage.is_served_by(List.filled(fallbacks.size, true))
+    == natives.all(native => verdict.load_order(names(needs), native, fallbacks) is not none)
+}
+
+test "one version's gap is noticed, wherever it falls in the batches" {
+  var natives = List.filled(130, Set.of(names([:a])))
+  natives[each(0, 63, 64, 129)].clear()
+  var coverage =
+    Coverage(["a"], natives, [Fallback { name: "a", bytes: 1, provides: ["a"], needs: [] }])
+  expect coverage.is_served_by([true]) and not coverage.is_served_by([false])
+}
+
+test "the ways forward are the other providers, and those of a selected one's needs" {
+  var coverage = Coverage(
+    ["a"],
+    [Set<Text>()],
+    [
+      Fallback { name: "light", bytes: 1, provides: ["a"], needs: ["b"] },
+      Fallback { name: "heavy", bytes: 9, provides: ["a"], needs: [] },
+      Fallback { name: "helper", bytes: 1, provides: ["b"], needs: [] },
+    ],
+  )
+
+  selection: Selection = [true, false, false]
+  gaps = coverage.gaps_after(0, selection)
+  expect coverage.ways_forward(gaps, selection) is some([1, 2])
+}
