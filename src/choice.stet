@@ -1,0 +1,114 @@
+// Chooses the fallbacks that serve an audience in the fewest bytes. That's a set cover, for which
+// no quick method is known, so this is a branch-and-bound search with a limit on its work. Whenever
+// it stops, it has a selection that serves everyone and has nothing to spare.
+import ./coverage { Coverage, Selection }
+import ./loading { Fallback }
+
+// About a tenth of a second. It counts steps and not time, so a request always gets the same
+// answer.
+const usual_work_limit = 100_000_000
+
+pub data Choice {
+  fallbacks: List<Fallback>,
+  is_smallest: Bool,  // False if the search stopped before it had ruled out a smaller selection.
+}
+
+// What a branch of the search has settled about a fallback.
+type Decision = open | shipped | left_out
+
+// `natives` has the features of each version to serve. All of the fallbacks together have to be
+// enough for every one of them.
+pub fn choose(
+  needs: [Text],
+  natives: [Set<Text>],
+  fallbacks: [Fallback],
+  work_limit: Int = usual_work_limit,
+) -> Choice {
+  var coverage = Coverage(needs, natives, fallbacks)
+  var branches: List<List<Decision>> = [List.filled(fallbacks.size, Decision.open)]
+  var best: Selection? = none, best_bytes = Int.max_value()
+
+  while not branches.is_empty() and (best is none or coverage.work < work_limit) {
+    decisions = branches.remove(branches.size - 1)
+    attempt = complete(edit coverage, fallbacks, decisions) else continue
+    if attempt.lower_bound >= best_bytes { continue }
+
+    selection = without_spares(edit coverage, attempt)
+    bytes = bytes_of(fallbacks, selection)
+    if bytes < best_bytes {
+      best = selection
+      best_bytes = bytes
+    }
+
+    if attempt.lower_bound >= best_bytes { continue }
+
+    // The largest fallback that was added is the likeliest to be a mistake.
+    largest = attempt.added.max_by(at => fallbacks[at].bytes)
+      else panic("with nothing added, the bound is the selection's own size")
+    for decision in [Decision.shipped, Decision.left_out] {
+      var branch = copy decisions
+      branch[largest] = decision
+      branches.push(branch)
+    }
+  }
+
+  chosen = best else panic("all of the fallbacks together serve every version")
+  Choice {
+    fallbacks: positions_in(chosen).map(at => copy fallbacks[at]),
+    is_smallest: branches.is_empty(),
+  }
+}
+
+data Attempt {
+  selection: Selection,  // It serves everyone, but may have fallbacks to spare.
+  added: List<Size>,     // The open fallbacks that were put in it, in order.
+  lower_bound: Int,      // No selection that follows the same decisions has fewer bytes.
+}
+
+// Adds open fallbacks to the shipped ones until everyone is served. Returns none if that can't be
+// done without one that's left out.
+fn complete(edit coverage: Coverage, fallbacks: [Fallback], decisions: [Decision]) -> Attempt? {
+  var selection = decisions.map(decision => decision == :shipped), added = List<Size>()
+  var lower_bound = bytes_of(fallbacks, selection)
+  var uncounted = fallbacks.map(fallback => Int(fallback.bytes))
+
+  for batch in 0..coverage.batch_count() {
+    loop {
+      gaps = coverage.gaps_after(batch, selection)
+      all_ways = coverage.ways_forward(gaps, selection) else break
+      ways = all_ways.filter(at => decisions[at] == :open)
+
+      // Any answer has one of these, so it costs at least the cheapest. That much comes off each of
+      // them, so that the bound never counts the same bytes twice.
+      cheapest = copy (try ways.min_by(at => uncounted[at]))
+      price = copy uncounted[cheapest]
+      for at in ways { uncounted[at] -= price }
+      lower_bound += price
+      selection[cheapest] = true
+      added.push(cheapest)
+    }
+  }
+
+  Attempt { selection, added, lower_bound }
+}
+
+// Drops each fallback that the rest can do without. Trying the latest first keeps the result close
+// to the attempt's bound.
+fn without_spares(edit coverage: Coverage, attempt: Attempt) -> Selection {
+  var selection = copy attempt.selection
+  settled = positions_in(selection).filter(at => not attempt.added.has(at))
+  for at in attempt.added.reversed() + settled {
+    selection[at] = false
+    if not coverage.is_served_by(selection) { selection[at] = true }
+  }
+
+  selection
+}
+
+fn positions_in(selection: Selection) -> List<Size> {
+  List.filled_by(selection.size, at => Size(at)).filter(at => selection[at])
+}
+
+fn bytes_of(fallbacks: [Fallback], selection: Selection) -> Int {
+  positions_in(selection).sum(at => Int(fallbacks[at].bytes))
+}
