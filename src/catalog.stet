@@ -1,0 +1,97 @@
+// The part of the records that one report draws on.
+import ./loading { Fallback }
+import ./support { Record }
+import ./verdict { Abilities }
+import ./version { Version }
+
+pub data Component { name: Text, needs: List<Text> }
+
+pub data Browser {
+  versions: Set<Version> = Set(),
+  histories: Map<Text, List<Record>> = Map(),  // By feature.
+}
+
+pub data Catalog {
+  components: List<Component>,
+  fallbacks: List<Fallback>,
+  browsers: Map<Text, Browser>,
+}
+
+// The features that any of the components needs, in order of name.
+pub fn needs_of(components: [Component]) -> List<Text> {
+  var needs = Set<Text>()
+  for component in components { needs.extend(component.needs) }
+  needs.into_list().sorted()
+}
+
+// The features whose support can affect a report.
+pub fn features_in_play(needs: [Text], fallbacks: [Fallback]) -> List<Text> {
+  var features = Set.of(needs)
+  for fallback in fallbacks { features.extend(fallback.needs + fallback.provides) }
+  features.into_list()
+}
+
+// The fallbacks that provide one of the needs, or a need of another such fallback. Each comes after
+// those that it may rely on, unless they form a circle, so that loading takes few passes.
+pub fn relevant_fallbacks(needs: [Text], fallbacks: [Fallback]) -> List<Fallback> {
+  var walk = Walk {}
+  for at, fallback in fallbacks {
+    for feature in fallback.provides { walk.providers.get_or_insert(feature, []).push(at) }
+  }
+
+  walk.visit(needs, fallbacks)
+  walk.finished.map(at => copy fallbacks[at])
+}
+
+data Walk {
+  providers: Map<Text, List<Size>> = Map(),  // A feature is removed once it's been visited.
+  started: Set<Size> = Set(),
+  finished: List<Size> = [],
+}
+
+fn Walk.visit(edit self, needs: [Text], fallbacks: [Fallback]) {
+  for need in needs {
+    for at in @providers.swap_remove(need) else continue {
+      if not @started.add(at) { continue }
+      @visit(fallbacks[at].needs, fallbacks)
+      @finished.push(at)
+    }
+  }
+}
+
+// Which of the features a version has. The browser and the version are as an adopter wrote them.
+// Returns none if that version isn't recorded, since its neighbors may differ from it.
+pub fn Catalog.abilities(
+  self,
+  browser_name: Str,
+  version_text: Str,
+  features: [Text],
+) -> Abilities? {
+  browser = try @browsers.get(browser_name.lower_ascii())
+  version = try Version.parse(version_text)
+  if not browser.versions.has(version) { return none }
+  browser.abilities(version, features)
+}
+
+fn Browser.abilities(self, version: Version, features: [Text]) -> Abilities {
+  // A feature that's recorded as broken in this version doesn't count, even as a possibility.
+  claim every feature, history in @histories {
+    if history.any(record => record.version == version and record.status == :broken) {
+      not result.certain.has(feature) and not result.possible.has(feature)
+    }
+  }
+
+  var abilities = Abilities { certain: Set(), possible: Set() }
+  for feature in features {
+    found = if @histories.get(feature) is some(history) {
+      support.support_in(history, version)
+    } else {
+      :unknown
+    }
+
+    if found == :present { abilities.certain.add(feature) }
+    if found != :absent { abilities.possible.add(feature) }
+  }
+
+  abilities
+}
