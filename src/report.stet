@@ -1,0 +1,137 @@
+// The answer to an adopter: who is served, and which fallbacks to ship.
+import json { Json }
+import ./catalog { Catalog }
+import ./choice
+import ./loading { Fallback }
+import ./verdict { Abilities, Verdict }
+
+// An audience's total stays below 2^53, so that any JSON reader gets it exactly.
+pub type VisitorCount = Int where 0 <= it <= 1_000_000_000_000
+pub type Audience = List<Group> where it.size <= 1_000
+
+// Analytics have labels such as "(not set)", so any short text is taken, and counted as unknown.
+pub type Label = Text where it.char_count() <= 100
+
+pub data Group is Json { browser: Label, version: Label, visitors: VisitorCount }
+
+pub data Report is Json { visitors: Totals, shipment: Shipment, audience: List<Line> }
+
+pub data Totals { total: Int, fully_served: Int, degraded: Int, unsupported: Int, unknown: Int }
+
+pub data Shipment { bytes: Int, is_smallest: Bool, fallbacks: List<Shipped> }
+pub data Shipped { name: Text, bytes: Int, visitors: Int }
+
+pub type Outcome = fully_served | degraded | unsupported | unknown
+
+// What becomes of one group of the audience.
+pub data Line {
+  browser: Text,
+  version: Text,
+  visitors: VisitorCount,
+  outcome: Outcome,
+  is_recorded: Bool = true,        // Whether the catalog has this version.
+  load: List<Text>? = none,        // If it's degraded, the fallbacks to load, in order.
+  blocked_by: List<Text>? = none,  // If it's unsupported, the needs that nothing could meet.
+  in_doubt: List<Text>? = none,    // If it's unknown but recorded, the needs that may not be met.
+}
+
+// A group whose version is in the catalog has both of these.
+data Finding { native: Set<Text>, verdict: Verdict }
+
+pub fn make(records: Catalog, audience: Audience) -> Report {
+  claim result.visitors.total == audience.sum(group => group.visitors)
+  claim result.visitors.fully_served
+      + result.visitors.degraded
+      + result.visitors.unsupported
+      + result.visitors.unknown
+    == audience.sum(group => group.visitors)
+
+  needs = catalog.needs_of(records.components)
+  features = catalog.features_in_play(needs, records.fallbacks)
+
+  // A group with no visitors is no reason to ship anything.
+  groups = audience.filter(group => group.visitors > 0)
+  findings = groups.map(group => examine(records, group, needs, features))
+  to_serve = findings.filter_map(found => if found is some(Finding { native, verdict: :degraded }) {
+    copy native
+  } else {
+    none
+  })
+
+  chosen = choice.choose(needs, to_serve, records.fallbacks)
+
+  var lines = List<Line>()
+  for at, group in groups {
+    invariant lines.sum(line => line.visitors) == groups[..at].sum(done => done.visitors)
+
+    lines.push(line_for(group, findings[at], needs, chosen.fallbacks))
+  }
+
+  Report { visitors: totals_of(lines), shipment: shipment_of(chosen, lines), audience: lines }
+}
+
+fn examine(records: Catalog, group: Group, needs: [Text], features: [Text]) -> Finding? {
+  abilities = try records.abilities(group.browser, group.version, features)
+  Finding { verdict: verdict.judge(needs, abilities, records.fallbacks), native: abilities.certain }
+}
+
+fn line_for(group: Group, finding: Finding?, needs: [Text], shipped: [Fallback]) -> Line {
+  claim result.visitors == group.visitors
+
+  line = Line {
+    browser: group.browser,
+    version: group.version,
+    visitors: group.visitors,
+    outcome: :unknown,
+  }
+
+  found = finding else return Line { ..line, is_recorded: false }
+  match found.verdict {
+    :fully_served => Line { ..line, outcome: :fully_served }
+    :unsupported(blockers) => Line { ..line, outcome: :unsupported, blocked_by: blockers }
+    :unknown(in_doubt) => Line { ..line, in_doubt }
+    :degraded => {
+      // The search isn't proved, so its answer is put through the loading rule, which is.
+      order = verdict.load_order(needs, found.native, shipped)
+        else panic("the chosen fallbacks serve every version that can be served")
+      Line { ..line, outcome: :degraded, load: order.map(at => copy shipped[at].name) }
+    }
+  }
+}
+
+fn totals_of(lines: [Line]) -> Totals {
+  claim result.total == lines.sum(line => line.visitors)
+  claim result.fully_served + result.degraded + result.unsupported + result.unknown == result.total
+
+  var totals = Totals { total: 0, fully_served: 0, degraded: 0, unsupported: 0, unknown: 0 }
+  for line in lines {
+    totals.total += line.visitors
+    match line.outcome {
+      :fully_served => totals.fully_served += line.visitors
+      :degraded => totals.degraded += line.visitors
+      :unsupported => totals.unsupported += line.visitors
+      :unknown => totals.unknown += line.visitors
+    }
+  }
+
+  totals
+}
+
+fn shipment_of(chosen: choice.Choice, lines: [Line]) -> Shipment {
+  var loaded_by = Map.of(chosen.fallbacks, fallback => (copy fallback.name, 0))
+  for line in lines {
+    for name in line.load else continue { loaded_by[name] += line.visitors }
+  }
+
+  fallbacks = chosen.fallbacks.map(fallback => Shipped {
+    name: fallback.name,
+    bytes: fallback.bytes,
+    visitors: loaded_by[fallback.name],
+  })
+
+  Shipment {
+    bytes: fallbacks.sum(fallback => fallback.bytes),
+    is_smallest: chosen.is_smallest,
+    fallbacks: fallbacks.sorted_by(fallback => fallback.name[..]),
+  }
+}

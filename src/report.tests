@@ -1,0 +1,86 @@
+import ./catalog { Browser, Component }
+import ./support { Record, Status }
+import ./version { Version }
+
+fn version(text: Str) -> Version { Version.parse(text) else panic("not a version") }
+fn record(text: Str, status: Status) -> Record { Record { version: version(text), status } }
+
+// Zephyr gains timers in 2, grid in 3, promise in 4 and fetch in 5. Grid is broken in 6 alone.
+// Nothing is recorded of Comet's features.
+fn example() -> Catalog {
+  var zephyr = Browser { versions: Set.of(["1", "2", "3", "4", "5", "6", "7"].map(version)) }
+  zephyr.histories["timers"] = [record("2", :supported)]
+  zephyr.histories["grid"] = [
+    record("3", :supported),
+    record("6", :broken),
+    record("7", :supported),
+  ]
+  zephyr.histories["promise"] = [record("4", :supported)]
+  zephyr.histories["fetch"] = [record("5", :supported)]
+
+  var browsers = Map<Text, Browser>()
+  browsers["zephyr"] = zephyr
+  browsers["comet"] = Browser { versions: Set.of([version("1")]) }
+  Catalog {
+    components: [
+      Component { name: "search", needs: ["fetch"] },
+      Component { name: "table", needs: ["grid", "fetch"] },
+    ],
+    fallbacks: [
+      Fallback { name: "promise-shim", bytes: 500, provides: ["promise"], needs: ["timers"] },
+      Fallback { name: "fetch-shim", bytes: 900, provides: ["fetch"], needs: ["promise"] },
+    ],
+    browsers,
+  }
+}
+
+fn zephyr(version_text: Label, visitors: VisitorCount) -> Group {
+  Group { browser: "zephyr", version: version_text, visitors }
+}
+
+test "each group is counted under its outcome" {
+  report = make(example(), [
+    zephyr("1", 1),
+    zephyr("3", 10),
+    zephyr("4", 20),
+    zephyr("5", 100),
+    zephyr("6", 2),
+    zephyr("7", 200),
+    zephyr("8", 1_000),
+    Group { browser: "comet", version: "1", visitors: 2_000 },
+  ])
+
+  expect report.visitors
+    == Totals { total: 3_333, fully_served: 300, degraded: 30, unsupported: 3, unknown: 3_000 }
+  expect report.shipment == Shipment {
+    bytes: 1_400,
+    is_smallest: true,
+    fallbacks: [
+      Shipped { name: "fetch-shim", bytes: 900, visitors: 30 },
+      Shipped { name: "promise-shim", bytes: 500, visitors: 10 },
+    ],
+  }
+
+  expect report.audience[0].blocked_by is some(["fetch", "grid"])
+  expect report.audience[1].load is some(["promise-shim", "fetch-shim"])
+  expect report.audience[2].load is some(["fetch-shim"])
+  expect report.audience[4].blocked_by is some(["grid"])
+  expect not report.audience[6].is_recorded
+  expect report.audience[7].in_doubt is some(["fetch", "grid"])
+}
+
+test "nothing is shipped for a version that has no visitors, or is shut out anyway" {
+  report = make(example(), [zephyr("3", 0), zephyr("2", 5)])
+  expect report.shipment.fallbacks.is_empty() and report.audience.size == 1
+}
+
+test "a version that's listed twice counts both times" {
+  expect make(example(), [zephyr("5", 1), zephyr("5.0", 2)]).visitors.fully_served == 3
+}
+
+expect make(example(), []).visitors.total == 0
+
+test "the largest audience is counted exactly" {
+  report = make(example(), List.filled(1_000, zephyr("3", 1_000_000_000_000)))
+  expect report.visitors.degraded == 1_000_000_000_000_000
+}
