@@ -1,6 +1,6 @@
-// The answer to an adopter: who is served, and which fallbacks to ship.
+// The answer to an adopter: who is served, which fallbacks to ship, and what shuts visitors out.
 import json { Json }
-import ./catalog { Catalog }
+import ./catalog { Catalog, Component }
 import ./choice
 import ./loading { Fallback }
 import ./verdict { Abilities, Verdict }
@@ -14,12 +14,25 @@ pub type Label = Text where it.char_count() <= 100
 
 pub data Group is Json { browser: Label, version: Label, visitors: VisitorCount }
 
-pub data Report is Json { visitors: Totals, shipment: Shipment, audience: List<Line> }
+pub data Report is Json {
+  visitors: Totals,
+  shipment: Shipment,
+  blockers: List<Blocker>,
+  audience: List<Line>,
+}
 
 pub data Totals { total: Int, fully_served: Int, degraded: Int, unsupported: Int, unknown: Int }
 
 pub data Shipment { bytes: Int, is_smallest: Bool, fallbacks: List<Shipped> }
 pub data Shipped { name: Text, bytes: Int, visitors: Int }
+
+// A needed feature that shuts visitors out. One visitor may be counted under several.
+pub data Blocker {
+  feature: Text,
+  visitors: Int,
+  sole_blocker_for: Int,  // How many of those no other feature shuts out.
+  needed_by: List<Text>,  // The submitted components that need it.
+}
 
 pub type Outcome = fully_served | degraded | unsupported | unknown
 
@@ -67,7 +80,12 @@ pub fn make(records: Catalog, audience: Audience) -> Report {
     lines.push(line_for(group, findings[at], needs, chosen.fallbacks))
   }
 
-  Report { visitors: totals_of(lines), shipment: shipment_of(chosen, lines), audience: lines }
+  Report {
+    visitors: totals_of(lines),
+    shipment: shipment_of(chosen, lines),
+    blockers: blockers_of(lines, records.components),
+    audience: lines,
+  }
 }
 
 fn examine(records: Catalog, group: Group, needs: [Text], features: [Text]) -> Finding? {
@@ -134,4 +152,31 @@ fn shipment_of(chosen: choice.Choice, lines: [Line]) -> Shipment {
     is_smallest: chosen.is_smallest,
     fallbacks: fallbacks.sorted_by(fallback => fallback.name[..]),
   }
+}
+
+// Those that shut out the most visitors come first, and a tie goes by name.
+fn blockers_of(lines: [Line], components: [Component]) -> List<Blocker> {
+  var blockers = Map<Text, Blocker>()
+  for line in lines {
+    features = line.blocked_by else continue
+    for feature in features {
+      edit blocker = blockers.get_or_insert_by(feature, () => Blocker {
+        feature,
+        visitors: 0,
+        sole_blocker_for: 0,
+        needed_by: [],
+      })
+
+      blocker.visitors += line.visitors
+      if features.size == 1 { blocker.sole_blocker_for += line.visitors }
+    }
+  }
+
+  for component in components {
+    for need in component.needs {
+      if edit blockers.get(need) is some(blocker) { blocker.needed_by.push(component.name) }
+    }
+  }
+
+  blockers.values().sorted_by(blocker => (-blocker.visitors, blocker.feature[..]))
 }

@@ -84,3 +84,16 @@ test "the largest audience is counted exactly" {
   report = make(example(), List.filled(1_000, zephyr("3", 1_000_000_000_000)))
   expect report.visitors.degraded == 1_000_000_000_000_000
 }
+
+test "the feature that shuts out the most visitors comes first" {
+  report = make(example(), [zephyr("1", 5), zephyr("6", 2), zephyr("3", 100), zephyr("8", 100)])
+  expect report.blockers == [
+    Blocker { feature: "grid", visitors: 7, sole_blocker_for: 2, needed_by: ["table"] },
+    Blocker { feature: "fetch", visitors: 5, sole_blocker_for: 0, needed_by: ["search", "table"] },
+  ]
+}
+
+test "blockers that tie are in order of name" {
+  report = make(example(), [zephyr("1", 5)])
+  expect report.blockers.map(blocker => copy blocker.feature).join(" ") == "fetch grid"
+}
