@@ -1,5 +1,6 @@
 // These tests run the real server beside an empty database, on a simulated network and clock.
 import keys { FakeKeys }
+import tasks
 import server/db { Schema }
 import server/scenarios { TestClient, anonymous, as_user }
 import server/test_db
@@ -28,6 +29,33 @@ test "a feature is recorded, and then replaced" {
     expect admin().put("/features/Grid", `{}`).status() == 404
     expect admin().put("/features/grid", `{}`).body == `{"name":"grid","description":""}`
     expect admin().put("/features/grid", `{"description":"Layout"}`).status() == 200
-    expect test_db.rows("select description from feature").size == 1
+    expect anonymous().get("/features/grid").text_at("description") == "Layout"
   })
+}
+
+test "features are listed a page at a time, until they're deleted" {
+  with_server(() => {
+    for name in ["grid", "fetch"] { _ = admin().put("/features/{name}", `{}`) }
+    first = anonymous().get("/features?limit=1")
+    expect first.text_at("items.0.name") == "fetch"
+    expect anonymous().get("/features?after={first.text_at("next")}").text_at("items.0.name")
+      == "grid"
+
+    expect admin().delete("/features/grid").status() == 204
+    expect admin().delete("/features/grid").status() == 404
+    expect anonymous().get("/features/grid").status() == 404
+  })
+}
+
+test "of two features that are added at once, only one gets the last place" {
+  test_db.run(
+    main,
+    database.Migrations.steps,
+    inserts: ["insert into feature select 'f' || n, '' from generate_series(1, 999) n"],
+    () => {
+      statuses = tasks.map_index(2, at => admin().put("/features/new-{at}", `{}`).status())
+      expect statuses.sorted() == [200, 409]
+      expect admin().put("/features/f1", `{"description":"Still editable"}`).status() == 200
+    },
+  )
 }
