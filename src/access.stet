@@ -2,20 +2,43 @@
 // may read the records, and a table can only be changed by showing a signed-in caller.
 
 import keys
-import sql
+import sql { Row }
 import server/auth
-import server/http { SignedIn }
+import server/http { SignedIn, Staff }
 import server/tables
 
 // Whoever has a token may change the records.
 pub type Contributor = SignedIn<Text>
 
+// Whoever has ADMIN_TOKEN also decides who the contributors are.
+pub type Maintainer = Staff<Text>
+
+const contributor_role = 0
+pub const maintainer_role = 1
+
+data TokenOwner is Row { name: Text }
+
+// The maintainers' token is a setting. A contributor's is stored, as its hash.
 pub fn sign_in(request: http.SignInRequest, admin_token: keys.Key) -> auth.SignIn<Text> {
   proof = auth.verify_key("ADMIN_TOKEN", request.bearer(), admin_token) catch e {
     return auth.key_unavailable(e)
   }
 
-  auth.by_proof_lookup(proof, _ => :found("admin", 0))
+  if proof is not none {
+    return auth.by_proof_lookup(proof, _ => :found("maintainer", maintainer_role))
+  }
+
+  auth.by_hash(request.bearer(), hash => {
+    owner = Contributors.whole().find_by_token<TokenOwner>("token_hash", hash) else return :unknown
+    :found("contributor:{owner.name}", contributor_role)
+  })
+}
+
+pub type Contributors {}
+Contributors is tables.Shared { name = "contributor" }
+
+pub fn contributors(_: Maintainer) -> sql.Writable<Contributors, sql.Everyone> {
+  Contributors.rows()
 }
 
 pub type Features {}

@@ -11,5 +11,11 @@ pub Migrations is db.Schema {
       "create_feature",
       "create table feature (name text primary key, description text not null)",
     ),
+    db.step(
+      "create_contributor",
+      """
+        create table contributor (name text primary key, token_hash bytea not null unique)
+        """,
+    ),
   ]
 }

@@ -9,6 +9,7 @@ import server/config
 import server/db { Db, Tx }
 import server/http
 import ./access
+import ./contributors
 import ./database
 import ./features
 
@@ -16,6 +17,7 @@ fn add_routes(edit router: http.Router<Text>) {
   // Records are put and deleted by name, so a write is safe to repeat without a key.
   router.ignore_idempotency_keys()
   features.add_routes(edit router)
+  contributors.add_routes(edit router)
   router.health("/healthz", () => true)
 }
 
@@ -29,7 +31,7 @@ fn main() {
     fail config.invalid("ADMIN_TOKEN", "it's under 16 bytes, so it could be guessed")
   }
 
-  http_config = http.Config { max_body: 65_536 }
+  http_config = http.Config { max_body: 65_536, staff_role: access.maintainer_role }
 
   // Check the settings first, since a migration can't be undone.
   http_config.validate(host)

@@ -59,3 +59,36 @@ test "of two features that are added at once, only one gets the last place" {
     },
   )
 }
+
+// ## Contributors
+
+fn contributor(name: Str) -> TestClient {
+  with_token(name, admin().post("/contributors/{name}/token", "").text_at("token"))
+}
+
+test "only maintainers manage contributors" {
+  with_server(() => {
+    for (client, status) in [(anonymous(), 401), (contributor("maintainer"), 403)] {
+      expect client.get("/contributors").status() == status
+      expect client.post("/contributors/eve/token", "").status() == status
+      expect client.delete("/contributors/maintainer").status() == status
+    }
+
+    expect admin().get("/contributors").json_at("items") == `[{"name":"maintainer"}]`
+  })
+}
+
+test "a token works until it's replaced, or its contributor is removed" {
+  with_server(() => {
+    first = contributor("ann")
+    expect first.put("/features/grid", `{}`).status() == 200
+
+    second = contributor("ann")
+    expect first.put("/features/grid", `{}`).status() == 401
+    expect second.put("/features/grid", `{}`).status() == 200
+
+    expect admin().delete("/contributors/ann").status() == 204
+    expect second.put("/features/grid", `{}`).status() == 401
+    expect anonymous().get("/features/grid").status() == 200
+  })
+}
