@@ -46,3 +46,9 @@ Features is tables.Shared { name = "feature" }
 
 pub fn features() -> sql.Rows<Features> { Features.rows().read_only() }
 pub fn features_to_edit(_: Contributor) -> sql.Writable<Features, sql.Everyone> { Features.rows() }
+
+pub type Versions {}
+Versions is tables.Shared { name = "browser_version" }
+
+pub fn versions() -> sql.Rows<Versions> { Versions.rows().read_only() }
+pub fn versions_to_edit(_: Contributor) -> sql.Writable<Versions, sql.Everyone> { Versions.rows() }

@@ -17,5 +17,14 @@ pub Migrations is db.Schema {
         create table contributor (name text primary key, token_hash bytea not null unique)
         """,
     ),
+    db.step(
+      "create_browser_version",
+      """
+        create table browser_version (
+          browser text not null,
+          version text not null,
+          primary key (browser, version))
+        """,
+    ),
   ]
 }

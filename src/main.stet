@@ -9,6 +9,7 @@ import server/config
 import server/db { Db, Tx }
 import server/http
 import ./access
+import ./browsers
 import ./contributors
 import ./database
 import ./features
@@ -18,6 +19,7 @@ fn add_routes(edit router: http.Router<Text>) {
   router.ignore_idempotency_keys()
   features.add_routes(edit router)
   contributors.add_routes(edit router)
+  browsers.add_routes(edit router)
   router.health("/healthz", () => true)
 }
 

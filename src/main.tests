@@ -92,3 +92,21 @@ test "a token works until it's replaced, or its contributor is removed" {
     expect anonymous().get("/features/grid").status() == 200
   })
 }
+
+// ## Browsers
+
+test "a browser's versions are listed in numeric order, each under one spelling" {
+  with_server(() => {
+    for version in ["10.0", "9.10", "10", "9.2"] {
+      expect admin().put("/browsers/zephyr/versions/{version}", "").status() == 204
+    }
+
+    expect admin().put("/browsers/zephyr/versions/beta", "").status() == 404
+    expect anonymous().get("/browsers").json_at("items")
+      == `[{"name":"zephyr","versions":["9.2","9.10","10"]}]`
+
+    expect admin().delete("/browsers/zephyr/versions/10.0.0").status() == 204
+    expect anonymous().get("/browsers/zephyr").json_at("versions") == `["9.2","9.10"]`
+    expect anonymous().get("/browsers/comet").status() == 404
+  })
+}

@@ -2,6 +2,7 @@
 import error
 
 pub const features = 1_000
+pub const versions = 10_000  // Of all browsers together.
 
 // `count` includes the write that's being made. Failing rolls that back.
 pub fn enforce(count: Int, most: Int) {
