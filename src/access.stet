@@ -52,3 +52,12 @@ Versions is tables.Shared { name = "browser_version" }
 
 pub fn versions() -> sql.Rows<Versions> { Versions.rows().read_only() }
 pub fn versions_to_edit(_: Contributor) -> sql.Writable<Versions, sql.Everyone> { Versions.rows() }
+
+pub type SupportRecords {}
+SupportRecords is tables.Shared { name = "support" }
+
+pub fn support() -> sql.Rows<SupportRecords> { SupportRecords.rows().read_only() }
+
+pub fn support_to_edit(_: Contributor) -> sql.Writable<SupportRecords, sql.Everyone> {
+  SupportRecords.rows()
+}

@@ -45,6 +45,7 @@ fn put_version(by: Contributor, edit tx: Tx, browser: Name, version: Version) {
   quota.enforce(count, quota.versions)
 }
 
+// A foreign key refuses this while the version has support records, which later versions rely on.
 fn delete_version(by: Contributor, edit tx: Tx, browser: Name, version: Version) {
   tx.must_change(
     "delete from {access.versions_to_edit(by)} where browser = {browser} and version = {version}"

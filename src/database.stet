@@ -26,5 +26,18 @@ pub Migrations is db.Schema {
           primary key (browser, version))
         """,
     ),
+    db.step(
+      "create_support",
+      """
+        create table support (
+          feature text not null references feature,
+          browser text not null,
+          version text not null,
+          status text not null check (status in ('supported', 'broken', 'missing')),
+          primary key (feature, browser, version),
+          foreign key (browser, version) references browser_version);
+        create index support_by_version on support (browser, version)
+        """,
+    ),
   ]
 }

@@ -42,6 +42,11 @@ fn put_feature(by: Contributor, edit tx: Tx, name: Name, input: FeatureInput) ->
   Feature { name, description: input.description }
 }
 
+// A foreign key refuses this while any record refers to the feature.
 fn delete_feature(by: Contributor, edit tx: Tx, name: Name) {
   tx.must_change("delete from {access.features_to_edit(by)} where name = {name}")
+}
+
+pub fn exists(edit tx: Tx, name: Str) -> Bool {
+  tx.one<Text>("select name from {access.features()} where name = {name}") is not none
 }

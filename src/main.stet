@@ -13,6 +13,7 @@ import ./browsers
 import ./contributors
 import ./database
 import ./features
+import ./support_records
 
 fn add_routes(edit router: http.Router<Text>) {
   // Records are put and deleted by name, so a write is safe to repeat without a key.
@@ -20,6 +21,7 @@ fn add_routes(edit router: http.Router<Text>) {
   features.add_routes(edit router)
   contributors.add_routes(edit router)
   browsers.add_routes(edit router)
+  support_records.add_routes(edit router)
   router.health("/healthz", () => true)
 }
 

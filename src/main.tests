@@ -1,4 +1,5 @@
 // These tests run the real server beside an empty database, on a simulated network and clock.
+import json
 import keys { FakeKeys }
 import tasks
 import server/db { Schema }
@@ -108,5 +109,52 @@ test "a browser's versions are listed in numeric order, each under one spelling"
     expect admin().delete("/browsers/zephyr/versions/10.0.0").status() == 204
     expect anonymous().get("/browsers/zephyr").json_at("versions") == `["9.2","9.10"]`
     expect anonymous().get("/browsers/comet").status() == 404
+  })
+}
+
+// ## Support
+
+fn put(path: Str, body: Str = `{}`) { expect admin().put(path, body).status() is 200 | 204 }
+
+fn record_support(feature: Str, zephyr_version: Str, status: Str) {
+  put("/features/{feature}")
+  put("/browsers/zephyr/versions/{zephyr_version}")
+  put(
+    "/features/{feature}/support/zephyr/{zephyr_version}",
+    json.object().put("status", status).finish(),
+  )
+}
+
+test "a version has one record of a feature, which is the latest" {
+  with_server(() => {
+    record_support("grid", "10", "supported")
+    record_support("grid", "9", "supported")
+    record_support("grid", "10.0", "broken")
+    expect anonymous().get("/features/grid/support").json_at("items")
+      == `[{"browser":"zephyr","version":"9","status":"supported"},`
+        + `{"browser":"zephyr","version":"10","status":"broken"}]`
+  })
+}
+
+test "a record needs its feature, its version and a status" {
+  with_server(() => {
+    record_support("grid", "9", "supported")
+    broken = `{"status":"broken"}`
+    expect admin().put("/features/gird/support/zephyr/9", broken).text_at("code")
+      == "unknown_feature"
+    expect admin().put("/features/grid/support/zephyr/8", broken).text_at("code")
+      == "unknown_version"
+    expect admin().put("/features/grid/support/zephyr/9", `{"status":"meh"}`).status() == 400
+    expect anonymous().get("/features/gird/support").status() == 404
+  })
+}
+
+test "a feature and a version stay for as long as a record refers to them" {
+  with_server(() => {
+    record_support("grid", "9", "broken")
+    paths = ["/features/grid", "/browsers/zephyr/versions/9"]
+    for path in paths { expect admin().delete(path).status() == 409 }
+    expect admin().delete("/features/grid/support/zephyr/9").status() == 204
+    for path in paths { expect admin().delete(path).status() == 204 }
   })
 }

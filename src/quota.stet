@@ -2,7 +2,8 @@
 import error
 
 pub const features = 1_000
-pub const versions = 10_000  // Of all browsers together.
+pub const versions = 10_000          // Of all browsers together.
+pub const records_per_feature = 200  // Only the versions where support changes need one.
 
 // `count` includes the write that's being made. Failing rolls that back.
 pub fn enforce(count: Int, most: Int) {
