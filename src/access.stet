@@ -61,3 +61,21 @@ pub fn support() -> sql.Rows<SupportRecords> { SupportRecords.rows().read_only()
 pub fn support_to_edit(_: Contributor) -> sql.Writable<SupportRecords, sql.Everyone> {
   SupportRecords.rows()
 }
+
+pub type Components {}
+Components is tables.Shared { name = "component" }
+
+pub fn components() -> sql.Rows<Components> { Components.rows().read_only() }
+
+pub fn components_to_edit(_: Contributor) -> sql.Writable<Components, sql.Everyone> {
+  Components.rows()
+}
+
+pub type ComponentNeeds {}
+ComponentNeeds is tables.Shared { name = "component_need" }
+
+pub fn component_needs() -> sql.Rows<ComponentNeeds> { ComponentNeeds.rows().read_only() }
+
+pub fn component_needs_to_edit(_: Contributor) -> sql.Writable<ComponentNeeds, sql.Everyone> {
+  ComponentNeeds.rows()
+}

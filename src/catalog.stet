@@ -1,10 +1,12 @@
 // The part of the records that one report draws on.
+import json { Json }
+import sql { Row }
 import ./loading { Fallback }
 import ./support { Record }
 import ./verdict { Abilities }
 import ./version { Version }
 
-pub data Component { name: Text, needs: List<Text> }
+pub data Component is Json, Row { name: Text, needs: List<Text> }
 
 pub data Browser {
   versions: Set<Version> = Set(),

@@ -39,5 +39,16 @@ pub Migrations is db.Schema {
         create index support_by_version on support (browser, version)
         """,
     ),
+    db.step(
+      "create_component",
+      """
+        create table component (name text primary key);
+        create table component_need (
+          component text not null references component on delete cascade,
+          feature text not null references feature,
+          primary key (component, feature));
+        create index component_need_by_feature on component_need (feature)
+        """,
+    ),
   ]
 }

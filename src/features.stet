@@ -50,3 +50,18 @@ fn delete_feature(by: Contributor, edit tx: Tx, name: Name) {
 pub fn exists(edit tx: Tx, name: Str) -> Bool {
   tx.one<Text>("select name from {access.features()} where name = {name}") is not none
 }
+
+// Returns the features in a request's `field`, in order and without repeats. Fails with 400 if one
+// isn't recorded, so that a misspelling doesn't become a need that nothing meets.
+pub fn checked(edit tx: Tx, field: Str, names: [Name]) -> List<Text> {
+  wanted: List<Text> = names.map(name => copy name)
+  known = tx.all<Text>("select name from {access.features()} where name = any({wanted})")
+  if wanted.find_where(name => not known.has(name)) is some(at) {
+    fail error.with_field(
+      error.bad_request("isn't a recorded feature", code: "unknown_feature"),
+      "{field}[{at}]",
+    )
+  }
+
+  known.sorted()
+}

@@ -10,6 +10,7 @@ import server/db { Db, Tx }
 import server/http
 import ./access
 import ./browsers
+import ./components
 import ./contributors
 import ./database
 import ./features
@@ -22,6 +23,7 @@ fn add_routes(edit router: http.Router<Text>) {
   contributors.add_routes(edit router)
   browsers.add_routes(edit router)
   support_records.add_routes(edit router)
+  components.add_routes(edit router)
   router.health("/healthz", () => true)
 }
 

@@ -158,3 +158,45 @@ test "a feature and a version stay for as long as a record refers to them" {
     for path in paths { expect admin().delete(path).status() == 204 }
   })
 }
+
+// ## Components
+
+test "a component's needs are replaced whole, or not at all" {
+  with_server(() => {
+    for name in ["grid", "fetch"] { put("/features/{name}") }
+    put("/components/table", `{"needs":["grid","fetch","grid"]}`)
+
+    refused = admin().put("/components/table", `{"needs":["grid","fecth"]}`)
+    expect refused.status() == 400 and refused.text_at("field") == "needs[1]"
+    expect admin().put("/components/table", `{}`).status() == 400
+    expect anonymous().get("/components/table").json_at("needs") == `["fetch","grid"]`
+
+    put("/components/table", `{"needs":[]}`)
+    expect anonymous().get("/components").json_at("items") == `[{"name":"table","needs":[]}]`
+  })
+}
+
+test "a feature stays for as long as a component needs it" {
+  with_server(() => {
+    put("/features/grid")
+    put("/components/table", `{"needs":["grid"]}`)
+    expect admin().delete("/features/grid").status() == 409
+    expect admin().delete("/components/table").status() == 204
+    expect admin().delete("/features/grid").status() == 204
+  })
+}
+
+test "two contributors who write a component at once don't get a mix of their needs" {
+  with_server(() => {
+    for name in ["grid", "fetch"] { put("/features/{name}") }
+    if each(false, true) { put("/components/table", `{"needs":[]}`) }
+    writers = [
+      (contributor("ann"), `{"needs":["grid"]}`),
+      (contributor("bo"), `{"needs":["fetch"]}`),
+    ]
+    statuses =
+      tasks.map_index(2, at => writers[at].0.put("/components/table", writers[at].1).status())
+    expect statuses == [200, 200]
+    expect anonymous().get("/components/table").int_at("needs.size") == 1
+  })
+}
