@@ -79,3 +79,21 @@ pub fn component_needs() -> sql.Rows<ComponentNeeds> { ComponentNeeds.rows().rea
 pub fn component_needs_to_edit(_: Contributor) -> sql.Writable<ComponentNeeds, sql.Everyone> {
   ComponentNeeds.rows()
 }
+
+pub type Fallbacks {}
+Fallbacks is tables.Shared { name = "fallback" }
+
+pub fn fallbacks() -> sql.Rows<Fallbacks> { Fallbacks.rows().read_only() }
+
+pub fn fallbacks_to_edit(_: Contributor) -> sql.Writable<Fallbacks, sql.Everyone> {
+  Fallbacks.rows()
+}
+
+pub type FallbackLinks {}
+FallbackLinks is tables.Shared { name = "fallback_link" }
+
+pub fn fallback_links() -> sql.Rows<FallbackLinks> { FallbackLinks.rows().read_only() }
+
+pub fn fallback_links_to_edit(_: Contributor) -> sql.Writable<FallbackLinks, sql.Everyone> {
+  FallbackLinks.rows()
+}

@@ -50,5 +50,17 @@ pub Migrations is db.Schema {
         create index component_need_by_feature on component_need (feature)
         """,
     ),
+    db.step(
+      "create_fallback",
+      """
+        create table fallback (name text primary key, bytes bigint not null check (bytes >= 0));
+        create table fallback_link (
+          fallback text not null references fallback on delete cascade,
+          relation text not null check (relation in ('provides', 'needs')),
+          feature text not null references feature,
+          primary key (fallback, relation, feature));
+        create index fallback_link_by_feature on fallback_link (feature)
+        """,
+    ),
   ]
 }

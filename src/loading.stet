@@ -1,9 +1,16 @@
 // What fallbacks add to a browser. A fallback runs only once its own needs are met, by the browser
 // or by fallbacks that were loaded before it. So two that need each other never run.
+import json { Json }
+import sql { Row }
 
 pub type ScriptSize = Int where 0 <= it <= 1_000_000_000
 
-pub data Fallback { name: Text, bytes: ScriptSize, provides: List<Text>, needs: List<Text> }
+pub data Fallback is Json, Row {
+  name: Text,
+  bytes: ScriptSize,
+  provides: List<Text>,
+  needs: List<Text>,
+}
 
 pub data Loaded {
   order: List<Size>,    // Positions in the list of fallbacks, in the order to load them.

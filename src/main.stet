@@ -13,6 +13,7 @@ import ./browsers
 import ./components
 import ./contributors
 import ./database
+import ./fallbacks
 import ./features
 import ./support_records
 
@@ -24,6 +25,7 @@ fn add_routes(edit router: http.Router<Text>) {
   browsers.add_routes(edit router)
   support_records.add_routes(edit router)
   components.add_routes(edit router)
+  fallbacks.add_routes(edit router)
   router.health("/healthz", () => true)
 }
 

@@ -200,3 +200,50 @@ test "two contributors who write a component at once don't get a mix of their ne
     expect anonymous().get("/components/table").int_at("needs.size") == 1
   })
 }
+
+// ## Fallbacks
+
+test "a fallback is recorded, replaced and deleted" {
+  with_server(() => {
+    for name in ["fetch", "promise"] { put("/features/{name}") }
+    put("/fallbacks/shim", `{"bytes":1,"provides":["promise"],"needs":[]}`)
+    put("/fallbacks/shim", `{"bytes":900,"provides":["fetch"],"needs":["promise"]}`)
+    expected = `{"name":"shim","bytes":900,"provides":["fetch"],"needs":["promise"]}`
+    expect anonymous().get("/fallbacks/shim").body == expected
+    expect anonymous().get("/fallbacks").json_at("items.0") == expected
+
+    for name in ["fetch", "promise"] { expect admin().delete("/features/{name}").status() == 409 }
+    expect admin().delete("/fallbacks/shim").status() == 204
+    for name in ["fetch", "promise"] { expect admin().delete("/features/{name}").status() == 204 }
+  })
+}
+
+test "a fallback needs a size, something to provide and a list of recorded needs" {
+  with_server(() => {
+    put("/features/fetch")
+    for body in [
+      `{"bytes":-1,"provides":["fetch"],"needs":[]}`,
+      `{"bytes":1,"provides":[],"needs":[]}`,
+      `{"bytes":1,"provides":["fecth"],"needs":[]}`,
+      `{"bytes":1,"provides":["fetch"],"needs":["promise"]}`,
+      `{"bytes":1,"provides":["fetch"]}`,
+    ] {
+      expect admin().put("/fallbacks/shim", body).status() == 400
+    }
+
+    expect anonymous().get("/fallbacks/shim").status() == 404
+  })
+}
+
+test "a feature can't be deleted at the moment that a fallback comes to need it" {
+  with_server(() => {
+    for name in ["fetch", "promise"] { put("/features/{name}") }
+    (ann, bo) = (contributor("ann"), contributor("bo"))
+    statuses = tasks.map_index(2, at => {
+      if at == 0 { return ann.delete("/features/promise").status() }
+      bo.put("/fallbacks/shim", `{"bytes":1,"provides":["fetch"],"needs":["promise"]}`).status()
+    })
+
+    expect statuses == [204, 400] or statuses == [409, 200]
+  })
+}

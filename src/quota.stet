@@ -2,6 +2,7 @@
 import error
 
 pub const features = 1_000
+pub const fallbacks = 500
 pub const versions = 10_000          // Of all browsers together.
 pub const records_per_feature = 200  // Only the versions where support changes need one.
 
