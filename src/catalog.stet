@@ -2,6 +2,7 @@
 import json { Json }
 import sql { Row }
 import ./loading { Fallback }
+import ./name { Name }
 import ./support { Record }
 import ./verdict { Abilities }
 import ./version { Version }
@@ -61,15 +62,18 @@ fn Walk.visit(edit self, needs: [Text], fallbacks: [Fallback]) {
   }
 }
 
+// The name that a browser would be recorded under, given what an adopter calls it.
+pub fn browser_name(text: Str) -> Name? { Name.of(text.lower_ascii()) }
+
 // Which of the features a version has. The browser and the version are as an adopter wrote them.
 // Returns none if that version isn't recorded, since its neighbors may differ from it.
 pub fn Catalog.abilities(
   self,
-  browser_name: Str,
+  browser_text: Str,
   version_text: Str,
   features: [Text],
 ) -> Abilities? {
-  browser = try @browsers.get(browser_name.lower_ascii())
+  browser = try @browsers.get(try browser_name(browser_text))
   version = try Version.parse(version_text)
   if not browser.versions.has(version) { return none }
   browser.abilities(version, features)

@@ -15,6 +15,7 @@ import ./contributors
 import ./database
 import ./fallbacks
 import ./features
+import ./reports
 import ./support_records
 
 fn add_routes(edit router: http.Router<Text>) {
@@ -26,6 +27,7 @@ fn add_routes(edit router: http.Router<Text>) {
   support_records.add_routes(edit router)
   components.add_routes(edit router)
   fallbacks.add_routes(edit router)
+  reports.add_routes(edit router)
   router.health("/healthz", () => true)
 }
 

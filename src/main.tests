@@ -3,7 +3,7 @@ import json
 import keys { FakeKeys }
 import tasks
 import server/db { Schema }
-import server/scenarios { TestClient, anonymous, as_user }
+import server/scenarios { Reply, TestClient, anonymous, as_user, kill, set_peer, start }
 import server/test_db
 
 with scenarios
@@ -245,5 +245,146 @@ test "a feature can't be deleted at the moment that a fallback comes to need it"
     })
 
     expect statuses == [204, 400] or statuses == [409, 200]
+  })
+}
+
+// ## Reports
+
+// A search box needs fetch, which Zephyr has from 5, apart from 6. Promises came in 4.
+fn record_search_box() {
+  record_support("promise", "4", "supported")
+  record_support("fetch", "5", "supported")
+  record_support("fetch", "6", "broken")
+  record_support("fetch", "7", "supported")
+  put("/browsers/zephyr/versions/3")
+  put("/components/search", `{"needs":["fetch"]}`)
+}
+
+const fetch_shim: Str = `{"bytes":900,"provides":["fetch"],"needs":["promise"]}`
+
+// Zephyr 3 has 1 visitor, 4 has 10, and so on up to 8, which isn't recorded.
+fn ask() -> Reply {
+  anonymous().post(
+    "/reports",
+    `{"components":["search"],"audience":[`
+      + `{"browser":"zephyr","version":"3","visitors":1},`
+      + `{"browser":"zephyr","version":"4","visitors":10},`
+      + `{"browser":"Zephyr","version":"5.0","visitors":100},`
+      + `{"browser":"zephyr","version":"6","visitors":1000},`
+      + `{"browser":"zephyr","version":"7","visitors":10000},`
+      + `{"browser":"zephyr","version":"8","visitors":100000}]}`,
+  )
+}
+
+test "a report follows the records as they change" {
+  with_server(() => {
+    record_search_box()
+    expect ask().json_at("visitors")
+      == `{"total":111111,"fully_served":10100,"degraded":0,"unsupported":1011,"unknown":100000}`
+    expect ask().json_at("blockers")
+      == `[{"feature":"fetch","visitors":1011,"sole_blocker_for":1011,"needed_by":["search"]}]`
+
+    put("/fallbacks/fetch-shim", fetch_shim)
+    expect ask().json_at("visitors")
+      == `{"total":111111,"fully_served":10100,"degraded":1010,"unsupported":1,"unknown":100000}`
+
+    put("/fallbacks/promise-shim", `{"bytes":500,"provides":["promise"],"needs":[]}`)
+    expect ask().int_at("visitors.unsupported") == 0 and ask().int_at("shipment.bytes") == 1_400
+    expect ask().json_at("audience.0.load") == `["promise-shim","fetch-shim"]`
+
+    put("/fallbacks/standalone", `{"bytes":1399,"provides":["fetch"],"needs":[]}`)
+    expect ask().json_at("shipment")
+      == `{"bytes":1399,"is_smallest":true,"fallbacks":[{"name":"standalone","bytes":1399,"visitors":1011}]}`
+  })
+}
+
+test "odd labels are counted as unknown, and bad questions are refused" {
+  with_server(() => {
+    record_search_box()
+    odd = anonymous().post(
+      "/reports",
+      `{"components":["search","search"],"audience":[`
+        + `{"browser":"(not set)","version":"","visitors":1},`
+        + `{"browser":"a\u0000b","version":"5","visitors":2},`
+        + `{"browser":"zephyr","version":"99999999999999999999","visitors":4}]}`,
+    )
+    expect odd.int_at("visitors.unknown") == 7 and odd.int_at("visitors.total") == 7
+
+    group = `{"browser":"zephyr","version":"5","visitors":`
+    for (body, field) in [
+      (`{"components":["search","saerch"],"audience":[]}`, "components[1]"),
+      (`{"components":[],"audience":[]}`, "components"),
+    ] {
+      expect anonymous().post("/reports", body).text_at("field") == field
+    }
+
+    for count in ["-1", "1.5", "1000000000001"] {
+      body = `{"components":["search"],"audience":[` + group + count + `}]}`
+      expect anonymous().post("/reports", body).text_at("field") == "audience[0].visitors"
+    }
+  })
+}
+
+test "a report sees a fallback as it was before a change or after it" {
+  with_server(() => {
+    record_search_box()
+    put("/fallbacks/shim", fetch_shim)
+    before = ask().body
+
+    during = tasks.map_index(3, at => {
+      if at == 1 {
+        put("/fallbacks/shim", `{"bytes":7,"provides":["fetch"],"needs":[]}`)
+      }
+
+      ask().body
+    })
+
+    after = ask().body
+    expect after != before and during.all(body => body == before or body == after)
+  })
+}
+
+test "the records outlast the server, and no report is made without them" {
+  with_server(() => {
+    record_search_box()
+    before = ask().body
+    kill()
+    start([])
+    expect ask().body == before
+
+    set_peer("sql", :down)
+    expect ask().status() == 503
+  })
+}
+
+test "a write whose reply is lost can be sent again" {
+  with_server(() => {
+    record_search_box()
+    _ = simulate(only: [:lost_reply], () => admin().put("/fallbacks/shim", fetch_shim))
+    put("/fallbacks/shim", fetch_shim)
+    expect ask().int_at("visitors.degraded") == 1_010
+  })
+}
+
+test "a stranger changes nothing" {
+  with_server(() => {
+    record_search_box()
+    put("/fallbacks/shim", fetch_shim)
+    before = ask().body
+    for stranger in [anonymous(), with_token("eve", "a token that nobody issued")] {
+      for method in ["PUT", "DELETE"] {
+        for path in [
+          "/features/fetch",
+          "/features/fetch/support/zephyr/6",
+          "/browsers/zephyr/versions/3",
+          "/components/search",
+          "/fallbacks/shim",
+        ] {
+          expect stranger.call(method, path, `{}`).status() == 401
+        }
+      }
+    }
+
+    expect ask().body == before
   })
 }

@@ -1,0 +1,78 @@
+// The route by which an adopter asks for a report. Nothing of the request is saved.
+import error
+import json { Json }
+import sql { Row }
+import server/db { Tx }
+import server/http { Anyone }
+import server/rate
+import server/verbs { Verbs }
+import ./access
+import ./catalog { Browser, Catalog, Component }
+import ./components
+import ./fallbacks
+import ./loading { Fallback }
+import ./name { Name }
+import ./report { Audience, Report }
+import ./support { Record }
+import ./version { Version }
+
+pub fn add_routes(edit router: http.Router<Text>) {
+  router.with(http.Options { max_body: 1 << 20 }, group => group.read("POST /reports", make_report))
+}
+
+type Reports {}
+Reports is http.Limit { rate = rate.Rate { name: "reports", n: 120, per: 1m } }
+
+type ComponentNames = List<Name> where 1 <= it.size <= 500
+
+data Question is Json { components: ComponentNames, audience: Audience }
+
+fn make_report(_: Anyone<Reports>, request: http.Request, question: Question) -> Report {
+  // One snapshot, so that a contributor's change is either wholly in the report or not at all.
+  records = db.snapshot(tx => read_catalog(edit tx, question))
+  request.compute(() => report.make(records, question.audience))
+}
+
+fn read_catalog(edit tx: Tx, question: Question) -> Catalog {
+  chosen = read_components(edit tx, question.components)
+  needs = catalog.needs_of(chosen)
+  all_fallbacks = tx.all<Fallback>("select * from {fallbacks.rows()} order by name")
+  relevant = catalog.relevant_fallbacks(needs, all_fallbacks)
+  browsers = read_browsers(edit tx, question.audience, catalog.features_in_play(needs, relevant))
+  Catalog { components: chosen, fallbacks: relevant, browsers }
+}
+
+// A component that isn't recorded is refused, since leaving it out would overstate who is served.
+fn read_components(edit tx: Tx, names: [Name]) -> List<Component> {
+  wanted: List<Text> = names.map(name => copy name)
+  found = tx.all<Component>("select * from {components.rows()} where name = any({wanted})")
+  if wanted.find_where(name => not found.any(component => component.name == name)) is some(at) {
+    fail error.with_field(
+      error.bad_request("isn't a recorded component", code: "unknown_component"),
+      "components[{at}]",
+    )
+  }
+
+  found.sorted_by(component => component.name[..])
+}
+
+data VersionRow is Row { browser: Text, version: Version }
+data SupportRow is Row { browser: Text, feature: Text, record: Record }
+
+fn read_browsers(edit tx: Tx, audience: Audience, features: [Text]) -> Map<Text, Browser> {
+  names = audience.filter_map(group => catalog.browser_name(group.browser))
+
+  var browsers = Map<Text, Browser>()
+  for row in tx.all<VersionRow>("select * from {access.versions()} where browser = any({names})") {
+    browsers.get_or_insert(row.browser, Browser {}).versions.add(row.version)
+  }
+
+  // A foreign key gives each of these a version, so its browser is in the map.
+  for row in tx.all<SupportRow>(
+    "select * from {access.support()} where browser = any({names}) and feature = any({features})"
+  ) {
+    browsers[row.browser].histories.get_or_insert(row.feature, []).push(row.record)
+  }
+
+  browsers
+}
