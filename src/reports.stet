@@ -17,7 +17,9 @@ import ./support { Record }
 import ./version { Version }
 
 pub fn add_routes(edit router: http.Router<Text>) {
-  router.with(http.Options { max_body: 1 << 20 }, group => group.read("POST /reports", make_report))
+  // Reading a catalog that fills every quota takes more than the usual CPU limit.
+  options = http.Options { max_body: 1 << 20, cpu: 2s }
+  router.with(options, group => group.read("POST /reports", make_report))
 }
 
 type Reports {}
