@@ -16,3 +16,19 @@ Each has the answer that the service gives today.
 4. Where nobody has recorded enough to tell, my visitors are unknown, and not served or shut out by a guess.
 5. Nobody is shut out whom the recorded fallbacks could serve, and I ship no fallback that I could do without.
 6. Only contributors and maintainers change the records, and nothing that a record refers to can vanish from under it.
+
+## Other rules
+- A support record stands for its version and the later ones, up to the next record of that feature in that browser.
+- Before a feature's first record in a browser, it's missing if that record says "supported", and unknown if it says "broken" or "missing". With no record, it's unknown.
+- A version that isn't recorded is unknown, even between two that are, and even if the components need nothing.
+- An outcome is for the whole list of components. If one of them can't work in a version, it's unsupported, and no fallback is shipped for it. Nor is one shipped for unknown visitors.
+- Where a needed feature's support is unknown but a fallback is sure to cover it, the fallback is shipped and the visitors are degraded.
+- A version's `load` has every shipped fallback that can run there and adds a feature, so it may have a helper that only other versions need.
+- A blocker is always a component's own need. A fallback's unmet need counts against the feature that it would have provided.
+- A version is one to three numbers below a million, compared as numbers. 10, 10.0 and 10.0.0 are one version.
+- A name is 1 to 64 of a-z, 0-9, "-", "_" and ".", and starts with a letter or a digit. A path with a malformed name or version gets 404.
+- In an audience, a browser's name may have capitals. Any other browser or version of up to 100 characters is counted as unknown, and not refused.
+- A version that's listed twice in an audience counts twice. A group with no visitors is left out of the report.
+- A report on no components, or on one that isn't recorded, gets 400. So does a component or a fallback that names a feature that isn't recorded.
+- Deleting a feature or a version that another record refers to gets 409.
+- Any contributor may change any record. Issuing a contributor a token ends their last one, and removing them leaves their records.
