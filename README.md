@@ -56,7 +56,7 @@ An adopter needs no token.
 | `unsupported` | Some need can't be met with any fallbacks. `blocked_by` has those needs. |
 | `unknown` | The version isn't recorded, or the answer hangs on support that isn't. In the second case, `in_doubt` has the needs that may not be met. |
 
-`shipment` serves everyone who can be served, and has no fallback to spare. If `is_smallest` is true, nothing does that in fewer bytes. It's false if the search reached its limit first, which takes many overlapping fallbacks. `blockers` starts with the feature that shuts out the most visitors, and one visitor may be under several.
+`shipment` serves everyone who can be served, and has no fallback to spare. If `is_smallest` is true, nothing does that in fewer bytes. It's false if the search reached its limit first, as it may when about a hundred overlapping fallbacks bear on one report. `blockers` starts with the feature that shuts out the most visitors, and one visitor may be under several.
 
 ## Routes
 | Route | Who | Body |
