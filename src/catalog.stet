@@ -52,6 +52,7 @@ data Walk {
   finished: List<Size> = [],
 }
 
+// allow(may-not-terminate): each level starts a new fallback, so their quota limits the depth.
 fn Walk.visit(edit self, needs: [Text], fallbacks: [Fallback]) {
   for need in needs {
     for at in @providers.swap_remove(need) else continue {

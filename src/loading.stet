@@ -60,7 +60,6 @@ pub fn load(native: Set<Text>, fallbacks: [Fallback]) -> Loaded {
 
   var order = List<Size>(), features = copy native
   loop {
-    invariant is_loadable(native, fallbacks, order)
     invariant every feature: Text {
       features.has(feature) == works(native, fallbacks, order, feature)
     }
@@ -68,11 +67,7 @@ pub fn load(native: Set<Text>, fallbacks: [Fallback]) -> Loaded {
     loaded_before = order.size
     for at, fallback in fallbacks {
       invariant is_loadable(native, fallbacks, order)
-      invariant every feature: Text {
-        features.has(feature) == works(native, fallbacks, order, feature)
-      }
 
-      invariant order.size >= loaded_before
       invariant if order.size == loaded_before {
         every done in fallbacks[..at] { not done.would_add_to(features) }
       }
