@@ -13,15 +13,29 @@ pub data Record is Row { version: Version, status: Status }
 
 pub type Support = present | absent | unknown
 
-// `history` has the records of one feature in one browser, in any order.
-pub fn support_in(history: [Record], version: Version) -> Support {
-  // A feature is present exactly when it has been recorded as supported, and not contradicted
-  // since.
-  claim (result == :present) == any good in history {
+// The feature has been recorded as supported, and not contradicted since.
+pub spec fn is_present(history: [Record], version: Version) -> Bool {
+  any good in history {
     good.status == :supported and good.version.rank <= version.rank and every bad in history {
       bad.status == :supported or not (good.version.rank <= bad.version.rank <= version.rank)
     }
   }
+}
+
+// The records don't tell: there's none up to this version, and they don't begin by saying that the
+// feature arrived in a later one.
+pub spec fn is_unknown(history: [Record], version: Version) -> Bool {
+  every record in history {
+    record.version.rank > version.rank and any bad in history {
+      bad.status != :supported and bad.version.rank <= record.version.rank
+    }
+  }
+}
+
+// `history` has the records of one feature in one browser, in any order.
+pub fn support_in(history: [Record], version: Version) -> Support {
+  claim (result == :present) == is_present(history, version)
+  claim (result == :unknown) == is_unknown(history, version)
 
   // Nothing in the other records can hide that it's broken here.
   claim every record in history {
@@ -41,6 +55,8 @@ pub fn support_in(history: [Record], version: Version) -> Support {
 
   // The version is older than every record. If the first says "supported", that's when the feature
   // arrived. But one that says "broken" or "missing" tells nothing of what came before.
-  first = history.min_by(record => record.version.rank) else return :unknown
+  first = history.min_by(
+    record => record.version.rank * 2 + if record.status == :supported { 1 } else { 0 }
+  ) else return :unknown
   if first.status == :supported { :absent } else { :unknown }
 }

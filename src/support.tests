@@ -18,3 +18,9 @@ expect support_in([], version("1")) == :unknown
 expect support_in([record("5", each(:broken, :missing))], version("4")) == :unknown
 expect support_in([record("5", :broken), record("6", :supported)], version("4")) == :unknown
 expect support_in([record("5", :broken), record("5", :supported)], version("5")) == :absent
+
+test "two first records that disagree say nothing of earlier versions, in either order" {
+  var history = [record("5", :supported), record("5", :broken)]
+  if each(false, true) { history.reverse() }
+  expect support_in(history, version("4")) == :unknown
+}
