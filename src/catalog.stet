@@ -20,17 +20,43 @@ pub data Catalog {
   browsers: Map<Text, Browser>,
 }
 
+pub spec fn is_needed(components: [Component], feature: Text) -> Bool {
+  any component in components { component.needs.has(feature) }
+}
+
 // The features that any of the components needs, in order of name.
 pub fn needs_of(components: [Component]) -> List<Text> {
+  claim every feature: Text { result.has(feature) == is_needed(components, feature) }
+
   var needs = Set<Text>()
-  for component in components { needs.extend(component.needs) }
+  for at, component in components {
+    invariant every feature: Text { needs.has(feature) == is_needed(components[..at], feature) }
+
+    needs.extend(component.needs)
+  }
+
   needs.into_list().sorted()
+}
+
+pub spec fn is_in_play(needs: [Text], fallbacks: [Fallback], feature: Text) -> Bool {
+  needs.has(feature) or any fallback in fallbacks {
+    fallback.needs.has(feature) or fallback.provides.has(feature)
+  }
 }
 
 // The features whose support can affect a report.
 pub fn features_in_play(needs: [Text], fallbacks: [Fallback]) -> List<Text> {
+  claim every feature: Text { result.has(feature) == is_in_play(needs, fallbacks, feature) }
+
   var features = Set.of(needs)
-  for fallback in fallbacks { features.extend(fallback.needs + fallback.provides) }
+  for at, fallback in fallbacks {
+    invariant every feature: Text {
+      features.has(feature) == is_in_play(needs, fallbacks[..at], feature)
+    }
+
+    features.extend(fallback.needs + fallback.provides)
+  }
+
   features.into_list()
 }
 
@@ -66,6 +92,34 @@ fn Walk.visit(edit self, needs: [Text], fallbacks: [Fallback]) {
 // The name that a browser would be recorded under, given what an adopter calls it.
 pub fn browser_name(text: Str) -> Name? { Name.of(text.lower_ascii()) }
 
+// A recorded version of a browser.
+pub spec data Release { browser: Browser, version: Version }
+
+// The recorded version that an adopter means, if there is one.
+pub spec fn Catalog.release(self, browser_text: Str, version_text: Str) -> Release? {
+  browser = try @browsers.get(try browser_name(browser_text))
+  version = try Version.parse(version_text)
+  if browser.versions.has(version) { Release { browser, version } } else { none }
+}
+
+// Whether a gap in the records counts against a feature, or for it.
+pub type Outlook = certain | possible
+
+// Whether this version has the feature by itself.
+pub spec fn Release.has(self, outlook: Outlook, feature: Text) -> Bool {
+  history = @browser.histories.get(feature) else return outlook == :possible
+  support.is_present(history, @version)
+    or (outlook == :possible and support.is_unknown(history, @version))
+}
+
+// Whether `abilities` is just what the records say of these features.
+pub spec fn Release.matches(self, abilities: Abilities, features: [Text]) -> Bool {
+  every feature: Text {
+    abilities.certain.has(feature) == (features.has(feature) and @has(:certain, feature))
+      and abilities.possible.has(feature) == (features.has(feature) and @has(:possible, feature))
+  }
+}
+
 // Which of the features a version has. The browser and the version are as an adopter wrote them.
 // Returns none if that version isn't recorded, since its neighbors may differ from it.
 pub fn Catalog.abilities(
@@ -74,6 +128,12 @@ pub fn Catalog.abilities(
   version_text: Str,
   features: [Text],
 ) -> Abilities? {
+  claim if @release(browser_text, version_text) is some(release) {
+    result is some(abilities) and release.matches(abilities, features)
+  } else {
+    result is none
+  }
+
   browser = try @browsers.get(try browser_name(browser_text))
   version = try Version.parse(version_text)
   if not browser.versions.has(version) { return none }
@@ -81,6 +141,8 @@ pub fn Catalog.abilities(
 }
 
 fn Browser.abilities(self, version: Version, features: [Text]) -> Abilities {
+  claim Release { browser: self, version }.matches(result, features)
+
   // A feature that's recorded as broken in this version doesn't count, even as a possibility.
   claim every feature, history in @histories {
     if history.any(record => record.version == version and record.status == :broken) {

@@ -35,6 +35,14 @@ pub fn judge(needs: [Text], abilities: Abilities, fallbacks: [Fallback]) -> Verd
       and not needs_more(needs, abilities.possible, fallbacks)
   }
 
+  // The needs in doubt are just those that can't be met with what's certain.
+  claim if result is :unknown(in_doubt) {
+    every feature: Text {
+      in_doubt.has(feature)
+        == (needs.has(feature) and is_out_of_reach(abilities.certain, fallbacks, feature))
+    }
+  }
+
   if needs.all(need => abilities.certain.has(need)) { return :fully_served }
 
   in_doubt = out_of_reach(needs, abilities.certain, fallbacks)
