@@ -60,28 +60,110 @@ pub fn features_in_play(needs: [Text], fallbacks: [Fallback]) -> List<Text> {
   features.into_list()
 }
 
+// Whether the components or one of the fallbacks need the feature.
+pub spec fn is_wanted(needs: [Text], fallbacks: [Fallback], feature: Text) -> Bool {
+  needs.has(feature) or any fallback in fallbacks { fallback.needs.has(feature) }
+}
+
 // The fallbacks that provide one of the needs, or a need of another such fallback. Each comes after
 // those that it may rely on, unless they form a circle, so that loading takes few passes.
 pub fn relevant_fallbacks(needs: [Text], fallbacks: [Fallback]) -> List<Fallback> {
-  var walk = Walk {}
-  for at, fallback in fallbacks {
-    for feature in fallback.provides { walk.providers.get_or_insert(feature, []).push(at) }
+  claim every fallback in result { fallbacks.has(fallback) }
+  claim every fallback in fallbacks {
+    every feature in fallback.provides {
+      if is_wanted(needs, result, feature) { result.has(fallback) }
+    }
   }
 
+  var walk = Walk { providers: providers_of(fallbacks) }
   walk.visit(needs, fallbacks)
   walk.finished.map(at => copy fallbacks[at])
 }
 
+// For each feature, the positions of the fallbacks that provide it.
+type Providers = Map<Text, List<Size>>
+
+spec fn lists(providers: Providers, feature: Text, at: Int) -> Bool {
+  providers.get(feature) is some(positions) and any position in positions { position == at }
+}
+
+fn providers_of(fallbacks: [Fallback]) -> Providers {
+  claim every at, fallback in fallbacks {
+    every feature in fallback.provides { lists(result, feature, at) }
+  }
+
+  var providers: Providers = Map()
+  for at, fallback in fallbacks {
+    invariant every done in 0..at {
+      every feature in fallbacks[done].provides { lists(providers, feature, done) }
+    }
+
+    for next, feature in fallback.provides {
+      invariant every done in 0..at {
+        every other in fallbacks[done].provides { lists(providers, other, done) }
+      }
+
+      invariant every other in fallback.provides[..next] { lists(providers, other, at) }
+
+      providers.get_or_insert(feature, []).push(at)
+    }
+  }
+
+  providers
+}
+
 data Walk {
-  providers: Map<Text, List<Size>> = Map(),  // A feature is removed once it's been visited.
+  providers: Providers,  // A feature is removed once it's been visited.
   started: Set<Size> = Set(),
   finished: List<Size> = [],
 }
 
+// Since `before`, each fallback that was started has been finished, and its needs visited.
+spec fn Walk.follows(self, before: Walk, fallbacks: [Fallback]) -> Bool {
+  (every feature: Text {
+    not @providers.has(feature) or @providers.get(feature) == before.providers.get(feature)
+  })
+    and (every at: Size {
+      if before.started.has(at) { @started.has(at) }
+    })
+    and (every at: Size {
+      @finished.has(at)
+        == (before.finished.has(at) or (@started.has(at) and not before.started.has(at)))
+    })
+    and every at: Size {
+      if @started.has(at) and not before.started.has(at) {
+        at < fallbacks.size and every need in fallbacks[at].needs { not @providers.has(need) }
+      }
+    }
+}
+
+// If the feature has been visited since `before`, all of its providers have been started.
+spec fn Walk.has_covered(self, before: Walk, feature: Text) -> Bool {
+  if not @providers.has(feature) and before.providers.get(feature) is some(positions) {
+    every at in positions { @started.has(at) }
+  } else {
+    true
+  }
+}
+
 // allow(may-not-terminate): each level starts a new fallback, so their quota limits the depth.
 fn Walk.visit(edit self, needs: [Text], fallbacks: [Fallback]) {
-  for need in needs {
-    for at in @providers.swap_remove(need) else continue {
+  claim @follows(old self, fallbacks)
+  claim every need in needs { not @providers.has(need) }
+  claim every feature: Text { @has_covered(old self, feature) }
+
+  for next, need in needs {
+    invariant @follows(old self, fallbacks)
+    invariant every done in needs[..next] { not @providers.has(done) }
+    invariant every feature: Text { @has_covered(old self, feature) }
+
+    positions = @providers.swap_remove(need) else continue
+    for step, at in positions {
+      invariant @follows(old self, fallbacks)
+      invariant every done in needs[..next + 1] { not @providers.has(done) }
+      invariant every feature: Text { feature == need or @has_covered(old self, feature) }
+      invariant every done in positions[..step] { @started.has(done) }
+
       if not @started.add(at) { continue }
       @visit(fallbacks[at].needs, fallbacks)
       @finished.push(at)
