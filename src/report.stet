@@ -3,6 +3,7 @@ import json { Json }
 import ./catalog { Catalog, Component }
 import ./choice
 import ./loading { Fallback }
+import ./rules
 import ./verdict { Abilities, Verdict }
 
 // An audience's total stays below 2^53, so that any JSON reader gets it exactly.
@@ -88,8 +89,40 @@ pub fn make(records: Catalog, audience: Audience) -> Report {
   }
 }
 
+// Whether these are the needs and the features in play of a report on `records`.
+spec fn are_for(records: Catalog, needs: [Text], features: [Text]) -> Bool {
+  every feature: Text {
+    needs.has(feature) == catalog.is_needed(records.components, feature)
+      and features.has(feature) == catalog.is_in_play(needs, records.fallbacks, feature)
+  }
+}
+
+spec fn is_right_finding(
+  records: Catalog,
+  group: Group,
+  features: [Text],
+  finding: Finding?,
+) -> Bool {
+  release = records.release(group.browser, group.version) else return finding is none
+  finding is some(found)
+    and rules.is_right_verdict(records, release, found.verdict)
+    and every feature: Text {
+      found.native.has(feature) == (features.has(feature) and release.has(:certain, feature))
+    }
+}
+
 fn examine(records: Catalog, group: Group, needs: [Text], features: [Text]) -> Finding? {
+  proved require are_for(records, needs, features)
+  claim is_right_finding(records, group, features, result)
+
   abilities = try records.abilities(group.browser, group.version, features)
+  proof {
+    if records.release(group.browser, group.version) is some(release) {
+      rules.sets_agree(release, :certain, abilities.certain, needs, records.fallbacks)
+      rules.sets_agree(release, :possible, abilities.possible, needs, records.fallbacks)
+    }
+  }
+
   Finding { verdict: verdict.judge(needs, abilities, records.fallbacks), native: abilities.certain }
 }
 
