@@ -24,6 +24,8 @@ pub fn choose(
   fallbacks: [Fallback],
   work_limit: Int = usual_work_limit,
 ) -> Choice {
+  claim every fallback in result.fallbacks { fallbacks.has(fallback) }
+
   var coverage = Coverage(needs, natives, fallbacks)
   var branches: List<List<Decision>> = [List.filled(fallbacks.size, Decision.open)]
   var best: Selection? = none, best_bytes = Int.max_value()

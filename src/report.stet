@@ -1,6 +1,6 @@
 // The answer to an adopter: who is served, which fallbacks to ship, and what shuts visitors out.
 import json { Json }
-import ./catalog { Catalog, Component }
+import ./catalog { Catalog, Component, is_in_play }
 import ./choice
 import ./loading { Fallback }
 import ./rules
@@ -60,6 +60,13 @@ pub fn make(records: Catalog, audience: Audience) -> Report {
       + result.visitors.unknown
     == audience.sum(group => group.visitors)
 
+  // Each group that has visitors gets one line, in order, and it says what the records call for.
+  claim are_lines_of(result.audience, audience.filter(group => group.visitors > 0))
+  claim every line in result.audience { rules.is_right_line(records, line) }
+
+  // Each outcome's total is the sum of its own lines.
+  claim are_totals_of(result.visitors, result.audience)
+
   needs = catalog.needs_of(records.components)
   features = catalog.features_in_play(needs, records.fallbacks)
 
@@ -77,8 +84,11 @@ pub fn make(records: Catalog, audience: Audience) -> Report {
   var lines = List<Line>()
   for at, group in groups {
     invariant lines.sum(line => line.visitors) == groups[..at].sum(done => done.visitors)
+    invariant are_lines_of(lines, groups[..at])
+    invariant every line in lines { rules.is_right_line(records, line) }
 
-    lines.push(line_for(group, findings[at], needs, chosen.fallbacks))
+    prove is_right_finding(records, group, needs, findings[at])
+    lines.push(line_for(proof_only(records), group, findings[at], needs, chosen.fallbacks))
   }
 
   Report {
@@ -89,31 +99,29 @@ pub fn make(records: Catalog, audience: Audience) -> Report {
   }
 }
 
-// Whether these are the needs and the features in play of a report on `records`.
-spec fn are_for(records: Catalog, needs: [Text], features: [Text]) -> Bool {
+spec fn are_needs_of(records: Catalog, needs: [Text]) -> Bool {
   every feature: Text {
     needs.has(feature) == catalog.is_needed(records.components, feature)
-      and features.has(feature) == catalog.is_in_play(needs, records.fallbacks, feature)
   }
 }
 
-spec fn is_right_finding(
-  records: Catalog,
-  group: Group,
-  features: [Text],
-  finding: Finding?,
-) -> Bool {
+spec fn is_right_finding(records: Catalog, group: Group, needs: [Text], finding: Finding?) -> Bool {
   release = records.release(group.browser, group.version) else return finding is none
   finding is some(found)
     and rules.is_right_verdict(records, release, found.verdict)
     and every feature: Text {
-      found.native.has(feature) == (features.has(feature) and release.has(:certain, feature))
+      found.native.has(feature)
+        == (is_in_play(needs, records.fallbacks, feature) and release.has(:certain, feature))
     }
 }
 
 fn examine(records: Catalog, group: Group, needs: [Text], features: [Text]) -> Finding? {
-  proved require are_for(records, needs, features)
-  claim is_right_finding(records, group, features, result)
+  proved require are_needs_of(records, needs)
+  proved require every feature: Text {
+    features.has(feature) == is_in_play(needs, records.fallbacks, feature)
+  }
+
+  claim is_right_finding(records, group, needs, result)
 
   abilities = try records.abilities(group.browser, group.version, features)
   proof {
@@ -126,8 +134,27 @@ fn examine(records: Catalog, group: Group, needs: [Text], features: [Text]) -> F
   Finding { verdict: verdict.judge(needs, abilities, records.fallbacks), native: abilities.certain }
 }
 
-fn line_for(group: Group, finding: Finding?, needs: [Text], shipped: [Fallback]) -> Line {
-  claim result.visitors == group.visitors
+spec fn is_line_of(line: Line, group: Group) -> Bool {
+  line.browser == group.browser
+    and line.version == group.version
+    and line.visitors == group.visitors
+}
+
+spec fn are_lines_of(lines: [Line], groups: [Group]) -> Bool {
+  lines.size == groups.size and every at, line in lines { is_line_of(line, groups[at]) }
+}
+
+fn line_for(
+  records: ProofOnly<Catalog>,
+  group: Group,
+  finding: Finding?,
+  needs: [Text],
+  shipped: [Fallback],
+) -> Line {
+  proved require are_needs_of(records, needs) and is_right_finding(records, group, needs, finding)
+  proved require every fallback in shipped { records.fallbacks.has(fallback) }
+  claim is_line_of(result, group)
+  claim rules.is_right_line(records, result)
 
   line = Line {
     browser: group.browser,
@@ -145,12 +172,34 @@ fn line_for(group: Group, finding: Finding?, needs: [Text], shipped: [Fallback])
       // The search isn't proved, so its answer is put through the loading rule, which is.
       order = verdict.load_order(needs, found.native, shipped)
         else panic("the chosen fallbacks serve every version that can be served")
+      proof {
+        if records.release(group.browser, group.version) is some(release) {
+          loaded = order.map(at => shipped[at])
+          rules.orders_agree(release, :certain, found.native, needs, shipped, order, loaded)
+          prove rules.serves(records, release, loaded)
+          prove order.map(at => shipped[at].name) == loaded.map(fallback => fallback.name)
+          prove rules.is_right_load(records, release, order.map(at => shipped[at].name))
+        }
+      }
+
       Line { ..line, outcome: :degraded, load: order.map(at => copy shipped[at].name) }
     }
   }
 }
 
+spec fn visitors_with(outcome: Outcome, lines: [Line]) -> Int {
+  lines.sum(line => if line.outcome == outcome { line.visitors } else { 0 })
+}
+
+spec fn are_totals_of(totals: Totals, lines: [Line]) -> Bool {
+  totals.fully_served == visitors_with(:fully_served, lines)
+    and totals.degraded == visitors_with(:degraded, lines)
+    and totals.unsupported == visitors_with(:unsupported, lines)
+    and totals.unknown == visitors_with(:unknown, lines)
+}
+
 fn totals_of(lines: [Line]) -> Totals {
+  claim are_totals_of(result, lines)
   claim result.total == lines.sum(line => line.visitors)
   claim result.fully_served + result.degraded + result.unsupported + result.unknown == result.total
 

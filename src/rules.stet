@@ -4,6 +4,7 @@ part proofs/rules
 
 import ./catalog { Catalog, Outlook, Release, is_in_play, is_needed }
 import ./loading { Fallback }
+import ./report { Line }
 import ./verdict { Verdict }
 
 // Whether the feature works in a version that has loaded these fallbacks.
@@ -68,5 +69,38 @@ pub spec fn is_right_verdict(records: Catalog, release: Release, verdict: Verdic
     :unknown(in_doubt) => in_doubt.size > 0
       and are_unmet(records, release, :certain, in_doubt)
       and can_be_served(records, release, :possible)
+  }
+}
+
+// Whether these are the names of recorded fallbacks that are sure to run in this order, and to meet
+// every need.
+pub spec fn is_right_load(records: Catalog, release: Release, names: [Text]) -> Bool {
+  any order: List<Fallback> {
+    names == order.map(fallback => fallback.name) and serves(records, release, order)
+  }
+}
+
+pub spec fn serves(records: Catalog, release: Release, order: [Fallback]) -> Bool {
+  (every fallback in order { records.fallbacks.has(fallback) })
+    and runs(release, :certain, order)
+    and every feature: Text {
+      if is_needed(records.components, feature) { works(release, :certain, order, feature) }
+    }
+}
+
+// A line has the right outcome, the list that goes with it, and no other list.
+pub spec fn is_right_line(records: Catalog, line: Line) -> Bool {
+  details = (line.outcome, line.load, line.blocked_by, line.in_doubt)
+  release = records.release(line.browser, line.version)
+    else return not line.is_recorded and details is (:unknown, none, none, none)
+
+  line.is_recorded and match details {
+    (:fully_served, none, none, none) => is_right_verdict(records, release, :fully_served)
+    (:degraded, some(names), none, none) =>
+      is_right_verdict(records, release, :degraded) and is_right_load(records, release, names)
+    (:unsupported, none, some(needs), none) =>
+      is_right_verdict(records, release, :unsupported(needs))
+    (:unknown, none, none, some(needs)) => is_right_verdict(records, release, :unknown(needs))
+    else => false
   }
 }
