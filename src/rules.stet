@@ -104,3 +104,75 @@ pub spec fn is_right_line(records: Catalog, line: Line) -> Bool {
     else => false
   }
 }
+
+// ## Harm
+// The definitions above could be wrong in the same way as the code. So these say what must never
+// happen to an adopter, as far as they can in terms of single records.
+
+// A feature that's broken in my version never passes as working. If the components need it, I'm not
+// fully served. If they or a fallback that I load need it, a fallback before that provides it.
+pub proof fn nothing_relies_on_a_broken_feature(records: Catalog, line: Line, feature: Text) {
+  require is_right_line(records, line)
+  require records.release(line.browser, line.version) is some(release)
+    and release.browser.histories.get(feature) is some(history)
+    and any record in history {
+      record.version == release.version and record.status == :broken
+    }
+
+  claim if is_needed(records.components, feature) { line.outcome != :fully_served }
+  claim if line.load is some(names) {
+    any order: List<Fallback> {
+      names == order.map(fallback => fallback.name) and stands_in_for(records, order, feature)
+    }
+  }
+
+  if records.release(line.browser, line.version) is some(release) {
+    prove not release.has(:certain, feature)
+    prove every order: List<Fallback> {
+      if serves(records, release, order) { stands_in_for(records, order, feature) }
+    }
+  }
+}
+
+// Whether these are recorded fallbacks, which provide the feature before anything needs it.
+pub spec fn stands_in_for(records: Catalog, order: [Fallback], feature: Text) -> Bool {
+  (every fallback in order { records.fallbacks.has(fallback) })
+    and (every step in 0..order.size {
+      if order[step].needs.has(feature) {
+        any earlier in order[..step] { earlier.provides.has(feature) }
+      }
+    })
+    and if is_needed(records.components, feature) {
+      any fallback in order { fallback.provides.has(feature) }
+    }
+}
+
+// If nobody has recorded anything of a feature in my browser, it's never said to shut me out, and
+// I'm not called fully served by components that need it.
+pub proof fn silence_is_not_an_answer(records: Catalog, line: Line, feature: Text) {
+  require is_right_line(records, line)
+  require if records.release(line.browser, line.version) is some(release) {
+    not release.browser.histories.has(feature)
+  }
+
+  claim if line.blocked_by is some(blockers) { not blockers.has(feature) }
+  claim if is_needed(records.components, feature) { line.outcome != :fully_served }
+
+  if records.release(line.browser, line.version) is some(release) {
+    prove runs(release, :possible, []) and works(release, :possible, [], feature)
+  }
+}
+
+// If anyone can name recorded fallbacks that are sure to serve my version, I'm counted as served.
+pub proof fn nobody_is_turned_away(records: Catalog, line: Line, order: List<Fallback>) {
+  require is_right_line(records, line)
+  require records.release(line.browser, line.version) is some(release)
+    and serves(records, release, order)
+  claim line.outcome is :fully_served | :degraded
+
+  if records.release(line.browser, line.version) is some(release) {
+    prove runs(release, :possible, order)
+    prove can_be_served(records, release, :certain)
+    prove can_be_served(records, release, :possible)
+  }
+}
