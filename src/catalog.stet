@@ -65,15 +65,19 @@ pub spec fn is_wanted(needs: [Text], fallbacks: [Fallback], feature: Text) -> Bo
   needs.has(feature) or any fallback in fallbacks { fallback.needs.has(feature) }
 }
 
+// Whether `kept` are some of the fallbacks, and none of the rest provides anything that's wanted.
+pub spec fn are_enough(kept: [Fallback], fallbacks: [Fallback], needs: [Text]) -> Bool {
+  (every fallback in kept { fallbacks.has(fallback) }) and every fallback in fallbacks {
+    every feature in fallback.provides {
+      if is_wanted(needs, kept, feature) { kept.has(fallback) }
+    }
+  }
+}
+
 // The fallbacks that provide one of the needs, or a need of another such fallback. Each comes after
 // those that it may rely on, unless they form a circle, so that loading takes few passes.
 pub fn relevant_fallbacks(needs: [Text], fallbacks: [Fallback]) -> List<Fallback> {
-  claim every fallback in result { fallbacks.has(fallback) }
-  claim every fallback in fallbacks {
-    every feature in fallback.provides {
-      if is_wanted(needs, result, feature) { result.has(fallback) }
-    }
-  }
+  claim are_enough(result, fallbacks, needs)
 
   var walk = Walk { providers: providers_of(fallbacks) }
   walk.visit(needs, fallbacks)

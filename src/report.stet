@@ -3,7 +3,7 @@ import json { Json }
 import ./catalog { Catalog, Component, is_in_play }
 import ./choice
 import ./loading { Fallback }
-import ./rules
+import ./rules { are_needs_of }
 import ./verdict { Abilities, Verdict }
 
 // An audience's total stays below 2^53, so that any JSON reader gets it exactly.
@@ -96,12 +96,6 @@ pub fn make(records: Catalog, audience: Audience) -> Report {
     shipment: shipment_of(chosen, lines),
     blockers: blockers_of(lines, records.components),
     audience: lines,
-  }
-}
-
-spec fn are_needs_of(records: Catalog, needs: [Text]) -> Bool {
-  every feature: Text {
-    needs.has(feature) == catalog.is_needed(records.components, feature)
   }
 }
 

@@ -36,10 +36,26 @@ fn make_report(_: Anyone<Reports>, request: http.Request, question: Question) ->
 }
 
 fn read_catalog(edit tx: Tx, question: Question) -> Catalog {
+  // It keeps enough of the fallbacks, and asks for the support of every feature in play, as
+  // rules.the_rest_changes_nothing requires. What the statements return is only tested.
+  claim if succeeds {
+    any read_fallbacks(_) returned recorded {
+      catalog.are_enough(result.fallbacks, recorded, catalog.needs_of(result.components))
+    }
+  }
+
+  claim if succeeds {
+    any read_browsers(_, audience, features) returned found {
+      identical(found, result.browsers) and audience == question.audience and every feature: Text {
+        features.has(feature)
+          == catalog.is_in_play(catalog.needs_of(result.components), result.fallbacks, feature)
+      }
+    }
+  }
+
   chosen = read_components(edit tx, question.components)
   needs = catalog.needs_of(chosen)
-  all_fallbacks = tx.all<Fallback>("select * from {fallbacks.rows()} order by name")
-  relevant = catalog.relevant_fallbacks(needs, all_fallbacks)
+  relevant = catalog.relevant_fallbacks(needs, read_fallbacks(edit tx))
   browsers = read_browsers(edit tx, question.audience, catalog.features_in_play(needs, relevant))
   Catalog { components: chosen, fallbacks: relevant, browsers }
 }
@@ -56,6 +72,10 @@ fn read_components(edit tx: Tx, names: [Name]) -> List<Component> {
   }
 
   found.sorted_by(component => component.name[..])
+}
+
+fn read_fallbacks(edit tx: Tx) -> List<Fallback> {
+  tx.all<Fallback>("select * from {fallbacks.rows()} order by name")
 }
 
 data VersionRow is Row { browser: Text, version: Version }

@@ -2,7 +2,7 @@
 // to follow it, and proofs/rules.stet has the reasoning.
 part proofs/rules
 
-import ./catalog { Catalog, Outlook, Release, is_in_play, is_needed }
+import ./catalog { Catalog, Outlook, Release, is_in_play, is_needed, is_wanted }
 import ./loading { Fallback }
 import ./report { Line }
 import ./verdict { Verdict }
@@ -102,6 +102,55 @@ pub spec fn is_right_line(records: Catalog, line: Line) -> Bool {
       is_right_verdict(records, release, :unsupported(needs))
     (:unknown, none, none, some(needs)) => is_right_verdict(records, release, :unknown(needs))
     else => false
+  }
+}
+
+pub spec fn are_needs_of(records: Catalog, needs: [Text]) -> Bool {
+  every feature: Text { needs.has(feature) == is_needed(records.components, feature) }
+}
+
+// A report only reads the relevant fallbacks, the audience's browsers and the support of the
+// features in play. A line that's right for those is right for all of the records.
+pub proof fn the_rest_changes_nothing(excerpt: Catalog, whole: Catalog, needs: [Text], line: Line) {
+  require are_needs_of(excerpt, needs) and are_needs_of(whole, needs)
+  require catalog.are_enough(excerpt.fallbacks, whole.fallbacks, needs)
+  require if whole.release(line.browser, line.version) is some(full) {
+    excerpt.release(line.browser, line.version) is some(partial)
+      and has_same_support(partial, full, needs, excerpt.fallbacks)
+  } else {
+    excerpt.release(line.browser, line.version) is none
+  }
+
+  require is_right_line(excerpt, line)
+  claim is_right_line(whole, line)
+
+  if whole.release(line.browser, line.version) is some(full)
+      and excerpt.release(line.browser, line.version) is some(partial) {
+    same_needs_are_unmet(excerpt, partial, whole, full, needs, :certain)
+    same_needs_are_unmet(excerpt, partial, whole, full, needs, :possible)
+    prove needs_no_fallback(excerpt, partial) == needs_no_fallback(whole, full)
+    prove every order: List<Fallback> {
+      if serves(excerpt, partial, order) { serves(whole, full, order) }
+    } by {
+      runs_alike(partial, full, :certain, needs, excerpt.fallbacks, order)
+    }
+
+    prove every verdict: Verdict {
+      if is_right_verdict(excerpt, partial, verdict) { is_right_verdict(whole, full, verdict) }
+    }
+  }
+}
+
+pub spec fn has_same_support(
+  partial: Release,
+  full: Release,
+  needs: [Text],
+  kept: [Fallback],
+) -> Bool {
+  partial.version == full.version and every feature: Text {
+    if is_in_play(needs, kept, feature) {
+      partial.browser.histories.get(feature) == full.browser.histories.get(feature)
+    }
   }
 }
 

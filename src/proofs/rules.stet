@@ -93,3 +93,99 @@ pub proof fn orders_agree(
     }
   }
 }
+
+proof fn same_needs_are_unmet(
+  excerpt: Catalog,
+  partial: Release,
+  whole: Catalog,
+  full: Release,
+  needs: [Text],
+  outlook: Outlook,
+) {
+  require are_needs_of(excerpt, needs) and are_needs_of(whole, needs)
+  require catalog.are_enough(excerpt.fallbacks, whole.fallbacks, needs)
+  require has_same_support(partial, full, needs, excerpt.fallbacks)
+  claim every feature: Text {
+    is_unmet(excerpt, partial, outlook, feature) == is_unmet(whole, full, outlook, feature)
+  }
+
+  kept = excerpt.fallbacks
+  prove every order: List<Fallback> {
+    if (every fallback in order { kept.has(fallback) }) and runs(partial, outlook, order) {
+      every need in needs {
+        if works(partial, outlook, order, need) { can_work(full, outlook, whole.fallbacks, need) }
+      }
+    }
+  } by {
+    runs_alike(partial, full, outlook, needs, kept, order)
+  }
+
+  prove every order: List<Fallback> {
+    if (every fallback in order { whole.fallbacks.has(fallback) }) and runs(full, outlook, order) {
+      every need in needs {
+        if works(full, outlook, order, need) { can_work(partial, outlook, kept, need) }
+      }
+    }
+  } by {
+    runs_without_the_rest(full, outlook, needs, kept, whole.fallbacks, order)
+    runs_alike(partial, full, outlook, needs, kept, only(kept, order))
+  }
+}
+
+// Loading the kept fallbacks only depends on the features in play.
+proof fn runs_alike(
+  partial: Release,
+  full: Release,
+  outlook: Outlook,
+  needs: [Text],
+  kept: [Fallback],
+  order: [Fallback],
+) {
+  require has_same_support(partial, full, needs, kept)
+  require every fallback in order { kept.has(fallback) }
+  claim runs(partial, outlook, order) == runs(full, outlook, order)
+  claim every need in needs {
+    works(partial, outlook, order, need) == works(full, outlook, order, need)
+  }
+
+  prove every feature: Text {
+    if is_in_play(needs, kept, feature) {
+      partial.has(outlook, feature) == full.has(outlook, feature)
+    }
+  }
+}
+
+spec fn only(kept: [Fallback], order: [Fallback]) -> [Fallback] {
+  order.filter(fallback => kept.has(fallback))
+}
+
+// An order still runs, and meets the same needs, once the fallbacks that aren't kept are dropped.
+proof fn runs_without_the_rest(
+  release: Release,
+  outlook: Outlook,
+  needs: [Text],
+  kept: [Fallback],
+  fallbacks: [Fallback],
+  order: [Fallback],
+) {
+  require catalog.are_enough(kept, fallbacks, needs)
+  require every fallback in order { fallbacks.has(fallback) }
+  require runs(release, outlook, order)
+  claim runs(release, outlook, only(kept, order))
+  claim every feature: Text {
+    if is_wanted(needs, kept, feature) and works(release, outlook, order, feature) {
+      works(release, outlook, only(kept, order), feature)
+    }
+  }
+
+  if order.last() is some(last) {
+    earlier = order[..order.size - 1]
+    runs_without_the_rest(release, outlook, needs, kept, fallbacks, earlier)
+    if kept.has(last) {
+      prove only(kept, order) == only(kept, earlier) + [last]
+      prove every need in last.needs { works(release, outlook, only(kept, earlier), need) }
+    } else {
+      prove only(kept, order) == only(kept, earlier)
+    }
+  }
+}
