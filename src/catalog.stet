@@ -27,6 +27,7 @@ pub spec fn is_needed(components: [Component], feature: Text) -> Bool {
 // The features that any of the components needs, in order of name.
 pub fn needs_of(components: [Component]) -> List<Text> {
   claim every feature: Text { result.has(feature) == is_needed(components, feature) }
+  claim verdict.has_no_repeats(result)
 
   var needs = Set<Text>()
   for at, component in components {

@@ -4,7 +4,7 @@ import ./catalog { Catalog, Component, is_in_play }
 import ./choice
 import ./loading { Fallback }
 import ./rules { are_needs_of }
-import ./verdict { Abilities, Verdict }
+import ./verdict { Abilities, Verdict, has_no_repeats }
 
 // An audience's total stays below 2^53, so that any JSON reader gets it exactly.
 pub type VisitorCount = Int where 0 <= it <= 1_000_000_000_000
@@ -67,6 +67,19 @@ pub fn make(records: Catalog, audience: Audience) -> Report {
   // Each outcome's total is the sum of its own lines.
   claim are_totals_of(result.visitors, result.audience)
 
+  // The shipment has every fallback that a line loads, each at its recorded size.
+  claim every line in result.audience {
+    every name in line.load else [] {
+      any shipped in result.shipment.fallbacks { shipped.name == name }
+    }
+  }
+
+  claim every shipped in result.shipment.fallbacks { is_one_of(shipped, records.fallbacks) }
+  claim result.shipment.bytes == result.shipment.fallbacks.sum(shipped => shipped.bytes)
+
+  // The blockers are those of the lines, with their visitors, and the largest comes first.
+  claim are_blockers_of(result.blockers, result.audience)
+
   needs = catalog.needs_of(records.components)
   features = catalog.features_in_play(needs, records.fallbacks)
 
@@ -86,6 +99,8 @@ pub fn make(records: Catalog, audience: Audience) -> Report {
     invariant lines.sum(line => line.visitors) == groups[..at].sum(done => done.visitors)
     invariant are_lines_of(lines, groups[..at])
     invariant every line in lines { rules.is_right_line(records, line) }
+    invariant every line in lines { loads_only(line, chosen.fallbacks) }
+    invariant every line in lines { has_no_repeats(line.blocked_by else []) }
 
     prove is_right_finding(records, group, needs, findings[at])
     lines.push(line_for(proof_only(records), group, findings[at], needs, chosen.fallbacks))
@@ -103,6 +118,7 @@ spec fn is_right_finding(records: Catalog, group: Group, needs: [Text], finding:
   release = records.release(group.browser, group.version) else return finding is none
   finding is some(found)
     and rules.is_right_verdict(records, release, found.verdict)
+    and (if found.verdict is :unsupported(blockers) { has_no_repeats(blockers) })
     and every feature: Text {
       found.native.has(feature)
         == (is_in_play(needs, records.fallbacks, feature) and release.has(:certain, feature))
@@ -110,7 +126,7 @@ spec fn is_right_finding(records: Catalog, group: Group, needs: [Text], finding:
 }
 
 fn examine(records: Catalog, group: Group, needs: [Text], features: [Text]) -> Finding? {
-  proved require are_needs_of(records, needs)
+  proved require are_needs_of(records, needs) and has_no_repeats(needs)
   proved require every feature: Text {
     features.has(feature) == is_in_play(needs, records.fallbacks, feature)
   }
@@ -138,6 +154,12 @@ spec fn are_lines_of(lines: [Line], groups: [Group]) -> Bool {
   lines.size == groups.size and every at, line in lines { is_line_of(line, groups[at]) }
 }
 
+spec fn loads_only(line: Line, fallbacks: [Fallback]) -> Bool {
+  every name in line.load else [] {
+    any fallback in fallbacks { fallback.name == name }
+  }
+}
+
 fn line_for(
   records: ProofOnly<Catalog>,
   group: Group,
@@ -149,6 +171,7 @@ fn line_for(
   proved require every fallback in shipped { records.fallbacks.has(fallback) }
   claim is_line_of(result, group)
   claim rules.is_right_line(records, result)
+  claim loads_only(result, shipped) and has_no_repeats(result.blocked_by else [])
 
   line = Line {
     browser: group.browser,
@@ -211,7 +234,20 @@ fn totals_of(lines: [Line]) -> Totals {
   totals
 }
 
+spec fn is_one_of(shipped: Shipped, fallbacks: [Fallback]) -> Bool {
+  any fallback in fallbacks {
+    fallback.name == shipped.name and fallback.bytes == shipped.bytes
+  }
+}
+
 fn shipment_of(chosen: choice.Choice, lines: [Line]) -> Shipment {
+  claim every shipped in result.fallbacks { is_one_of(shipped, chosen.fallbacks) }
+  claim every fallback in chosen.fallbacks {
+    any shipped in result.fallbacks { shipped.name == fallback.name }
+  }
+
+  claim result.bytes == result.fallbacks.sum(shipped => shipped.bytes)
+
   var loaded_by = Map.of(chosen.fallbacks, fallback => (copy fallback.name, 0))
   for line in lines {
     for name in line.load else continue { loaded_by[name] += line.visitors }
@@ -230,12 +266,49 @@ fn shipment_of(chosen: choice.Choice, lines: [Line]) -> Shipment {
   }
 }
 
+spec fn is_blocked_by(line: Line, feature: Text) -> Bool {
+  line.blocked_by is some(features) and features.has(feature)
+}
+
+spec fn shut_out_by(feature: Text, lines: [Line]) -> Int {
+  lines.sum(line => if is_blocked_by(line, feature) { line.visitors } else { 0 })
+}
+
+spec fn are_blockers_of(blockers: [Blocker], lines: [Line]) -> Bool {
+  (every blocker in blockers { blocker.visitors == shut_out_by(blocker.feature, lines) })
+    and (every feature: Text {
+      if shut_out_by(feature, lines) > 0 {
+        any blocker in blockers { blocker.feature == feature }
+      }
+    })
+    and every at in 1..blockers.size { blockers[at - 1].visitors >= blockers[at].visitors }
+}
+
+spec fn has_count(blockers: Map<Text, Blocker>, feature: Text, visitors: Int) -> Bool {
+  blocker = blockers.get(feature) else return visitors == 0
+  blocker.feature == feature and blocker.visitors == visitors
+}
+
 // Those that shut out the most visitors come first, and a tie goes by name.
 fn blockers_of(lines: [Line], components: [Component]) -> List<Blocker> {
+  proved require every line in lines { has_no_repeats(line.blocked_by else []) }
+  claim are_blockers_of(result, lines)
+
   var blockers = Map<Text, Blocker>()
-  for line in lines {
+  for at, line in lines {
+    invariant every name: Text { has_count(blockers, name, shut_out_by(name, lines[..at])) }
+
     features = line.blocked_by else continue
-    for feature in features {
+    for next, feature in features {
+      invariant every name: Text {
+        has_count(
+          blockers,
+          name,
+          shut_out_by(name, lines[..at])
+            + if features[..next].has(name) { line.visitors } else { 0 },
+        )
+      }
+
       edit blocker = blockers.get_or_insert_by(feature, () => Blocker {
         feature,
         visitors: 0,
@@ -249,7 +322,11 @@ fn blockers_of(lines: [Line], components: [Component]) -> List<Blocker> {
   }
 
   for component in components {
+    invariant every name: Text { has_count(blockers, name, shut_out_by(name, lines)) }
+
     for need in component.needs {
+      invariant every name: Text { has_count(blockers, name, shut_out_by(name, lines)) }
+
       if edit blockers.get(need) is some(blocker) { blocker.needed_by.push(component.name) }
     }
   }

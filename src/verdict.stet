@@ -29,6 +29,8 @@ pub fn judge(needs: [Text], abilities: Abilities, fallbacks: [Fallback]) -> Verd
     }
   }
 
+  claim if has_no_repeats(needs) and result is :unsupported(blockers) { has_no_repeats(blockers) }
+
   // It's unknown only if the gaps in the records decide it.
   claim if result is :unknown(_) {
     needs_more(needs, abilities.certain, fallbacks)
@@ -52,6 +54,12 @@ pub fn judge(needs: [Text], abilities: Abilities, fallbacks: [Fallback]) -> Verd
   if blockers.is_empty() { :unknown(in_doubt) } else { :unsupported(blockers) }
 }
 
+pub spec fn has_no_repeats(features: [Text]) -> Bool {
+  every later in 0..features.size {
+    every earlier in 0..later { features[earlier] != features[later] }
+  }
+}
+
 spec fn needs_more(needs: [Text], native: Set<Text>, fallbacks: [Fallback]) -> Bool {
   any need in needs { is_out_of_reach(native, fallbacks, need) }
 }
@@ -60,6 +68,8 @@ fn out_of_reach(needs: [Text], native: Set<Text>, fallbacks: [Fallback]) -> List
   claim every feature: Text {
     result.has(feature) == (needs.has(feature) and is_out_of_reach(native, fallbacks, feature))
   }
+
+  claim if has_no_repeats(needs) { has_no_repeats(result) }
 
   loaded = loading.load(native, fallbacks)
   needs.filter(need => not loaded.features.has(need))
