@@ -1,7 +1,9 @@
 // Chooses the fallbacks that serve an audience in the fewest bytes. That's a set cover, for which
 // no quick method is known, so this is a branch-and-bound search with a limit on its work. Whenever
 // it stops, it has a selection that serves everyone and has nothing to spare.
-import ./coverage { Coverage, Selection }
+part proofs/choice
+
+import ./coverage { Coverage, Problem, Selection, Shortfall }
 import ./loading { Fallback }
 
 // About a tenth of a second. It counts steps and not time, so a request always gets the same
@@ -16,6 +18,21 @@ pub data Choice {
 // What a branch of the search has settled about a fallback.
 type Decision = open | shipped | left_out
 
+// Whether some version has a shortfall that only this one of the shipped fallbacks can make a start
+// on.
+pub spec fn is_essential(
+  fallback: Fallback,
+  shipped: [Fallback],
+  needs: [Text],
+  natives: [Set<Text>],
+) -> Bool {
+  any shortfall: Shortfall {
+    shortfall.affects(needs, natives) and every other in shipped {
+      other == fallback or other.is_held_back_by(shortfall.features)
+    }
+  }
+}
+
 // `natives` has the features of each version to serve. All of the fallbacks together have to be
 // enough for every one of them.
 pub fn choose(
@@ -25,12 +42,18 @@ pub fn choose(
   work_limit: Int = usual_work_limit,
 ) -> Choice {
   claim every fallback in result.fallbacks { fallbacks.has(fallback) }
+  claim every fallback in result.fallbacks {
+    is_essential(fallback, result.fallbacks, needs, natives)
+  }
 
   var coverage = Coverage(needs, natives, fallbacks)
   var branches: List<List<Decision>> = [List.filled(fallbacks.size, Decision.open)]
   var best: Selection? = none, best_bytes = Int.max_value()
 
   while not branches.is_empty() and (best is none or coverage.work < work_limit) {
+    invariant identical(coverage.problem, Problem { needs, natives, fallbacks })
+    invariant if best is some(found) { has_none_to_spare(coverage.problem, found) }
+
     decisions = branches.remove(branches.size - 1)
     attempt = complete(edit coverage, fallbacks, decisions) else continue
     if attempt.lower_bound >= best_bytes { continue }
@@ -55,10 +78,9 @@ pub fn choose(
   }
 
   chosen = best else panic("all of the fallbacks together serve every version")
-  Choice {
-    fallbacks: positions_in(chosen).map(at => copy fallbacks[at]),
-    is_smallest: branches.is_empty(),
-  }
+  shipped = positions_in(chosen).map(at => copy fallbacks[at])
+  proof each_is_essential(coverage.problem, chosen, shipped)
+  Choice { fallbacks: shipped, is_smallest: branches.is_empty() }
 }
 
 data Attempt {
@@ -70,6 +92,8 @@ data Attempt {
 // Adds open fallbacks to the shipped ones until everyone is served. Returns none if that can't be
 // done without one that's left out.
 fn complete(edit coverage: Coverage, fallbacks: [Fallback], decisions: [Decision]) -> Attempt? {
+  claim identical(coverage.problem, old coverage.problem)
+
   var selection = decisions.map(decision => decision == :shipped), added = List<Size>()
   var lower_bound = bytes_of(fallbacks, selection)
   var uncounted = fallbacks.map(fallback => Int(fallback.bytes))
@@ -97,17 +121,36 @@ fn complete(edit coverage: Coverage, fallbacks: [Fallback], decisions: [Decision
 // Drops each fallback that the rest can do without. Trying the latest first keeps the result close
 // to the attempt's bound.
 fn without_spares(edit coverage: Coverage, attempt: Attempt) -> Selection {
+  claim identical(coverage.problem, old coverage.problem)
+  claim has_none_to_spare(coverage.problem, result)
+
   var selection = copy attempt.selection
   settled = positions_in(selection).filter(at => not attempt.added.has(at))
-  for at in attempt.added.reversed() + settled {
-    selection[at] = false
-    if not coverage.is_served_by(selection) { selection[at] = true }
+  candidates = attempt.added.reversed() + settled
+  for next, at in candidates {
+    invariant identical(coverage.problem, old coverage.problem)
+    invariant every kept in 0..selection.size {
+      if selection[kept] {
+        candidates[next..].has(Size(kept)) or is_stuck_without(coverage.problem, selection, kept)
+      }
+    }
+
+    spec before = selection
+    was_selected = replace(edit selection[at], false)
+    if not coverage.is_served_by(selection) {
+      prove is_stuck_without(coverage.problem, before, at)
+      selection[at] = was_selected
+    }
+
+    proof fewer_stay_stuck(coverage.problem, before, selection)
   }
 
   selection
 }
 
 fn positions_in(selection: Selection) -> List<Size> {
+  claim every at: Size { result.has(at) == (at < selection.size and selection[at]) }
+
   List.filled_by(selection.size, at => Size(at)).filter(at => selection[at])
 }
 

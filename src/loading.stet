@@ -39,6 +39,13 @@ pub spec fn is_out_of_reach(native: Set<Text>, fallbacks: [Fallback], feature: T
   }
 }
 
+// Whether the fallback can't provide any of these features without needing one of them first.
+pub spec fn Fallback.is_held_back_by(self, features: [Text]) -> Bool {
+  if any feature in @provides { features.has(feature) } {
+    any need in @needs { features.has(need) }
+  }
+}
+
 // Loads each fallback that can run and has something to add.
 pub fn load(native: Set<Text>, fallbacks: [Fallback]) -> Loaded {
   claim is_loadable(native, fallbacks, result.order)

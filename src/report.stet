@@ -1,7 +1,10 @@
 // The answer to an adopter: who is served, which fallbacks to ship, and what shuts visitors out.
+part proofs/report
+
 import json { Json }
-import ./catalog { Catalog, Component, is_in_play }
+import ./catalog { Catalog, Component, Release, is_in_play }
 import ./choice
+import ./coverage { Shortfall }
 import ./loading { Fallback }
 import ./rules { are_needs_of }
 import ./verdict { Abilities, Verdict, has_no_repeats }
@@ -26,6 +29,10 @@ pub data Totals { total: Int, fully_served: Int, degraded: Int, unsupported: Int
 
 pub data Shipment { bytes: Int, is_smallest: Bool, fallbacks: List<Shipped> }
 pub data Shipped { name: Text, bytes: Int, visitors: Int }
+
+pub spec fn Shipment.has(self, name: Text) -> Bool {
+  any shipped in @fallbacks { shipped.name == name }
+}
 
 // A needed feature that shuts visitors out. One visitor may be counted under several.
 pub data Blocker {
@@ -69,13 +76,16 @@ pub fn make(records: Catalog, audience: Audience) -> Report {
 
   // The shipment has every fallback that a line loads, each at its recorded size.
   claim every line in result.audience {
-    every name in line.load else [] {
-      any shipped in result.shipment.fallbacks { shipped.name == name }
-    }
+    every name in line.load else [] { result.shipment.has(name) }
   }
 
   claim every shipped in result.shipment.fallbacks { is_one_of(shipped, records.fallbacks) }
   claim result.shipment.bytes == result.shipment.fallbacks.sum(shipped => shipped.bytes)
+
+  // Nothing is shipped that the audience could do without, even if the search stopped early.
+  claim if rules.have_distinct_names(records.fallbacks) {
+    rules.has_none_to_spare(records, result.shipment, result.audience)
+  }
 
   // The blockers are those of the lines, with their visitors, and the largest comes first.
   claim are_blockers_of(result.blockers, result.audience)
@@ -99,6 +109,10 @@ pub fn make(records: Catalog, audience: Audience) -> Report {
     invariant lines.sum(line => line.visitors) == groups[..at].sum(done => done.visitors)
     invariant are_lines_of(lines, groups[..at])
     invariant every line in lines { rules.is_right_line(records, line) }
+    invariant every done, line in lines {
+      (line.outcome == :degraded) == is_degraded(findings[done])
+    }
+
     invariant every line in lines { loads_only(line, chosen.fallbacks) }
     invariant every line in lines { has_no_repeats(line.blocked_by else []) }
 
@@ -106,9 +120,20 @@ pub fn make(records: Catalog, audience: Audience) -> Report {
     lines.push(line_for(proof_only(records), group, findings[at], needs, chosen.fallbacks))
   }
 
+  shipment = shipment_of(chosen, lines)
+  prove every at, line in lines {
+    if findings[at] is some(Finding { native, verdict: :degraded }) {
+      is_degraded_with(records, needs, line, native)
+    }
+  } by {
+    prove is_right_finding(records, groups[at], needs, findings[at])
+  }
+
+  proof nothing_is_spare(records, needs, to_serve, chosen.fallbacks, shipment, lines)
+
   Report {
     visitors: totals_of(lines),
-    shipment: shipment_of(chosen, lines),
+    shipment,
     blockers: blockers_of(lines, records.components),
     audience: lines,
   }
@@ -171,6 +196,7 @@ fn line_for(
   proved require every fallback in shipped { records.fallbacks.has(fallback) }
   claim is_line_of(result, group)
   claim rules.is_right_line(records, result)
+  claim (result.outcome == :degraded) == is_degraded(finding)
   claim loads_only(result, shipped) and has_no_repeats(result.blocked_by else [])
 
   line = Line {
@@ -242,9 +268,7 @@ spec fn is_one_of(shipped: Shipped, fallbacks: [Fallback]) -> Bool {
 
 fn shipment_of(chosen: choice.Choice, lines: [Line]) -> Shipment {
   claim every shipped in result.fallbacks { is_one_of(shipped, chosen.fallbacks) }
-  claim every fallback in chosen.fallbacks {
-    any shipped in result.fallbacks { shipped.name == fallback.name }
-  }
+  claim every fallback in chosen.fallbacks { result.has(fallback.name) }
 
   claim result.bytes == result.fallbacks.sum(shipped => shipped.bytes)
 

@@ -4,7 +4,7 @@ part proofs/rules
 
 import ./catalog { Catalog, Outlook, Release, is_in_play, is_needed, is_wanted }
 import ./loading { Fallback }
-import ./report { Line }
+import ./report { Line, Shipment }
 import ./verdict { Verdict }
 
 // Whether the feature works in a version that has loaded these fallbacks.
@@ -86,6 +86,42 @@ pub spec fn serves(records: Catalog, release: Release, order: [Fallback]) -> Boo
     and every feature: Text {
       if is_needed(records.components, feature) { works(release, :certain, order, feature) }
     }
+}
+
+// Whether the version can't be served from the shipment without the fallback that has this name.
+pub spec fn depends_on(records: Catalog, release: Release, shipment: Shipment, name: Text) -> Bool {
+  every order: List<Fallback> {
+    if every fallback in order { fallback.name != name and shipment.has(fallback.name) } {
+      not serves(records, release, order)
+    }
+  }
+}
+
+// Whether some of the degraded visitors depend on that fallback.
+pub spec fn is_depended_on(
+  records: Catalog,
+  shipment: Shipment,
+  lines: [Line],
+  name: Text,
+) -> Bool {
+  any line in lines {
+    line.outcome == :degraded
+      and records.release(line.browser, line.version) is some(release)
+      and depends_on(records, release, shipment, name)
+  }
+}
+
+pub spec fn has_none_to_spare(records: Catalog, shipment: Shipment, lines: [Line]) -> Bool {
+  every shipped in shipment.fallbacks { is_depended_on(records, shipment, lines, shipped.name) }
+}
+
+// The table's primary key sees to this.
+pub spec fn have_distinct_names(fallbacks: [Fallback]) -> Bool {
+  every one in fallbacks {
+    every other in fallbacks {
+      if one.name == other.name { one == other }
+    }
+  }
 }
 
 // A line has the right outcome, the list that goes with it, and no other list.

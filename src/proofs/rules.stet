@@ -189,3 +189,21 @@ proof fn runs_without_the_rest(
     }
   }
 }
+
+// Fallbacks that are all held back by features that a version lacks never provide one of them.
+pub proof fn shortfall_remains(release: Release, order: [Fallback], features: [Text]) {
+  require runs(release, :certain, order)
+  require every fallback in order {
+    fallback.is_held_back_by(features) and every need in fallback.needs {
+      if features.has(need) { not release.has(:certain, need) }
+    }
+  }
+
+  claim every fallback in order {
+    every feature in fallback.provides { not features.has(feature) }
+  }
+
+  if order.size > 0 {
+    shortfall_remains(release, order[..order.size - 1], features)
+  }
+}
