@@ -5,6 +5,8 @@ import tasks
 import server/db { Schema }
 import server/scenarios { Reply, TestClient, anonymous, as_user, kill, set_peer, start }
 import server/test_db
+import ./drawn
+import ./model
 
 with scenarios
 
@@ -296,6 +298,38 @@ test "a report follows the records as they change" {
     expect ask().json_at("shipment")
       == `{"bytes":1399,"is_smallest":true,"fallbacks":[{"name":"standalone","bytes":1399,"visitors":1011}]}`
   })
+}
+
+// Returns the reports that were compared.
+fn compare_with_model(seed: u32, rounds: Int) -> List<model.Answer> {
+  var session = drawn.Session(contributor("ann"), seed), answers = List<model.Answer>()
+  for _ in 0..rounds {
+    if session.ask() is some(answer) { answers.push(answer) }
+    for _ in 0..3 { session.change() }
+  }
+
+  answers
+}
+
+test "reports agree with a plain model, on drawn catalogs" (seed: u32) {
+  set_time_limit(5m)
+  with_server(() => _ = compare_with_model(seed, 10))
+}
+
+test "the drawn catalogs give every kind of line" {
+  set_time_limit(5m)
+  var answers = List<model.Answer>()
+  for seed in 0..12 {
+    with_server(() => answers += compare_with_model(u32(seed), 15))
+  }
+
+  lines = answers.flat_map(answer => copy answer.audience)
+  expect lines.count(line => line.outcome == "fully_served") >= 10
+  expect lines.count(line => line.load is some([_, _, ..])) >= 10
+  expect lines.count(line => line.blocked_by is some([_, _, ..])) >= 10
+  expect lines.count(line => line.in_doubt is not none) >= 10
+  expect lines.count(line => not line.is_recorded) >= 10
+  expect answers.any(answer => answer.blockers.any(blocker => blocker.needed_by.size > 1))
 }
 
 test "odd labels are counted as unknown, and bad questions are refused" {

@@ -1,0 +1,184 @@
+// A slow, plain version of the service, written from SPEC.md, NOTES.md and README.md. It imports
+// none of the program, not even its types, so that one slip can't change both.
+import json { Json }
+
+// In the order of their release, which isn't that of their text.
+pub const versions: List<Text> = ["1.9", "1.10", "9", "10", "10.0.1"]
+
+pub data Script { bytes: Int, provides: List<Text>, needs: List<Text> }
+pub Script is Json
+
+// A version is its position in `versions`.
+pub data Model {
+  features: Set<Text> = Set(),
+  releases: Set<(Text, Int)> = Set(),
+  support: Map<(Text, Text, Int), Text> = Map(),  // By feature, browser and version.
+  components: Map<Text, List<Text>> = Map(),
+  scripts: Map<Text, Script> = Map(),
+}
+
+// `browser` and `version` are how an adopter spells `release`.
+pub data Visit { release: (Text, Int), browser: Text, version: Text, visitors: Int }
+
+pub data Answer {
+  visitors: Map<Text, Int>,
+  shipment: Shipment,
+  blockers: List<Blocker>,
+  audience: List<Line>,
+}
+
+pub Answer is Json
+
+pub data Shipment { bytes: Int, is_smallest: Bool, fallbacks: List<Shipped> }
+pub data Shipped { name: Text, bytes: Int, visitors: Int }
+pub data Blocker { feature: Text, visitors: Int, sole_blocker_for: Int, needed_by: List<Text> }
+
+pub data Line {
+  browser: Text,
+  version: Text,
+  visitors: Int,
+  outcome: Text,
+  is_recorded: Bool,
+  load: List<Text>? = none,
+  blocked_by: List<Text>? = none,
+  in_doubt: List<Text>? = none,
+}
+
+// Returns none if the records don't tell.
+fn Model.is_native(self, feature: Text, release: (Text, Int)) -> Bool? {
+  (browser, version) = release
+  for earlier in reverse 0..version + 1 {
+    if @support.get((feature, browser, earlier)) is some(status) { return status == "supported" }
+  }
+
+  for later in version + 1..versions.size {
+    status = @support.get((feature, browser, later)) else continue
+    return if status == "supported" { false } else { none }
+  }
+
+  none
+}
+
+fn Model.natives(self, release: (Text, Int), guess: Bool) -> List<Text> {
+  @features.keys().filter(feature => @is_native(feature, release) else guess)
+}
+
+fn Model.unmet(self, needs: [Text], natives: [Text], scripts: [Text]) -> List<Text> {
+  var working = copy natives
+  for _ in scripts {
+    for name in scripts {
+      if @scripts[name].is_useful(working) { working.extend(@scripts[name].provides) }
+    }
+  }
+
+  needs.filter(need => not working.has(need))
+}
+
+fn Script.is_useful(self, working: [Text]) -> Bool {
+  @needs.all(need => working.has(need)) and not @provides.all(feature => working.has(feature))
+}
+
+// A line, without its order of loading.
+fn Model.line(self, needs: [Text], visit: Visit) -> Line {
+  line = Line {
+    browser: visit.browser,
+    version: visit.version,
+    visitors: visit.visitors,
+    outcome: "unknown",
+    is_recorded: @releases.has(visit.release),
+  }
+
+  if not line.is_recorded { return line }
+
+  at_worst = @natives(visit.release, false)
+  if @unmet(needs, at_worst, []).is_empty() { return Line { ..line, outcome: "fully_served" } }
+
+  blocked_by = @unmet(needs, @natives(visit.release, true), @scripts.keys())
+  if not blocked_by.is_empty() { return Line { ..line, outcome: "unsupported", blocked_by } }
+
+  in_doubt = @unmet(needs, at_worst, @scripts.keys())
+  if in_doubt.is_empty() { Line { ..line, outcome: "degraded" } } else { Line { ..line, in_doubt } }
+}
+
+// Tries every subset of the scripts.
+fn Model.fewest_bytes(self, needs: [Text], to_serve: [List<Text>]) -> Int {
+  var subsets: List<List<Text>> = [[]]
+  for name, _ in @scripts { subsets += subsets.map(subset => subset + [copy name]) }
+  subsets
+      .filter(subset => to_serve.all(natives => @unmet(needs, natives, subset).is_empty()))
+      .map(subset => subset.sum(name => @scripts[name].bytes))
+      .min()
+    else panic("all of the scripts together serve a degraded version")
+}
+
+fn Model.expect_good_order(self, order: [Text], needs: [Text], natives: [Text], shipped: [Text]) {
+  var working = copy natives
+  for name in order {
+    expect shipped.has(name) and @scripts[name].is_useful(working)
+    working.extend(@scripts[name].provides)
+  }
+
+  expect needs.all(need => working.has(need))
+  expect not shipped.any(name => @scripts[name].is_useful(working))
+}
+
+fn visitors(lines: [Line], counts: fn(Line) -> Bool) -> Int {
+  lines.filter(line => counts(line)).sum(line => line.visitors)
+}
+
+fn Model.blockers(self, components: [Text], needs: [Text], lines: [Line]) -> List<Blocker> {
+  all = needs.map(feature => Blocker {
+    feature,
+    visitors: visitors(lines, line => line.blocked_by is some(features) and features.has(feature)),
+    sole_blocker_for: visitors(lines, line => line.blocked_by is some([only]) and only == feature),
+    needed_by: Set.of(components).keys().filter(name => @components[name].has(feature)).sorted(),
+  })
+
+  all.filter(blocker => blocker.visitors > 0).sorted_by(blocker => -blocker.visitors)
+}
+
+// Checks every field of a report. Shipments can tie, and several orders of loading can work, so
+// those two are taken from the answer once they've been checked.
+pub fn Model.expect_answer(self, components: [Text], audience: [Visit], answer: Answer) {
+  needs = Set.of(components.flat_map(name => copy @components[name])).keys().sorted()
+  shipped = Set.of(answer.shipment.fallbacks.map(fallback => copy fallback.name)).keys().sorted()
+
+  var lines = List<Line>(), to_serve = List<List<Text>>()
+  for at, visit in audience.filter(visit => visit.visitors > 0) {
+    var line = @line(needs, visit)
+    if line.outcome == "degraded" {
+      order = copy answer.audience[at].load else []
+      @expect_good_order(order, needs, @natives(visit.release, false), shipped)
+      line.load = order
+      to_serve.push(@natives(visit.release, false))
+    }
+
+    lines.push(line)
+  }
+
+  expect answer.audience == lines
+  expect answer.blockers == @blockers(components, needs, lines)
+
+  var totals = Map<Text, Int>()
+  totals["total"] = audience.sum(visit => visit.visitors)
+  for outcome in ["fully_served", "degraded", "unsupported", "unknown"] {
+    totals[outcome] = visitors(lines, line => line.outcome == outcome)
+  }
+
+  expect answer.visitors == totals
+  expect answer.shipment == Shipment {
+    bytes: @fewest_bytes(needs, to_serve),
+    is_smallest: true,
+    fallbacks: shipped.map(name => Shipped {
+      name,
+      bytes: @scripts[name].bytes,
+      visitors: visitors(lines, line => line.load is some(order) and order.has(name)),
+    }),
+  }
+
+  expect answer.shipment.bytes == shipped.sum(name => @scripts[name].bytes)
+  for spare in shipped {
+    rest = shipped.filter(name => name != spare)
+    expect to_serve.any(natives => not @unmet(needs, natives, rest).is_empty())
+  }
+}
