@@ -10,6 +10,8 @@ import ./access { Maintainer }
 import ./name { Name }
 
 pub fn add_routes(edit router: http.Router<Text>) {
+  claim before http.Router.adds(_, route, _) { route.entry is :staff }
+
   router.read("GET /contributors", list_contributors)
   router.change("POST /contributors/:name/token", issue_token)
   router.change("DELETE /contributors/:name", remove_contributor)

@@ -19,6 +19,11 @@ import ./reports
 import ./support_records
 
 fn add_routes(edit router: http.Router<Text>) {
+  // Every route that writes, including any that's added later, takes a token.
+  claim before http.Router.adds(_, route, _) {
+    route.entry is :credential | :staff or not route.writes
+  }
+
   // Records are put and deleted by name, so a write is safe to repeat without a key.
   router.ignore_idempotency_keys()
   features.add_routes(edit router)

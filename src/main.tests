@@ -1,10 +1,14 @@
 // These tests run the real server beside an empty database, on a simulated network and clock.
 import json
 import keys { FakeKeys }
+import sql
 import tasks
+import server/access_test { Customer }
 import server/db { Schema }
+import server/request_search
 import server/scenarios { Reply, TestClient, anonymous, as_user, kill, set_peer, start }
 import server/test_db
+import server/two_worlds
 import ./drawn
 import ./model
 
@@ -96,6 +100,19 @@ test "a token works until it's replaced, or its contributor is removed" {
   })
 }
 
+test "only maintainers can tell who has a token" {
+  set_time_limit(5m)
+  two_worlds.run(with_server, worlds => {
+    bo = contributor("bo")
+    record_one_of_each(bo, "bo")
+    _ = worlds.secretly(
+      owner: admin(),
+      outsiders: [bo, anonymous()],
+      () => admin().post("/contributors/ann/token", ""),
+    )
+  })
+}
+
 // ## Browsers
 
 test "a browser's versions are listed in numeric order, each under one spelling" {
@@ -158,6 +175,22 @@ test "a feature and a version stay for as long as a record refers to them" {
     for path in paths { expect admin().delete(path).status() == 409 }
     expect admin().delete("/features/grid/support/zephyr/9").status() == 204
     for path in paths { expect admin().delete(path).status() == 204 }
+  })
+}
+
+test "a version can't be deleted at the moment that a record comes to refer to it" {
+  with_server(() => {
+    put("/features/grid")
+    put("/browsers/zephyr/versions/9")
+    (ann, bo) = (contributor("ann"), contributor("bo"))
+    statuses = simulate(only: [], () => tasks.map_index(2, at => {
+      if at == 0 { return ann.delete("/browsers/zephyr/versions/9").status() }
+      bo.put("/features/grid/support/zephyr/9", `{"status":"broken"}`).status()
+    }))
+
+    records = anonymous().get("/features/grid/support").int_at("items.size")
+    browser_status = anonymous().get("/browsers/zephyr").status()
+    expect (statuses, records, browser_status) is ([204, 404], 0, 404) | ([409, 200], 1, 200)
   })
 }
 
@@ -421,4 +454,82 @@ test "a stranger changes nothing" {
 
     expect ask().body == before
   })
+}
+
+// ## Every route
+// These tests find the routes by themselves, so they cover one that's added later.
+
+const all_tokens: Sql = "select name, token_hash::text from contributor"
+
+fn record_one_of_each(writer: TestClient, name: Str) {
+  expect writer.put("/features/{name}", `{}`).status() == 200
+  expect writer.delete("/features/{name}").status() == 204
+
+  for (path, body) in [
+    ("/features/{name}", `{}`),
+    ("/browsers/{name}/versions/1", ""),
+    ("/features/{name}/support/{name}/1", `{"status":"broken"}`),
+    ("/components/{name}", `{"needs":["NAME"]}`),
+    ("/fallbacks/{name}", `{"bytes":1,"provides":["NAME"],"needs":[]}`),
+  ] {
+    expect writer.put(path, body.replace("NAME", name)).status() is 200 | 204
+  }
+
+  question = `{"components":["NAME"],"audience":[{"browser":"NAME","version":"1","visitors":1}]}`
+  expect writer.post("/reports", question.replace("NAME", name)).status() == 200
+}
+
+// All of the records are shared, so a "customer" is just a contributor, beside two who lost their
+// tokens.
+fn set_up_contributors(name: Str) -> Customer {
+  replaced = contributor(name)
+  current = contributor(name)
+  removed = contributor("{name}-removed")
+  expect admin().delete("/contributors/{name}-removed").status() == 204
+
+  record_one_of_each(current, name)
+
+  writes = "POST PUT PATCH DELETE /* except /reports"
+  Customer {
+    // The test expects each of its `people` to be able to read more than a guest, and a contributor
+    // can't.
+    people: [admin()],
+    refused: [
+      (anonymous(), writes),
+      (with_token("eve", "a token that nobody issued"), writes),
+      (replaced, writes),
+      (removed, writes),
+      (current, "/contributors/*"),
+    ],
+    never_changes: [([current], all_tokens)],
+  }
+}
+
+test "no route lets a stranger or a former contributor write, or a contributor manage tokens" {
+  set_time_limit(5m)
+  var shared_routes: List<access_test.Exception> = [:shared("/*")]
+
+  // Anyone may read the records.
+  for routes in ["/features/*", "/browsers/*", "/components/*", "/fallbacks/*", "POST /reports"] {
+    shared_routes.push(:shared_reply(routes))
+  }
+
+  access_test.run(with_server, set_up_contributors, shared_routes, read_rows: test_db.rows)
+}
+
+// The test above notes that it can't have a contributor make the writes that refer to other
+// records.
+test "a contributor's writes leave the tokens alone" {
+  with_server(() => {
+    ann = contributor("ann")
+    before = test_db.rows(all_tokens)
+    record_one_of_each(ann, "grid")
+    expect ann.delete("/features/grid/support/grid/1").status() == 204
+    expect test_db.rows(all_tokens) == before
+  })
+}
+
+test "no series of requests gets a 500" {
+  set_time_limit(5m)
+  request_search.run(with_server, each(0, 1), set_up_contributors)
 }
