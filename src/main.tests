@@ -411,6 +411,15 @@ test "a report sees a fallback as it was before a change or after it" {
   })
 }
 
+test "small reports that come at once are all made, up to 120 a minute" {
+  with_server(() => {
+    record_search_box()
+    alone = ask().body
+    expect tasks.map_index(119, _ => ask().body).all(body => body == alone)
+    expect ask().status() == 429
+  })
+}
+
 test "the records outlast the server, and no report is made without them" {
   with_server(() => {
     record_search_box()

@@ -5,6 +5,7 @@ import sql { Row }
 import server/db { Tx }
 import server/http { Anyone }
 import server/rate
+import server/slots
 import server/verbs { Verbs }
 import ./access
 import ./catalog { Browser, Catalog, Component }
@@ -17,8 +18,9 @@ import ./support { Record }
 import ./version { Version }
 
 pub fn add_routes(edit router: http.Router<Text>) {
-  // Reading a catalog that fills every quota takes more than the usual CPU limit.
-  options = http.Options { max_body: 1 << 20, cpu: 2s }
+  // Reading a catalog that fills every quota takes more than the usual CPU limit. Working out its
+  // report takes longer still, and `slow` lets that finish even when the server isn't idle.
+  options = http.Options { max_body: 1 << 20, cpu: 2s, slow: :finish }
   router.with(options, group => group.read("POST /reports", make_report))
 }
 
@@ -29,7 +31,27 @@ type ComponentNames = List<Name> where 1 <= it.size <= 500
 
 data Question is Json { components: ComponentNames, audience: Audience }
 
+// The largest report takes seconds and hundreds of megabytes. If a crowd of those all ran at once,
+// none would finish in time. One address can't take every place, so others needn't wait behind it.
+const most_at_once = 3
+const most_for_one_address = 2
+const longest_wait = 5s
+
 fn make_report(_: Anyone<Reports>, request: http.Request, question: Question) -> Report {
+  slots.run_when_free(
+    "reports",
+    () => most_at_once,
+    longest_wait,
+    max_per_tenant: most_for_one_address,
+    () => answer(request, question),
+  )
+    else fail error.with_retry_after(
+      error.unavailable("too many reports are being made", code: "busy"),
+      longest_wait,
+    )
+}
+
+fn answer(request: http.Request, question: Question) -> Report {
   // One snapshot, so that a contributor's change is either wholly in the report or not at all.
   records = db.snapshot(tx => read_catalog(edit tx, question))
   request.compute(() => report.make(records, question.audience))
