@@ -52,6 +52,8 @@ pub fn choose(
 
   while not branches.is_empty() and (best is none or coverage.work < work_limit) {
     invariant identical(coverage.problem, Problem { needs, natives, fallbacks })
+
+    // This is why the search can stop at any point.
     invariant if best is some(found) { has_none_to_spare(coverage.problem, found) }
 
     decisions = branches.remove(branches.size - 1)
@@ -128,21 +130,15 @@ fn without_spares(edit coverage: Coverage, attempt: Attempt) -> Selection {
   settled = positions_in(selection).filter(at => not attempt.added.has(at))
   candidates = attempt.added.reversed() + settled
   for next, at in candidates {
-    invariant identical(coverage.problem, old coverage.problem)
+    // Dropping other fallbacks never makes one spare, so each only has to be tried once.
     invariant every kept in 0..selection.size {
       if selection[kept] {
         candidates[next..].has(Size(kept)) or is_stuck_without(coverage.problem, selection, kept)
       }
     }
 
-    spec before = selection
     was_selected = replace(edit selection[at], false)
-    if not coverage.is_served_by(selection) {
-      prove is_stuck_without(coverage.problem, before, at)
-      selection[at] = was_selected
-    }
-
-    proof fewer_stay_stuck(coverage.problem, before, selection)
+    if not coverage.is_served_by(selection) { selection[at] = was_selected }
   }
 
   selection

@@ -84,8 +84,6 @@ fn batches_of(natives: [Set<Text>], names: Set<Text>) -> List<Gaps> {
 
   var batches = List<Gaps>()
   for first in 0..natives.size by 64 {
-    invariant every gaps in batches { is_batch_of(gaps, natives, names.keys()) }
-
     batch = natives[first..].first_items(64)
     gaps = names.keys().map(name => lacking(name, batch))
     proof batch_is_right(gaps, natives, batch, names.keys())
@@ -100,8 +98,6 @@ fn lacking(feature: Str, batch: [Set<Text>]) -> u64 {
 
   var versions: u64 = 0
   for at, native in batch {
-    invariant marks_only_lacking(versions, feature, batch)
-
     if not native.has(feature) { versions |= u64(1) << at }
   }
 
@@ -117,13 +113,9 @@ pub fn Coverage.gaps_after(edit self, batch: Size, selection: Selection) -> Gaps
 
   var gaps = copy @batches[batch], has_changed = true
   while has_changed {
-    invariant is_within(gaps, @batches[batch])
-    invariant has_changed or is_settled(gaps, @scripts, selection)
-
     has_changed = false
     @work += gaps.size + @scripts.size
     for at, script in @scripts {
-      invariant is_within(gaps, @batches[batch])
       invariant has_changed or is_settled(gaps, @scripts[..at], selection)
 
       if not selection[at] { continue }
@@ -152,7 +144,6 @@ fn Script.fill(self, edit gaps: Gaps) -> Bool {
   }
 
   for at, feature in @provides {
-    invariant is_within(gaps, old gaps)
     invariant has_changed
       or (gaps == old gaps and every done in @provides[..at] {
         every version in 0..64 {

@@ -73,6 +73,7 @@ pub fn load(native: Set<Text>, fallbacks: [Fallback]) -> Loaded {
 
     loaded_before = order.size
     for at, fallback in fallbacks {
+      // A fallback is only added once its needs are met.
       invariant is_loadable(native, fallbacks, order)
 
       invariant if order.size == loaded_before {

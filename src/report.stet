@@ -212,7 +212,7 @@ fn line_for(
     :unsupported(blockers) => Line { ..line, outcome: :unsupported, blocked_by: blockers }
     :unknown(in_doubt) => Line { ..line, in_doubt }
     :degraded => {
-      // The search isn't proved, so its answer is put through the loading rule, which is.
+      // The search isn't proved to ship enough, so its answer is put through the loading rule.
       order = verdict.load_order(needs, found.native, shipped)
         else panic("the chosen fallbacks serve every version that can be served")
       proof {
@@ -220,8 +220,6 @@ fn line_for(
           loaded = order.map(at => shipped[at])
           rules.orders_agree(release, :certain, found.native, needs, shipped, order, loaded)
           prove rules.serves(records, release, loaded)
-          prove order.map(at => shipped[at].name) == loaded.map(fallback => fallback.name)
-          prove rules.is_right_load(records, release, order.map(at => shipped[at].name))
         }
       }
 

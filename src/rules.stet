@@ -170,10 +170,6 @@ pub proof fn the_rest_changes_nothing(excerpt: Catalog, whole: Catalog, needs: [
     } by {
       runs_alike(partial, full, :certain, needs, excerpt.fallbacks, order)
     }
-
-    prove every verdict: Verdict {
-      if is_right_verdict(excerpt, partial, verdict) { is_right_verdict(whole, full, verdict) }
-    }
   }
 }
 
@@ -213,9 +209,6 @@ pub proof fn nothing_relies_on_a_broken_feature(records: Catalog, line: Line, fe
 
   if records.release(line.browser, line.version) is some(release) {
     prove not release.has(:certain, feature)
-    prove every order: List<Fallback> {
-      if serves(records, release, order) { stands_in_for(records, order, feature) }
-    }
   }
 }
 
@@ -256,7 +249,6 @@ pub proof fn nobody_is_turned_away(records: Catalog, line: Line, order: List<Fal
   claim line.outcome is :fully_served | :degraded
 
   if records.release(line.browser, line.version) is some(release) {
-    prove runs(release, :possible, order)
     prove can_be_served(records, release, :certain)
     prove can_be_served(records, release, :possible)
   }

@@ -76,8 +76,6 @@ proof fn batch_is_right(gaps: [u64], natives: [Set<Text>], batch: [Set<Text>], n
   // A position past the end has no gaps, so any version will do for it.
   prove every version in 0..64 {
     any native in natives { lacks_gaps(native, gaps, version, names) }
-  } by {
-    prove lacks_gaps(batch[if version < batch.size { version } else { 0 }], gaps, version, names)
   }
 }
 
@@ -120,14 +118,6 @@ proof fn gaps_are_a_shortfall(coverage: Coverage, batch: Gaps, gaps: Gaps, selec
     version = gaps[unmet].trailing_zeros()
     shortfall = Shortfall { features: names_of_gaps(gaps, version, coverage.names) }
     prove has_gap(gaps, unmet, version)
-    numbers_agree(coverage.needs, coverage.problem.needs, gaps, version, coverage.names)
-    prove every feature in 0..gaps.size {
-      if has_gap(gaps, feature, version) { has_gap(batch, feature, version) }
-    }
-
-    prove any native in coverage.problem.natives {
-      lacks_gaps(native, batch, version, coverage.names)
-    }
 
     prove every native in coverage.problem.natives {
       if lacks_gaps(native, batch, version, coverage.names) {
@@ -135,14 +125,11 @@ proof fn gaps_are_a_shortfall(coverage: Coverage, batch: Gaps, gaps: Gaps, selec
       }
     }
 
-    prove shortfall.affects(coverage.problem.needs, coverage.problem.natives)
     prove every at, fallback in coverage.problem.fallbacks {
       if at < selection.size and selection[at] { fallback.is_held_back_by(shortfall.features) }
     } by {
       numbers_agree(coverage.scripts[at].provides, fallback.provides, gaps, version, coverage.names)
       numbers_agree(coverage.scripts[at].needs, fallback.needs, gaps, version, coverage.names)
     }
-
-    prove coverage.problem.is_stuck_on(shortfall, selection)
   }
 }

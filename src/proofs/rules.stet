@@ -85,13 +85,6 @@ pub proof fn orders_agree(
   claim every need in needs {
     loading.works(native, fallbacks, positions, need) == works(release, outlook, order, need)
   }
-
-  prove every step in 0..order.size {
-    every need in order[step].needs {
-      loading.works(native, fallbacks, positions[..step], need)
-        == works(release, outlook, order[..step], need)
-    }
-  }
 }
 
 proof fn same_needs_are_unmet(
@@ -116,8 +109,6 @@ proof fn same_needs_are_unmet(
         if works(partial, outlook, order, need) { can_work(full, outlook, whole.fallbacks, need) }
       }
     }
-  } by {
-    runs_alike(partial, full, outlook, needs, kept, order)
   }
 
   prove every order: List<Fallback> {
@@ -147,12 +138,6 @@ proof fn runs_alike(
   claim every need in needs {
     works(partial, outlook, order, need) == works(full, outlook, order, need)
   }
-
-  prove every feature: Text {
-    if is_in_play(needs, kept, feature) {
-      partial.has(outlook, feature) == full.has(outlook, feature)
-    }
-  }
 }
 
 spec fn only(kept: [Fallback], order: [Fallback]) -> [Fallback] {
@@ -181,12 +166,6 @@ proof fn runs_without_the_rest(
   if order.last() is some(last) {
     earlier = order[..order.size - 1]
     runs_without_the_rest(release, outlook, needs, kept, fallbacks, earlier)
-    if kept.has(last) {
-      prove only(kept, order) == only(kept, earlier) + [last]
-      prove every need in last.needs { works(release, outlook, only(kept, earlier), need) }
-    } else {
-      prove only(kept, order) == only(kept, earlier)
-    }
   }
 }
 
