@@ -74,12 +74,26 @@ An adopter needs no token.
 
 A PUT replaces the whole record, so it's safe to repeat. A list has `items`, and takes a `limit` of up to 100. If it has a `next`, pass that as `after` for the following page. A feature's support is listed whole. There's room for 1,000 features, 500 fallbacks, 10,000 versions and 200 support records of each feature, and one more gets 409.
 
+Each copy of the server makes three reports at a time, and at most two for one address. Another waits for up to five seconds, and then gets 503 with the code `busy`. Behind a proxy, set STET_BEHIND_PROXY, or all adopters count as one address. With every quota full, the largest reports take 2 to 11 seconds, and the server peaked near 800 MB with three of the slowest.
+
 ## What's proved
-- The four outcomes add up to the submitted total, and so does `total`.
-- A feature that's recorded as broken in a version is never taken as native there. It's native only if that version or an earlier one is recorded as supporting it, with no record against it since.
-- In an order of loading, every fallback's needs are met by the browser or by one before it, and the components' needs are met by the end. So fallbacks can't vouch for each other in a circle.
-- Given a version's features and a list of fallbacks, it's judged fully served exactly when it has every need, and degraded only if some order of loading meets each need. It's judged unsupported only if no order could meet a need, even if every gap in the records turned out well, and unknown only if those gaps decide it.
+These hold for every report that's made, given the records that were read. The claims are on `make` in src/report.stet, and src/rules.stet defines their terms.
+- **Totals.** Each group that has visitors gets one line, in order. Each outcome's total is the sum of its own lines. The four add up to the submitted total, and so does `total`.
+- **Support.** A feature is native exactly when that version or an earlier one is recorded as supporting it, with no record against it since. It's a gap in the records exactly when it has no record up to that version, and its first later one, if any, says "broken" or "missing". Otherwise it's absent.
+- **Outcomes.** A recorded version is fully served exactly when every need is native. It's otherwise degraded whenever some order of recorded fallbacks is sure to meet every need. It's unsupported only if no order could meet a need even if every gap turned out well, and `blocked_by` has just those needs. It's unknown only if the gaps decide it, and `in_doubt` has just the needs that aren't sure to be met. A version that isn't recorded is unknown.
+- **Loading.** In a line's `load`, each fallback is shipped, its needs are met by the browser or by one before it, and the components' needs are met by the end. So fallbacks can't vouch for each other in a circle, and nothing relies on a feature that's recorded as broken in that version unless a fallback has provided it.
+- **The shipment.** It has only recorded fallbacks, at their recorded sizes, and `bytes` is their sum. Without any one of them, the rest couldn't serve some degraded visitors. That takes fallbacks' names to be distinct, which a primary key sees to.
+- **Blockers.** Every feature that shuts visitors out is listed, with the sum of the lines that it blocks, and the largest comes first.
 
-**Checked on every report:** the chosen fallbacks serve every visitor who is counted as degraded. If they didn't, the request would fail.
+Two more things are proved around that:
+- A report leaves out the fallbacks and the features' support that don't bear on it, and each line is just as right with them put back.
+- Every route that writes takes a token, including any that's added later. The routes in src/contributors.stet take a maintainer's role.
 
-**Only tested:** that the shipment is the smallest and has none to spare (against trying every subset), reading the records and picking out those that bear on a report, putting each verdict in the right line and total, the ranking of blockers, access, quotas and writes that race. test/largest.py fills every quota and asks for the largest reports, which take 1 to 6 seconds.
+**Where the proofs stop.** They don't cover what a SQL statement returns or changes, gathering its rows by browser, or the route's passing them on and writing the JSON. They take on trust how a version's text and a browser's name are read, and whose token is whose. Nor do they say that a report is made at all, rather than refused or stopped.
+
+**Checked at run time.** On every report, the chosen fallbacks have to serve each degraded visitor, or the request fails. So that part of Loading holds by this check, and not by a proof of the search. On every write, foreign keys keep whatever a record refers to from vanishing.
+
+**Only tested.** All that the proofs don't cover, and also that the shipment is the smallest, each fallback's `visitors`, a blocker's `sole_blocker_for` and `needed_by`, the order of ties, quotas and writes that race.
+- src/drawn.tests sends drawn writes and questions through the routes, and checks every field of each report against src/model.tests, which shares no code with the program and tries every subset of the fallbacks.
+- src/main.tests finds the routes by itself, and has strangers and former contributors try each write. It also tests that no reply tells an outsider who has a token.
+- The scripts in test/ fill every quota, and ask the built server for the slowest reports, the widest, and 60 of the slowest at once.
