@@ -6,7 +6,7 @@ import tasks
 import server/access_test { Customer }
 import server/db { Schema }
 import server/request_search
-import server/scenarios { Reply, TestClient, anonymous, as_user, kill, set_peer, start }
+import server/scenarios { Reply, TestClient, anonymous, as_user, kill, set_peer, start, wait }
 import server/test_db
 import server/two_worlds
 import ./drawn
@@ -97,6 +97,24 @@ test "a token works until it's replaced, or its contributor is removed" {
     expect admin().delete("/contributors/ann").status() == 204
     expect second.put("/features/grid", `{}`).status() == 401
     expect anonymous().get("/features/grid").status() == 200
+  })
+}
+
+test "a contributor who is removed while sending a write changes nothing" {
+  with_server(() => {
+    put("/features/grid", `{"description":"Layout"}`)
+    eve = contributor("eve").with_slow_body(2s)
+    statuses = tasks.map_index(2, at => {
+      if at == 0 {
+        return eve.put("/features/grid", `{"description":"Spoiled"}`).status()
+      }
+
+      wait(1s)
+      admin().delete("/contributors/eve").status()
+    })
+
+    expect statuses == [401, 204]
+    expect anonymous().get("/features/grid").text_at("description") == "Layout"
   })
 }
 
