@@ -6,7 +6,9 @@ import tasks
 import server/access_test { Customer }
 import server/db { Schema }
 import server/request_search
-import server/scenarios { Reply, TestClient, anonymous, as_user, kill, set_peer, start, wait }
+import server/scenarios {
+  Reply, TestClient, anonymous, as_user, fill_in_path, kill, served_routes, set_peer, start, wait,
+}
 import server/test_db
 import server/two_worlds
 import ./drawn
@@ -553,6 +555,61 @@ test "a contributor's writes leave the tokens alone" {
     record_one_of_each(ann, "grid")
     expect ann.delete("/features/grid/support/grid/1").status() == 204
     expect test_db.rows(all_tokens) == before
+  })
+}
+
+fn end_token(name: Str, by_removal: Bool) {
+  if by_removal {
+    expect admin().delete("/contributors/{name}").status() == 204
+  } else {
+    _ = contributor(name)
+  }
+}
+
+test "every write is refused if its token ends while it's being sent" {
+  with_server(() => {
+    by_removal = each(true, false)
+    writes = served_routes().filter(
+      ((method, route)) => method != "GET"
+        and route != "/reports"
+        and not route.starts_with("/contributors")
+    )
+
+    var let_in = List<Text>()
+    for (method, route) in writes {
+      eve = contributor("eve").with_slow_body(2s)
+      statuses = tasks.map_index(2, at => {
+        if at == 0 {
+          return eve.call(method, fill_in_path(route, ["1"])[0], `{}`).status()
+        }
+
+        wait(1s)
+        end_token("eve", by_removal)
+        0
+      })
+
+      if statuses[0] != 401 { let_in.push("{method} {route}") }
+    }
+
+    expect writes.size >= 10 and let_in == []
+  })
+}
+
+test "nothing is saved with a token once a maintainer has been told that it has ended" {
+  set_time_limit(5m)
+  with_server(() => {
+    by_removal = each(true, false)
+    eve = contributor("eve")
+    seen = simulate(only: [], () => tasks.map_index(3, at => {
+      if at > 0 { return "{eve.put("/features/by-eve-{at}", `{}`).status()}" }
+      end_token("eve", by_removal)
+      copy anonymous().get("/features").body
+    }))
+
+    expect anonymous().get("/features").body == seen[0]
+    for at in 1..3 {
+      expect seen[at] == if seen[0].contains("by-eve-{at}") { "200" } else { "401" }
+    }
   })
 }
 
