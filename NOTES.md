@@ -32,3 +32,4 @@ Each has the answer that the service gives today.
 - A report on no components, or on one that isn't recorded, gets 400. So does a component or a fallback that names a feature that isn't recorded.
 - Deleting a feature or a version that another record refers to gets 409.
 - Any contributor may change any record. Issuing a contributor a token ends their last one, and removing them leaves their records.
+- Once a maintainer is told that a token has ended, nothing more is saved with it. A write that was on its way is refused. Writes with one contributor's token take turns.

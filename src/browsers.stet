@@ -12,7 +12,7 @@ import ./name { Name }
 import ./quota
 import ./version { Version }
 
-pub fn add_routes(edit router: http.Router<Text>) {
+pub fn add_routes(edit router: http.Router<access.Identity>) {
   router.read("GET /browsers", list_browsers)
   router.read("GET /browsers/:browser", show_browser)
   router.change("PUT /browsers/:browser/versions/:version", put_version)

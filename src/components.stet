@@ -11,7 +11,7 @@ import ./catalog { Component }
 import ./features
 import ./name { Name }
 
-pub fn add_routes(edit router: http.Router<Text>) {
+pub fn add_routes(edit router: http.Router<access.Identity>) {
   router.read("GET /components", list_components)
   router.read("GET /components/:name", show_component)
   router.change("PUT /components/:name", put_component)

@@ -9,7 +9,7 @@ import server/verbs { Verbs }
 import ./access { Maintainer }
 import ./name { Name }
 
-pub fn add_routes(edit router: http.Router<Text>) {
+pub fn add_routes(edit router: http.Router<access.Identity>) {
   claim before http.Router.adds(_, route, _) { route.entry is :staff }
 
   router.read("GET /contributors", list_contributors)

@@ -13,7 +13,7 @@ import ./loading { Fallback, ScriptSize }
 import ./name { Name }
 import ./quota
 
-pub fn add_routes(edit router: http.Router<Text>) {
+pub fn add_routes(edit router: http.Router<access.Identity>) {
   router.read("GET /fallbacks", list_fallbacks)
   router.read("GET /fallbacks/:name", show_fallback)
   router.change("PUT /fallbacks/:name", put_fallback)

@@ -11,7 +11,7 @@ import ./access { Contributor }
 import ./name { Name }
 import ./quota
 
-pub fn add_routes(edit router: http.Router<Text>) {
+pub fn add_routes(edit router: http.Router<access.Identity>) {
   router.read("GET /features", list_features)
   router.read("GET /features/:name", show_feature)
   router.change("PUT /features/:name", put_feature)

@@ -19,7 +19,7 @@ import ./features
 import ./reports
 import ./support_records
 
-fn add_routes(edit router: http.Router<Text>) {
+fn add_routes(edit router: http.Router<access.Identity>) {
   // Every route that writes, including any that's added later, takes a token.
   claim before http.Router.adds(_, route, _) {
     route.entry is :credential | :staff or not route.writes

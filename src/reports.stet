@@ -17,7 +17,7 @@ import ./report { Audience, Report }
 import ./support { Record }
 import ./version { Version }
 
-pub fn add_routes(edit router: http.Router<Text>) {
+pub fn add_routes(edit router: http.Router<access.Identity>) {
   // Reading a catalog that fills every quota takes more than the usual CPU limit. Working out its
   // report takes longer still, and `slow` lets that finish even when the server isn't idle.
   options = http.Options { max_body: 1 << 20, cpu: 2s, slow: :finish }

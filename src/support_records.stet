@@ -13,7 +13,7 @@ import ./quota
 import ./support { Status }
 import ./version { Version }
 
-pub fn add_routes(edit router: http.Router<Text>) {
+pub fn add_routes(edit router: http.Router<access.Identity>) {
   router.query("GET /features/:feature/support", list_records)
   router.change("PUT /features/:feature/support/:browser/:version", put_record)
   router.change("DELETE /features/:feature/support/:browser/:version", delete_record)

@@ -20,7 +20,7 @@ QUESTION = {"components": COMPONENTS, "audience": AUDIENCE}
 rng = random.Random(1)
 
 
-def call(method, path, body=None, address="127.0.0.1"):
+def call(method, path, body=None, address="127.0.0.1", token=TOKEN):
     connection = http.client.HTTPConnection(
         "127.0.0.1", int(os.environ["PORT"]), timeout=60, source_address=(address, 0)
     )
@@ -29,7 +29,7 @@ def call(method, path, body=None, address="127.0.0.1"):
             method,
             path,
             None if body is None else json.dumps(body).encode(),
-            {"authorization": f"Bearer {TOKEN}", "content-type": "application/json"},
+            {"authorization": f"Bearer {token}", "content-type": "application/json"},
         )
         reply = connection.getresponse()
         return reply.status, json.loads(reply.read() or "null")
