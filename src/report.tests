@@ -74,6 +74,17 @@ test "nothing is shipped for a version that has no visitors, or is shut out anyw
   expect report.shipment.fallbacks.is_empty() and report.audience.size == 1
 }
 
+test "a version isn't told to load a helper that only another version needs" {
+  var records = example()
+  records.fallbacks.push(Fallback { name: "grid-shim", bytes: 100, provides: ["grid"], needs: [] })
+
+  // Zephyr 6 has fetch, so it doesn't matter that its promises are broken.
+  records.browsers["zephyr"].histories["promise"].push(record("6", :broken))
+  report = make(records, [zephyr("3", 1), zephyr("6", 9_999)])
+  expect report.audience[1].load is some(["grid-shim"])
+  expect report.shipment.fallbacks.has(Shipped { name: "promise-shim", bytes: 500, visitors: 1 })
+}
+
 test "a version that's listed twice counts both times" {
   expect make(example(), [zephyr("5", 1), zephyr("5.0", 2)]).visitors.fully_served == 3
 }
