@@ -111,15 +111,22 @@ fn Model.fewest_bytes(self, needs: [Text], to_serve: [List<Text>]) -> Int {
     else panic("all of the scripts together serve a degraded version")
 }
 
-fn Model.expect_good_order(self, order: [Text], needs: [Text], natives: [Text], shipped: [Text]) {
+// Whether the scripts, in this order, can each run and then meet every need.
+fn Model.serves(self, order: [Text], needs: [Text], natives: [Text]) -> Bool {
   var working = copy natives
   for name in order {
-    expect shipped.has(name) and @scripts[name].is_useful(working)
+    if not @scripts[name].needs.all(need => working.has(need)) { return false }
     working.extend(@scripts[name].provides)
   }
 
-  expect needs.all(need => working.has(need))
-  expect not shipped.any(name => @scripts[name].is_useful(working))
+  needs.all(need => working.has(need))
+}
+
+fn Model.expect_good_order(self, order: [Text], needs: [Text], natives: [Text], shipped: [Text]) {
+  expect order.all(name => shipped.has(name)) and @serves(order, needs, natives)
+  for at, _ in order {
+    expect not @serves(order[..at] + order[at + 1..], needs, natives)
+  }
 }
 
 fn visitors(lines: [Line], counts: fn(Line) -> Bool) -> Int {
