@@ -23,7 +23,7 @@ Each has the answer that the service gives today.
 - A version that isn't recorded is unknown, even between two that are, and even if the components need nothing.
 - An outcome is for the whole list of components. If one of them can't work in a version, it's unsupported, and no fallback is shipped for it. Nor is one shipped for unknown visitors.
 - Where a needed feature's support is unknown but a fallback is sure to cover it, the fallback is shipped and the visitors are degraded.
-- A version's `load` has every shipped fallback that can run there and adds a feature, so it may have a helper that only other versions need.
+- A version's `load` has no fallback that could be left out of that order, though other shipped ones might serve it in fewer bytes. A fallback's `visitors` are those who load it.
 - A blocker is always a component's own need. A fallback's unmet need counts against the feature that it would have provided.
 - A version is one to three numbers below a million, compared as numbers. 10, 10.0 and 10.0.0 are one version.
 - A name is 1 to 64 of a-z, 0-9, "-", "_" and ".", and starts with a letter or a digit. A path with a malformed name or version gets 404.

@@ -93,7 +93,7 @@ Two more things are proved around that:
 
 **Checked at run time.** On every report, the chosen fallbacks have to serve each degraded visitor, or the request fails. So that part of Loading holds by this check, and not by a proof of the search. On every write, foreign keys keep whatever a record refers to from vanishing.
 
-**Only tested.** All that the proofs don't cover, and also that the shipment is the smallest, each fallback's `visitors`, a blocker's `sole_blocker_for` and `needed_by`, the order of ties, quotas and writes that race.
+**Only tested.** All that the proofs don't cover, and also that the shipment is the smallest, that a `load` has nothing to spare, each fallback's `visitors`, a blocker's `sole_blocker_for` and `needed_by`, the order of ties, quotas and writes that race.
 - src/drawn.tests sends drawn writes and questions through the routes, and checks every field of each report against src/model.tests, which shares no code with the program and tries every subset of the fallbacks.
 - src/main.tests finds the routes by itself, and has strangers and former contributors try each write. It also tests that no reply tells an outsider who has a token.
 - The scripts in test/ fill every quota, and ask the built server for the slowest reports, the widest, and 60 of the slowest at once.

@@ -32,6 +32,12 @@ pub spec fn is_loadable(native: Set<Text>, fallbacks: [Fallback], order: [Size])
   }
 }
 
+// Whether `order` can be loaded, and then every need works.
+pub spec fn meets(needs: [Text], native: Set<Text>, fallbacks: [Fallback], order: [Size]) -> Bool {
+  is_loadable(native, fallbacks, order)
+    and every need in needs { works(native, fallbacks, order, need) }
+}
+
 // Whether there's no way to load fallbacks that makes the feature work.
 pub spec fn is_out_of_reach(native: Set<Text>, fallbacks: [Fallback], feature: Text) -> Bool {
   every order: List<Size> {
@@ -88,6 +94,76 @@ pub fn load(native: Set<Text>, fallbacks: [Fallback]) -> Loaded {
 
     if order.size == loaded_before { return Loaded { order, features } }
   }
+}
+
+// Leaves out of `order` each fallback that the needs can do without.
+pub fn without_unused(
+  needs: [Text],
+  native: Set<Text>,
+  fallbacks: [Fallback],
+  order: [Size],
+) -> List<Size> {
+  proved require meets(needs, native, fallbacks, order)
+  claim meets(needs, native, fallbacks, result)
+
+  first_steps = first_steps_of(fallbacks, order)
+
+  // Going backward, `wanted` is what has to work before the fallbacks that have been kept.
+  var kept = List<Size>(), wanted = Set.of(needs)
+  for step, at in reverse order {
+    invariant meets(needs, wanted, fallbacks, kept)
+    invariant every feature in wanted { works(native, fallbacks, order[..step], feature) }
+
+    fallback = fallbacks[at]
+    prove every need in fallback.needs { works(native, fallbacks, order[..step], need) }
+    prove every feature in wanted {
+      fallback.provides.has(feature) or works(native, fallbacks, order[..step], feature)
+    }
+
+    prove every feature in fallback.provides {
+      first_steps.get(feature) == step or works(native, fallbacks, order[..step], feature)
+    }
+
+    if fallback.provides.any(
+      feature => wanted.has(feature)
+        and not native.has(feature)
+        and first_steps.get(feature) == step
+    ) {
+      kept.insert(0, at)
+      remove_all(edit wanted, fallback.provides)
+      wanted.extend(fallback.needs)
+    }
+  }
+
+  kept
+}
+
+fn remove_all(edit features: Set<Text>, removed: [Text]) {
+  claim every feature: Text {
+    features.has(feature) == ((old features).has(feature) and not removed.has(feature))
+  }
+
+  for feature in removed { features.swap_remove(feature) }
+}
+
+// For each feature that `order` provides, the first step that does.
+fn first_steps_of(fallbacks: [Fallback], order: [Size]) -> Map<Text, Size> {
+  claim every step, at in order {
+    every feature in fallbacks[at].provides {
+      result.get(feature) is some(first)
+        and first <= step
+        and fallbacks[order[first]].provides.has(feature)
+    }
+  }
+
+  var first_steps = Map<Text, Size>()
+  for step, at in order {
+    for feature in fallbacks[at].provides {
+      if not first_steps.has(feature) { first_steps[feature] = step }
+    }
+  }
+
+  first_steps
 }
 
 fn Fallback.would_add_to(self, features: Set<Text>) -> Bool {

@@ -1,5 +1,5 @@
 // How one version of a browser fares with a set of needs, if any of the fallbacks may be shipped.
-import ./loading { Fallback, is_loadable, is_out_of_reach, works }
+import ./loading { Fallback, is_out_of_reach }
 
 // What a version provides by itself.
 pub data Abilities {
@@ -75,15 +75,12 @@ fn out_of_reach(needs: [Text], native: Set<Text>, fallbacks: [Fallback]) -> List
   needs.filter(need => not loaded.features.has(need))
 }
 
-// An order to load the fallbacks in that meets every need, if there is one.
+// An order to load the fallbacks in that meets every need, if there is one. It has none to spare.
 pub fn load_order(needs: [Text], native: Set<Text>, fallbacks: [Fallback]) -> List<Size>? {
-  claim if result is some(order) {
-    is_loadable(native, fallbacks, order)
-      and every need in needs { works(native, fallbacks, order, need) }
-  }
-
+  claim if result is some(order) { loading.meets(needs, native, fallbacks, order) }
   claim if result is none { needs_more(needs, native, fallbacks) }
 
   loaded = loading.load(native, fallbacks)
-  if needs.all(need => loaded.features.has(need)) { loaded.order } else { none }
+  if not needs.all(need => loaded.features.has(need)) { return none }
+  loading.without_unused(needs, native, fallbacks, loaded.order)
 }
