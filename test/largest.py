@@ -1,6 +1,6 @@
 #!/usr/bin/env python3
 """Fills every quota, and asks the built server for the largest reports that the limits allow."""
-from full_size import AUDIENCE, COMPONENTS, FALLBACKS, FEATURES, bundles, call, report_with, run
+from full_size import AUDIENCE, COMPONENTS, FALLBACKS, FEATURES, bundles, call, fill, report_with, run
 
 
 def check_reports():
@@ -17,6 +17,13 @@ def check_reports():
     circles = [(groups[n], groups[n - 1]) for n in range(250)]
     circles += [(needs, provides) for provides, needs in circles]
     assert report_with("circles", circles)["visitors"]["degraded"] > 0
+
+
+def check_cumulative_bundles():
+    """Each bundle needs what the ones before it add, and has a copy of that too."""
+    fill("support", ((name, f"browser-{n}", 1, "missing") for name in FEATURES for n in range(10)))
+    links = [(FEATURES[max(n - 48, 0):n + 2], FEATURES[max(n - 20, 0):n]) for n in range(0, 1000, 2)]
+    assert report_with("cumulative bundles", links)["visitors"]["degraded"] == 10**15
 
 
 def check_limits():
@@ -42,4 +49,4 @@ def check_limits():
     assert call("POST", "/reports", too_many)[0] == 400
 
 
-run(check_reports, check_limits)
+run(check_reports, check_limits, check_cumulative_bundles)
