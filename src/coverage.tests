@@ -1,3 +1,4 @@
+import random
 import ./examples { Feature, Few, Sketches, fallbacks_of, names }
 import ./verdict
 
@@ -34,4 +35,20 @@ test "the ways forward are the other providers, and those of a selected one's ne
   selection: Selection = [true, false, false]
   gaps = coverage.gaps_after(0, selection)
   expect coverage.ways_forward(gaps, selection) is some([1, 2])
+}
+
+test "a chain takes work in proportion to its length, in whatever order it's listed" (seed: u32) {
+  var rng = random.new(seed)
+  var chain = List.filled_by(200, at => Fallback {
+    name: "link-{at}",
+    bytes: 1,
+    provides: ["{at + 1}"],
+    needs: ["{at}"],
+  })
+
+  rng.shuffle(edit chain)
+
+  var coverage = Coverage(["200"], [Set.of(List<Text>.filled(1, "0"))], chain)
+  expect coverage.is_served_by(List.filled(chain.size, true))
+  expect coverage.work <= 20 * chain.size
 }
