@@ -76,7 +76,7 @@ pub spec fn are_enough(kept: [Fallback], fallbacks: [Fallback], needs: [Text]) -
 }
 
 // The fallbacks that provide one of the needs, or a need of another such fallback. Each comes after
-// those that it may rely on, unless they form a circle, so that loading takes few passes.
+// those that it may rely on, unless they form a circle, so that few have to wait to be loaded.
 pub fn relevant_fallbacks(needs: [Text], fallbacks: [Fallback]) -> List<Fallback> {
   claim are_enough(result, fallbacks, needs)
 

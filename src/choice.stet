@@ -6,7 +6,7 @@ part proofs/choice
 import ./coverage { Coverage, Problem, Selection, Shortfall }
 import ./loading { Fallback }
 
-// About a tenth of a second. It counts steps and not time, so a request always gets the same
+// A few tenths of a second. It counts steps and not time, so a request always gets the same
 // answer.
 const usual_work_limit = 100_000_000
 

@@ -38,7 +38,8 @@ pub spec fn Problem.is_stuck_on(self, shortfall: Shortfall, selection: [Bool]) -
 pub type Coverage {
   needs: List<Size>,
   scripts: List<Script>,
-  providers: List<List<Size>>,  // For each feature, the scripts that provide it.
+  providers: List<List<Size>>,   // For each feature, the scripts that provide it.
+  dependents: List<List<Size>>,  // For each feature, the scripts that need it.
   batches: List<Gaps>,
   pub readonly work: Int = 0,  // Roughly how many steps have been taken so far.
   pub readonly problem: ProofOnly<Problem>,
@@ -46,6 +47,7 @@ pub type Coverage {
 }
   claim are_numbers_of(@needs, @problem.needs, @names)
   claim are_scripts_of(@scripts, @problem.fallbacks, @names)
+  claim are_dependents_of(@dependents, @scripts)
   claim every gaps in @batches { is_batch_of(gaps, @problem.natives, @names) }
 
 // `natives` has the features of each version.
@@ -67,6 +69,7 @@ pub fn Coverage.new(needs: [Text], natives: [Set<Text>], fallbacks: [Fallback]) 
     needs: numbers_of(needs, names),
     scripts,
     providers,
+    dependents: dependents_of(scripts, names.size),
     batches: batches_of(natives, names),
     problem: proof_only(Problem { needs, natives, fallbacks }),
     names: proof_only(names.keys()),
@@ -77,6 +80,24 @@ fn numbers_of(features: [Text], names: Set<Text>) -> List<Size> {
   claim are_numbers_of(result, features, names.keys())
 
   features.map(feature => Size(names.position(feature) else panic("every feature has a number")))
+}
+
+fn dependents_of(scripts: [Script], feature_count: Size) -> List<List<Size>> {
+  claim are_dependents_of(result, scripts)
+
+  var dependents = List.filled(feature_count, List<Size>())
+  for at, script in scripts {
+    invariant are_dependents_of(dependents, scripts[..at])
+
+    for next, feature in script.needs {
+      invariant are_dependents_of(dependents, scripts[..at])
+      invariant every done in script.needs[..next] { lists(dependents, done, at) }
+
+      dependents[feature].push(at)
+    }
+  }
+
+  dependents
 }
 
 fn batches_of(natives: [Set<Text>], names: Set<Text>) -> List<Gaps> {
@@ -111,51 +132,98 @@ pub fn Coverage.gaps_after(edit self, batch: Size, selection: Selection) -> Gaps
   claim batch < @batches.size and is_within(result, @batches[batch])
   claim is_settled(result, @scripts, selection)
 
-  var gaps = copy @batches[batch], has_changed = true
-  while has_changed {
-    has_changed = false
-    @work += gaps.size + @scripts.size
-    for at, script in @scripts {
-      invariant has_changed or is_settled(gaps, @scripts[..at], selection)
+  var gaps = copy @batches[batch], turns = Turns(@scripts.size)
+  @work += gaps.size + @scripts.size
+  loop {
+    invariant is_within(gaps, @batches[batch])
+    invariant turns.covers(gaps, @scripts, selection)
 
-      if not selection[at] { continue }
-      @work += script.needs.size + script.provides.size
-      if script.fill(edit gaps) { has_changed = true }
+    at = turns.next() else return gaps
+    if not selection[at] { continue }
+
+    script = @scripts[at]
+    @work += script.needs.size + script.provides.size
+    cannot_run = script.cannot_run_in(gaps)
+    for next, feature in script.provides {
+      invariant is_within(gaps, @batches[batch])
+      invariant every other, candidate in @scripts {
+        other == at
+          or other >= selection.size
+          or not selection[other]
+          or turns.is_due(other)
+          or candidate.cannot_fill(gaps)
+      }
+
+      invariant turns.is_due(at) or script.lacks_a_need(gaps, cannot_run)
+      invariant every done in script.provides[..next] {
+        done < gaps.size and (gaps[done] & ~cannot_run) == 0
+      }
+
+      if (gaps[feature] & ~cannot_run) == 0 { continue }
+      gaps[feature] &= cannot_run
+      @work += @dependents[feature].size
+      turns.repeat(@dependents[feature])
     }
   }
-
-  gaps
 }
 
-// Fills the gaps that this script can, and returns whether there were any.
-fn Script.fill(self, edit gaps: Gaps) -> Bool {
-  claim is_within(gaps, old gaps)
-  claim result or (gaps == old gaps and @cannot_fill(gaps))
-
-  var cannot_run: u64 = 0, has_changed = false
-  for need in @needs {
-    invariant every version in 0..64 {
-      if has_bit(cannot_run, version) {
-        any other in @needs { has_gap(gaps, other, version) }
-      }
+// Each script has one turn in order, and another only when one of its needs has changed since. So a
+// long chain of them is quick in any order.
+type Turns {
+  first_untried: Size,
+  again: Deque<Size>,
+  is_queued: List<Bool>,  // For each script, whether it has a turn to come.
+}
+  claim every at, is_queued in @is_queued {
+    if is_queued {
+      at >= @first_untried or any other in @again { other == at }
     }
-
-    cannot_run |= gaps[need]
   }
 
-  for at, feature in @provides {
-    invariant has_changed
-      or (gaps == old gaps and every done in @provides[..at] {
-        every version in 0..64 {
-          if has_gap(gaps, done, version) { has_bit(cannot_run, version) }
-        }
-      })
+fn Turns.new(count: Size) -> Turns {
+  claim every at in 0..count { result.is_due(at) }
 
-    if (gaps[feature] & ~cannot_run) != 0 { has_changed = true }
-    gaps[feature] &= cannot_run
+  Turns { first_untried: 0, again: Deque(), is_queued: List.filled(count, true) }
+}
+
+fn Turns.next(edit self) -> Size? {
+  claim every at: Int {
+    if (old self).is_due(at) { result is some(next) and (next == at or @is_due(at)) }
   }
 
-  has_changed
+  var at = @first_untried
+  if at < @is_queued.size { @first_untried += 1 } else { at = try @again.pop_front() }
+  @is_queued[at] = false
+  at
+}
+
+fn Turns.repeat(edit self, scripts: [Size]) {
+  claim every at: Int {
+    if (old self).is_due(at) { @is_due(at) }
+  }
+
+  claim every at in scripts { @is_due(at) }
+
+  for at in scripts {
+    if not @is_queued[at] {
+      @is_queued[at] = true
+      @again.push_back(at)
+    }
+  }
+}
+
+// The versions that lack one of this script's needs.
+fn Script.cannot_run_in(self, gaps: Gaps) -> u64 {
+  claim @lacks_a_need(gaps, result)
+
+  var versions: u64 = 0
+  for need in @needs {
+    invariant @lacks_a_need(gaps, versions)
+
+    versions |= gaps[need]
+  }
+
+  versions
 }
 
 pub fn Coverage.is_met(self, gaps: Gaps) -> Bool { @needs.all(need => gaps[need] == 0) }

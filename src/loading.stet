@@ -13,8 +13,9 @@ pub data Fallback is Json, Row {
 }
 
 pub data Loaded {
-  order: List<Size>,    // Positions in the list of fallbacks, in the order to load them.
-  features: Set<Text>,  // All that works afterward, whether it's native or not.
+  order: List<Size>,        // Positions in the list of fallbacks, in the order to load them.
+  added: List<List<Text>>,  // For each step of that, the features that only work from then on.
+  features: Set<Text>,      // All that works afterward, whether it's native or not.
 }
 
 // Whether the feature works in a browser that has `native`, once `order` has been loaded.
@@ -71,64 +72,163 @@ pub fn load(native: Set<Text>, fallbacks: [Fallback]) -> Loaded {
     }
   }
 
-  var order = List<Size>(), features = copy native
+  claim result.tells_what_was_added(native, fallbacks)
+
+  var order = List<Size>(), added = List<List<Text>>(), features = copy native
+  var turns = Turns(fallbacks.size), needs_met = List.filled(fallbacks.size, Size(0))
   loop {
+    // A fallback is only added once its needs are met.
+    invariant is_loadable(native, fallbacks, order)
     invariant every feature: Text {
       features.has(feature) == works(native, fallbacks, order, feature)
     }
 
-    loaded_before = order.size
-    for at, fallback in fallbacks {
-      // A fallback is only added once its needs are met.
-      invariant is_loadable(native, fallbacks, order)
-
-      invariant if order.size == loaded_before {
-        every done in fallbacks[..at] { not done.would_add_to(features) }
-      }
-
-      if fallback.would_add_to(features) {
-        order.push(at)
-        features.extend(fallback.provides)
+    invariant has_all_additions(added, native, fallbacks, order)
+    invariant needs_met.size == fallbacks.size and every at, fallback in fallbacks {
+      every met in 0..needs_met[at] {
+        met < fallback.needs.size and features.has(fallback.needs[met])
       }
     }
 
-    if order.size == loaded_before { return Loaded { order, features } }
+    // No fallback that could still add something is forgotten.
+    invariant every at, fallback in fallbacks { turns.remembers(at, fallback, features) }
+
+    at = turns.next() else return Loaded { order, added, features }
+    fallback = fallbacks[at]
+    unchecked = fallback.needs[needs_met[at]..]
+    if unchecked.find_where(need => not features.has(need)) is some(unmet) {
+      turns.wait(at, unchecked[unmet])
+      needs_met[at] += unmet
+      continue
+    }
+
+    new = fallback.provides.filter(feature => not features.has(feature))
+    if new.is_empty() { continue }
+
+    turns.wake(new)
+    order.push(at)
+    features.extend(new)
+    added.push(new)
   }
 }
 
-// Leaves out of `order` each fallback that the needs can do without.
-pub fn without_unused(
-  needs: [Text],
+// The positions of the fallbacks to try. One that can't run yet waits for one of its needs, and
+// isn't looked at until that works. So a long chain of them is quick in any order.
+type Turns { due: Deque<Size>, waiting: Map<Text, List<Size>> }
+
+spec fn Turns.is_due(self, at: Int) -> Bool {
+  any other in @due { other == at }
+}
+
+spec fn Turns.is_waiting(self, at: Int, feature: Text) -> Bool {
+  @waiting.get(feature) is some(positions) and any other in positions { other == at }
+}
+
+spec fn Turns.remembers(self, at: Int, fallback: Fallback, features: Set<Text>) -> Bool {
+  @is_due(at)
+    or (every feature in fallback.provides { features.has(feature) })
+    or any need in fallback.needs { not features.has(need) and @is_waiting(at, need) }
+}
+
+fn Turns.new(count: Size) -> Turns {
+  claim every at in 0..count { result.is_due(at) }
+
+  Turns { due: Deque.of(List.filled_by(count, at => Size(at))), waiting: Map() }
+}
+
+fn Turns.next(edit self) -> Size? {
+  claim identical(@waiting, old @waiting)
+  claim every at: Int {
+    if (old self).is_due(at) { result is some(next) and (next == at or @is_due(at)) }
+  }
+
+  @due.pop_front()
+}
+
+fn Turns.wait(edit self, at: Size, feature: Text) {
+  claim identical(@due, old @due) and @is_waiting(at, feature)
+  claim every other: Int {
+    every need: Text {
+      if (old self).is_waiting(other, need) { @is_waiting(other, need) }
+    }
+  }
+
+  @waiting.get_or_insert(feature, []).push(at)
+}
+
+spec fn Turns.has_woken(self, before: Turns, features: [Text]) -> Bool {
+  every at: Int {
+    (if before.is_due(at) { @is_due(at) }) and every feature: Text {
+      if before.is_waiting(at, feature) {
+        @is_due(at) or (@is_waiting(at, feature) and not features.has(feature))
+      }
+    }
+  }
+}
+
+fn Turns.wake(edit self, features: [Text]) {
+  claim @has_woken(old self, features)
+
+  for next, feature in features {
+    invariant @has_woken(old self, features[..next])
+
+    @make_due(@waiting.swap_remove(feature) else continue)
+  }
+}
+
+fn Turns.make_due(edit self, positions: [Size]) {
+  claim identical(@waiting, old @waiting)
+  claim every at: Int {
+    if (old self).is_due(at) { @is_due(at) }
+  }
+
+  claim every at in positions { @is_due(at) }
+
+  for at in positions { @due.push_back(at) }
+}
+
+// Whether each step of `added` has all that its fallback provides, apart from what worked before.
+spec fn has_all_additions(
+  added: [List<Text>],
   native: Set<Text>,
   fallbacks: [Fallback],
   order: [Size],
-) -> List<Size> {
-  proved require meets(needs, native, fallbacks, order)
-  claim meets(needs, native, fallbacks, result)
+) -> Bool {
+  added.size == order.size and every step, at in order {
+    at < fallbacks.size and every feature in fallbacks[at].provides {
+      added[step].has(feature) or works(native, fallbacks, order[..step], feature)
+    }
+  }
+}
 
-  first_steps = first_steps_of(fallbacks, order)
+pub spec fn Loaded.tells_what_was_added(self, native: Set<Text>, fallbacks: [Fallback]) -> Bool {
+  has_all_additions(@added, native, fallbacks, @order)
+}
+
+// The order of loading, without each fallback that the needs can do without.
+pub fn Loaded.order_for(
+  self,
+  needs: [Text],
+  native: ProofOnly<Set<Text>>,
+  fallbacks: [Fallback],
+) -> List<Size> {
+  proved require meets(needs, native, fallbacks, @order)
+    and @tells_what_was_added(native, fallbacks)
+  claim meets(needs, native, fallbacks, result)
 
   // Going backward, `wanted` is what has to work before the fallbacks that have been kept.
   var kept = List<Size>(), wanted = Set.of(needs)
-  for step, at in reverse order {
+  for step, at in reverse @order {
     invariant meets(needs, wanted, fallbacks, kept)
-    invariant every feature in wanted { works(native, fallbacks, order[..step], feature) }
+    invariant every feature in wanted { works(native, fallbacks, @order[..step], feature) }
 
     fallback = fallbacks[at]
-    prove every need in fallback.needs { works(native, fallbacks, order[..step], need) }
+    prove every need in fallback.needs { works(native, fallbacks, @order[..step], need) }
     prove every feature in wanted {
-      fallback.provides.has(feature) or works(native, fallbacks, order[..step], feature)
+      fallback.provides.has(feature) or works(native, fallbacks, @order[..step], feature)
     }
 
-    prove every feature in fallback.provides {
-      first_steps.get(feature) == step or works(native, fallbacks, order[..step], feature)
-    }
-
-    if fallback.provides.any(
-      feature => wanted.has(feature)
-        and not native.has(feature)
-        and first_steps.get(feature) == step
-    ) {
+    if @added[step].any(feature => wanted.has(feature)) {
       kept.insert(0, at)
       remove_all(edit wanted, fallback.provides)
       wanted.extend(fallback.needs)
@@ -146,27 +246,7 @@ fn remove_all(edit features: Set<Text>, removed: [Text]) {
   for feature in removed { features.swap_remove(feature) }
 }
 
-// For each feature that `order` provides, the first step that does.
-fn first_steps_of(fallbacks: [Fallback], order: [Size]) -> Map<Text, Size> {
-  claim every step, at in order {
-    every feature in fallbacks[at].provides {
-      result.get(feature) is some(first)
-        and first <= step
-        and fallbacks[order[first]].provides.has(feature)
-    }
-  }
-
-  var first_steps = Map<Text, Size>()
-  for step, at in order {
-    for feature in fallbacks[at].provides {
-      if not first_steps.has(feature) { first_steps[feature] = step }
-    }
-  }
-
-  first_steps
-}
-
-fn Fallback.would_add_to(self, features: Set<Text>) -> Bool {
+spec fn Fallback.would_add_to(self, features: Set<Text>) -> Bool {
   @provides.any(feature => not features.has(feature)) and @needs.all(need => features.has(need))
 }
 

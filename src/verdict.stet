@@ -82,5 +82,5 @@ pub fn load_order(needs: [Text], native: Set<Text>, fallbacks: [Fallback]) -> Li
 
   loaded = loading.load(native, fallbacks)
   if not needs.all(need => loaded.features.has(need)) { return none }
-  loading.without_unused(needs, native, fallbacks, loaded.order)
+  loaded.order_for(needs, proof_only(native), fallbacks)
 }

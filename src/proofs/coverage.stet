@@ -64,6 +64,33 @@ spec fn is_settled(gaps: [u64], scripts: [Script], selection: [Bool]) -> Bool {
   }
 }
 
+spec fn Script.lacks_a_need(self, gaps: [u64], versions: u64) -> Bool {
+  every version in 0..64 {
+    if has_bit(versions, version) {
+      any need in @needs { has_gap(gaps, need, version) }
+    }
+  }
+}
+
+spec fn lists(dependents: [List<Size>], feature: Int, at: Int) -> Bool {
+  0 <= feature < dependents.size and any other in dependents[feature] { other == at }
+}
+
+spec fn are_dependents_of(dependents: [List<Size>], scripts: [Script]) -> Bool {
+  every at, script in scripts {
+    every need in script.needs { lists(dependents, need, at) }
+  }
+}
+
+spec fn Turns.is_due(self, at: Int) -> Bool { 0 <= at < @is_queued.size and @is_queued[at] }
+
+// Whether each selected script that could fill a gap has a turn to come.
+spec fn Turns.covers(self, gaps: [u64], scripts: [Script], selection: [Bool]) -> Bool {
+  every at, script in scripts {
+    if at < selection.size and selection[at] { @is_due(at) or script.cannot_fill(gaps) }
+  }
+}
+
 proof fn batch_is_right(gaps: [u64], natives: [Set<Text>], batch: [Set<Text>], names: [Text]) {
   require batch.size > 0 and every native in batch {
     any other in natives { identical(other, native) }
