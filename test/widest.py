@@ -1,6 +1,6 @@
 #!/usr/bin/env python3
 """Asks for the reports that take the most memory, where each line has to hold every feature."""
-from full_size import FALLBACKS, FEATURES, bundles, fill, report_with, run
+from full_size import COMPONENTS, FALLBACKS, FEATURES, bundles, call, fill, fill_fallbacks, report_with, run
 
 
 def record_everywhere(status_of):
@@ -29,4 +29,23 @@ def check_nearly_all_native():
     assert len(report["shipment"]["fallbacks"]) == 1
 
 
-run(check_nothing_native, check_nearly_all_native)
+def check_many_browsers():
+    browsers = [f"browser-{n:056}" for n in range(200)]
+    fill("browser_version", ((browser, version) for browser in browsers for version in range(1, 51)))
+    fill("support", (
+        (feature, browser, 1, "broken" if feature == FEATURES[0] else "supported")
+        for feature in FEATURES
+        for browser in browsers
+    ))
+    fill_fallbacks(bundles(needing=FEATURES[1:]))
+    audience = [
+        {"browser": browser, "version": str(version), "visitors": 1}
+        for browser in browsers
+        for version in range(1, 6)
+    ]
+    status, report = call("POST", "/reports", {"components": COMPONENTS, "audience": audience})
+    assert status == 200, (status, report)
+    assert report["visitors"]["degraded"] == 1000
+
+
+run(check_nothing_native, check_nearly_all_native, check_many_browsers)
