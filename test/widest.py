@@ -1,6 +1,10 @@
 #!/usr/bin/env python3
 """Asks for the reports that take the most memory, where each line has to hold every feature."""
-from full_size import COMPONENTS, FALLBACKS, FEATURES, bundles, call, fill, fill_fallbacks, report_with, run
+from full_size import (
+    COMPONENTS, FALLBACKS, FEATURES, bundles, call, fill, fill_fallbacks, report_with, rng, run,
+)
+
+BROWSERS = [f"browser-{n:056}" for n in range(200)]
 
 
 def record_everywhere(status_of):
@@ -29,23 +33,33 @@ def check_nearly_all_native():
     assert len(report["shipment"]["fallbacks"]) == 1
 
 
-def check_many_browsers():
-    browsers = [f"browser-{n:056}" for n in range(200)]
-    fill("browser_version", ((browser, version) for browser in browsers for version in range(1, 51)))
+def ask_about_every_browser(lacking, links, outcome):
     fill("support", (
-        (feature, browser, 1, "broken" if feature == FEATURES[0] else "supported")
-        for feature in FEATURES
-        for browser in browsers
+        (feature, browser, 1, "broken" if at < lacking else "supported")
+        for at, feature in enumerate(FEATURES)
+        for browser in BROWSERS
     ))
-    fill_fallbacks(bundles(needing=FEATURES[1:]))
+    fill_fallbacks(links)
     audience = [
         {"browser": browser, "version": str(version), "visitors": 1}
-        for browser in browsers
+        for browser in BROWSERS
         for version in range(1, 6)
     ]
     status, report = call("POST", "/reports", {"components": COMPONENTS, "audience": audience})
-    assert status == 200, (status, report)
-    assert report["visitors"]["degraded"] == 1000
+    assert status == 200, (lacking, outcome, status, report)
+    assert report["visitors"][outcome] == 1000
+
+
+def check_many_browsers():
+    """The records take the most memory when each is the only one of its feature in its browser.
+    What's added to that depends on how many features are native, and on what the lines list."""
+    fill("browser_version", ((browser, version) for browser in BROWSERS for version in range(1, 51)))
+    ask_about_every_browser(1, bundles(needing=FEATURES[1:]), "degraded")
+    for lacking in [100, 480]:
+        native = FEATURES[lacking:]
+        one_each = [([name] + rng.sample(native, 49), rng.sample(native, 20)) for name in FEATURES[:lacking]]
+        ask_about_every_browser(lacking, one_each, "degraded")
+    ask_about_every_browser(1000, bundles(), "unsupported")
 
 
 run(check_nothing_native, check_nearly_all_native, check_many_browsers)
