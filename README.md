@@ -74,7 +74,7 @@ An adopter needs no token.
 
 A PUT replaces the whole record, so it's safe to repeat. A list has `items`, and takes a `limit` of up to 100. If it has a `next`, pass that as `after` for the following page. A feature's support is listed whole. There's room for 1,000 features, 500 fallbacks, 10,000 versions and 200 support records of each feature, and one more gets 409.
 
-Each copy of the server makes three reports at a time, and at most two for one address. Another waits for up to five seconds, and then gets 503 with the code `busy`. Behind a proxy, set STET_BEHIND_PROXY, or all adopters count as one address. With every quota full, the largest reports take 2 to 11 seconds, and the server peaked near 800 MB with three of the slowest.
+Each copy of the server makes three reports at a time, and at most two for one address. Another waits for up to five seconds, and then gets 503 with the code `busy`. Behind a proxy, set STET_BEHIND_PROXY, or all adopters count as one address. With every quota full, the largest reports that were tried take up to 6 seconds, and the server peaked near 950 MB with three at once.
 
 ## What's proved
 These hold for every report that's made, given the records that were read. The claims are on `make` in src/report.stet, and src/rules.stet defines their terms.

@@ -19,8 +19,9 @@ import ./version { Version }
 
 pub fn add_routes(edit router: http.Router<access.Identity>) {
   // Reading a catalog that fills every quota takes more than the usual CPU limit. Working out its
-  // report takes longer still, and `slow` lets that finish even when the server isn't idle.
-  options = http.Options { max_body: 1 << 20, cpu: 2s, slow: :finish }
+  // report takes longer still, and `slow` lets that finish even when the server isn't idle. It
+  // also takes more than the usual memory, about 300 MB if the audience has 200 browsers.
+  options = http.Options { max_body: 1 << 20, memory: 512 << 20, cpu: 2s, slow: :finish }
   router.with(options, group => group.read("POST /reports", make_report))
 }
 
