@@ -87,14 +87,7 @@ fn dependents_of(scripts: [Script], feature_count: Size) -> List<List<Size>> {
 
   var dependents = List.filled(feature_count, List<Size>())
   for at, script in scripts {
-    invariant are_dependents_of(dependents, scripts[..at])
-
-    for next, feature in script.needs {
-      invariant are_dependents_of(dependents, scripts[..at])
-      invariant every done in script.needs[..next] { lists(dependents, done, at) }
-
-      dependents[feature].push(at)
-    }
+    for feature in script.needs { dependents[feature].push(at) }
   }
 
   dependents
@@ -135,7 +128,6 @@ pub fn Coverage.gaps_after(edit self, batch: Size, selection: Selection) -> Gaps
   var gaps = copy @batches[batch], turns = Turns(@scripts.size)
   @work += gaps.size + @scripts.size
   loop {
-    invariant is_within(gaps, @batches[batch])
     invariant turns.covers(gaps, @scripts, selection)
 
     at = turns.next() else return gaps
@@ -217,11 +209,7 @@ fn Script.cannot_run_in(self, gaps: Gaps) -> u64 {
   claim @lacks_a_need(gaps, result)
 
   var versions: u64 = 0
-  for need in @needs {
-    invariant @lacks_a_need(gaps, versions)
-
-    versions |= gaps[need]
-  }
+  for need in @needs { versions |= gaps[need] }
 
   versions
 }

@@ -83,7 +83,6 @@ pub fn load(native: Set<Text>, fallbacks: [Fallback]) -> Loaded {
       features.has(feature) == works(native, fallbacks, order, feature)
     }
 
-    invariant has_all_additions(added, native, fallbacks, order)
     invariant needs_met.size == fallbacks.size and every at, fallback in fallbacks {
       every met in 0..needs_met[at] {
         met < fallback.needs.size and features.has(fallback.needs[met])
@@ -169,11 +168,7 @@ spec fn Turns.has_woken(self, before: Turns, features: [Text]) -> Bool {
 fn Turns.wake(edit self, features: [Text]) {
   claim @has_woken(old self, features)
 
-  for next, feature in features {
-    invariant @has_woken(old self, features[..next])
-
-    @make_due(@waiting.swap_remove(feature) else continue)
-  }
+  for feature in features { @make_due(@waiting.swap_remove(feature) else continue) }
 }
 
 fn Turns.make_due(edit self, positions: [Size]) {
@@ -188,21 +183,12 @@ fn Turns.make_due(edit self, positions: [Size]) {
 }
 
 // Whether each step of `added` has all that its fallback provides, apart from what worked before.
-spec fn has_all_additions(
-  added: [List<Text>],
-  native: Set<Text>,
-  fallbacks: [Fallback],
-  order: [Size],
-) -> Bool {
-  added.size == order.size and every step, at in order {
+pub spec fn Loaded.tells_what_was_added(self, native: Set<Text>, fallbacks: [Fallback]) -> Bool {
+  @added.size == @order.size and every step, at in @order {
     at < fallbacks.size and every feature in fallbacks[at].provides {
-      added[step].has(feature) or works(native, fallbacks, order[..step], feature)
+      @added[step].has(feature) or works(native, fallbacks, @order[..step], feature)
     }
   }
-}
-
-pub spec fn Loaded.tells_what_was_added(self, native: Set<Text>, fallbacks: [Fallback]) -> Bool {
-  has_all_additions(@added, native, fallbacks, @order)
 }
 
 // The order of loading, without each fallback that the needs can do without.

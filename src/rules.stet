@@ -206,10 +206,6 @@ pub proof fn nothing_relies_on_a_broken_feature(records: Catalog, line: Line, fe
       names == order.map(fallback => fallback.name) and stands_in_for(records, order, feature)
     }
   }
-
-  if records.release(line.browser, line.version) is some(release) {
-    prove not release.has(:certain, feature)
-  }
 }
 
 // Whether these are recorded fallbacks, which provide the feature before anything needs it.
