@@ -5,9 +5,12 @@ Each has the answer that the service gives today.
 
 - **What is "degraded"?** A visitor for whom the components work only with fallbacks. "Fully served" means that they work with none.
 - **Is a feature that's broken in one version still broken in the next?** Yes, until a later version is recorded as supporting it. The spec only says "there", and this reading never promises support that nobody has seen.
+- **Does a feature's first "supported" record mean that it arrived in that version?** Yes, so every earlier version lacks it. A contributor who only tries the newest version therefore has all the older ones counted as unsupported, which strains rule 4. They could be unknown instead, but then each feature would need a "missing" record too.
 - **May a fallback stand in for a broken feature?** Yes, as it does for a missing one.
 - **Which fallbacks does an audience "require"?** Those that serve every visitor who can be served, in the fewest bytes. One visitor is enough to ship a fallback.
+- **Is a shipment that's nearly the smallest good enough?** Yes, if the report says so with `is_smallest: false`. Searching unrelated groups of fallbacks one at a time would find the smallest more often.
 - **Who may do what?** Anyone may read the records and ask for a report. Changing the records takes a token from a maintainer.
+- **May strangers ask for the largest reports?** Yes. With every quota full, two addresses can keep everyone else's reports waiting for seconds, and one that doesn't read its replies can tie up gigabytes. Tokens for adopters, or a smaller audience, would stop that.
 
 ## Rules that must always hold
 1. Each of my visitors is counted once: fully served, degraded, unsupported and unknown add up to the total that I sent.
@@ -19,7 +22,7 @@ Each has the answer that the service gives today.
 
 ## Other rules
 - A support record stands for its version and the later ones, up to the next record of that feature in that browser.
-- Before a feature's first record in a browser, it's missing if that record says "supported", and unknown if it says "broken" or "missing". With no record, it's unknown.
+- Before a feature's first record in a browser, it's unknown if that record says "broken" or "missing". With no record, it's unknown too.
 - A version that isn't recorded is unknown, even between two that are, and even if the components need nothing.
 - An outcome is for the whole list of components. If one of them can't work in a version, it's unsupported, and no fallback is shipped for it. Nor is one shipped for unknown visitors.
 - Where a needed feature's support is unknown but a fallback is sure to cover it, the fallback is shipped and the visitors are degraded.

@@ -56,7 +56,7 @@ An adopter needs no token.
 | `unsupported` | Some need can't be met with any fallbacks. `blocked_by` has those needs. |
 | `unknown` | The version isn't recorded, or the answer hangs on support that isn't. In the second case, `in_doubt` has the needs that may not be met. |
 
-`shipment` serves everyone who can be served, and has no fallback to spare. If `is_smallest` is true, nothing does that in fewer bytes. It's false if the search reached its limit first, as it may when about a hundred overlapping fallbacks bear on one report. `blockers` starts with the feature that shuts out the most visitors, and one visitor may be under several.
+`shipment` serves everyone who can be served, and has no fallback to spare. If `is_smallest` is true, nothing does that in fewer bytes. It's false if the search reached its limit first, as it may when as few as forty overlapping fallbacks bear on one report. With 120 to 480 of those, shipments were 1 to 11% larger than the smallest. `blockers` starts with the feature that shuts out the most visitors, and one visitor may be under several.
 
 ## Routes
 | Route | Who | Body |
@@ -74,7 +74,7 @@ An adopter needs no token.
 
 A PUT replaces the whole record, so it's safe to repeat. A list has `items`, and takes a `limit` of up to 100. If it has a `next`, pass that as `after` for the following page. A feature's support is listed whole. There's room for 1,000 features, 500 fallbacks, 10,000 versions and 200 support records of each feature, and one more gets 409.
 
-Each copy of the server makes three reports at a time, and at most two for one address. Another waits for up to five seconds, and then gets 503 with the code `busy`. Behind a proxy, set STET_BEHIND_PROXY, or all adopters count as one address. With every quota full, the largest reports that were tried take up to 6 seconds, and the server peaked near 950 MB with three at once.
+Each copy of the server makes three reports at a time, and at most two for one address. Another waits for up to five seconds, and then gets 503 with the code `busy`. Behind a proxy, set STET_BEHIND_PROXY, or all adopters count as one address. With every quota full, the largest reports that were tried take up to 6 seconds, and the server peaked near 950 MB with three at once. Replies that are waiting to be read come on top of that, at up to 70 MB each. A report that isn't made in 30 seconds gets 504.
 
 ## What's proved
 These hold for every report that's made, given the records that were read. The claims are on `make` in src/report.stet, and src/rules.stet defines their terms.
@@ -89,11 +89,11 @@ Two more things are proved around that:
 - A report leaves out the fallbacks and the features' support that don't bear on it, and each line is just as right with them put back.
 - Every route that writes takes a token, including any that's added later. The routes in src/contributors.stet take a maintainer's role.
 
-**Where the proofs stop.** They don't cover what a SQL statement returns or changes, gathering its rows by browser, or the route's passing them on and writing the JSON. They take on trust how a version's text and a browser's name are read, and whose token is whose. Nor do they say that a report is made at all, rather than refused or stopped.
+**Where the proofs stop.** They don't cover what a SQL statement returns or changes, gathering its rows by browser, or the route's passing them on and writing the JSON. They take on trust how a version's text and a browser's name are read, whose token is whose, and whether it has ended. Nor do they say that a report is made at all, rather than refused or stopped.
 
 **Checked at run time.** On every report, the chosen fallbacks have to serve each degraded visitor, or the request fails. So that part of Loading holds by this check, and not by a proof of the search. On every write, foreign keys keep whatever a record refers to from vanishing.
 
-**Only tested.** All that the proofs don't cover, and also that the shipment is the smallest, that a `load` has nothing to spare, each fallback's `visitors`, a blocker's `sole_blocker_for` and `needed_by`, the order of ties, quotas and writes that race.
+**Only tested.** All that the proofs don't cover, and also that the shipment is the smallest, that a `load` has nothing to spare, that no fallback or blocker is listed twice, each fallback's `visitors`, a blocker's `sole_blocker_for` and `needed_by`, the order of ties, quotas and writes that race.
 - src/drawn.tests sends drawn writes and questions through the routes, and checks every field of each report against src/model.tests, which shares no code with the program and tries every subset of the fallbacks.
-- src/main.tests finds the routes by itself, and has strangers and former contributors try each write. It also tests that no reply tells an outsider who has a token.
-- The scripts in test/ fill every quota, and ask the built server for the slowest reports, the widest, and 60 of the slowest at once.
+- src/main.tests finds the routes by itself, and has strangers and former contributors try each write, even with a token that ends while the write is on its way. It also tests that no reply tells an outsider who has a token.
+- The scripts in test/ fill every quota, and ask the built server for the slowest reports, the widest, those on long chains of fallbacks, and 60 large ones at once. One removes a contributor who is writing without a pause.
