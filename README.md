@@ -96,4 +96,4 @@ Two more things are proved around that:
 **Only tested.** All that the proofs don't cover, and also that the shipment is the smallest, that a `load` has nothing to spare, that no fallback or blocker is listed twice, each fallback's `visitors`, a blocker's `sole_blocker_for` and `needed_by`, the order of ties, quotas and writes that race.
 - src/drawn.tests sends drawn writes and questions through the routes, and checks every field of each report against src/model.tests, which shares no code with the program and tries every subset of the fallbacks.
 - src/main.tests finds the routes by itself, and has strangers and former contributors try each write, even with a token that ends while the write is on its way. It also tests that no reply tells an outsider who has a token.
-- The scripts in test/ fill every quota, and ask the built server for the slowest reports, the widest, those on long chains of fallbacks, and 60 large ones at once. One removes a contributor who is writing without a pause.
+- The scripts in test/ fill every quota, and ask the built server for the slowest reports, the widest, those on long chains of fallbacks, and 60 large ones at once. One removes a contributor who is writing without a pause. slow/every_size.py asks for reports of a hundred sizes, and isn't part of `stet test --scripts`.
