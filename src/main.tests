@@ -1,6 +1,7 @@
 // These tests run the real server beside an empty database, on a simulated network and clock.
 import json
 import keys { FakeKeys }
+import random
 import sql
 import tasks
 import server/access_test { Customer }
@@ -482,6 +483,148 @@ test "a stranger changes nothing" {
     }
 
     expect ask().body == before
+  })
+}
+
+// ## Families of fallbacks
+
+// Each widget needs three features that came in Zephyr 2, and has six fallbacks of its own. The
+// best of those is the one that provides all three.
+fn with_widgets(count: Int, scene: fn()) {
+  inserts: List<Sql> = [
+    "insert into browser_version values ('zephyr', '1'), ('zephyr', '2')",
+    "insert into component select 'widget' || k from generate_series(1, {count}::int) k",
+    """
+      insert into feature
+      select letter || substr(name, 7), '' from component, unnest(array['a', 'b', 'c']) letter
+      """,
+    "insert into support select name, 'zephyr', '2', 'supported' from feature",
+    "insert into component_need select 'widget' || substr(name, 2), name from feature",
+    """
+      insert into fallback
+      select 'shim-' || letters || substr(name, 7), bytes
+      from component, (values
+        ('a', 1000), ('b', 1000), ('c', 1000), ('ab', 1400), ('ac', 1200), ('abc', 1900)
+      ) shim (letters, bytes)
+      """,
+    """
+      insert into fallback_link
+      select fallback.name, 'provides', feature.name from fallback join feature
+        on fallback.name ~ ('^shim-[abc]*' || left(feature.name, 1) || '[abc]*'
+          || substr(feature.name, 2) || '$')
+      """,
+  ]
+
+  test_db.run(main, database.Migrations.steps, inserts: inserts, scene)
+}
+
+fn numbered(prefix: Str, first: Int, last: Int) -> List<Text> {
+  List.filled_by(last - first + 1, at => "{prefix}{first + at}")
+}
+
+fn make_fallback_need(name: Str, feature: Text) {
+  script = json.decode<model.Script>(anonymous().get("/fallbacks/{name}").body)
+  put("/fallbacks/{name}", json.encode(model.Script { ..script, needs: [feature] }))
+}
+
+data Visitors is json.Json { browser: Text = "zephyr", version: Text, visitors: Int }
+
+const on_zephyr_1: List<Visitors> = [Visitors { version: "1", visitors: 100 }]
+
+fn report_on(components: [Text], audience: [Visitors] = on_zephyr_1) -> model.Answer {
+  question = json.object().put("components", components).put("audience", audience).finish()
+  json.decode_strict<model.Answer>(anonymous().post("/reports", question).body)
+}
+
+fn shipped_in(answer: model.Answer) -> List<Text> {
+  answer.shipment.fallbacks.map(fallback => copy fallback.name)
+}
+
+fn expect_smallest(answer: model.Answer, bytes: Int, names: [Text]) {
+  expect (answer.shipment.bytes, answer.shipment.is_smallest) == (bytes, true)
+  expect shipped_in(answer) == names.sorted()
+}
+
+test "unrelated widgets ship together just what they ship apart" {
+  (count, bytes) = each((1, 1_900), (30, 57_000), (80, 152_000))
+  with_widgets(count, () => {
+    answer = report_on(numbered("widget", 1, count))
+    expect_smallest(answer, bytes, numbered("shim-abc", 1, count))
+    expect answer.visitors["degraded"] == 100
+  })
+}
+
+fn make_every_shim_need_promise() {
+  record_support("promise", "1", "supported")
+  for letters in ["a", "b", "c", "ab", "ac", "abc"] {
+    for name in numbered("shim-{letters}", 1, 30) { make_fallback_need(name, "promise") }
+  }
+
+  put("/fallbacks/promise-shim", `{"bytes":700,"provides":["promise"],"needs":[]}`)
+}
+
+test "a need that the whole audience has natively doesn't tie widgets together" {
+  with_widgets(30, () => {
+    make_every_shim_need_promise()
+    expect_smallest(report_on(numbered("widget", 1, 30)), 57_000, numbered("shim-abc", 1, 30))
+  })
+}
+
+test "a version loads only the widgets' fallbacks that it needs" {
+  with_widgets(30, () => {
+    record_support("b1", "3", "broken")
+    answer = report_on(numbered("widget", 1, 30), [
+      Visitors { version: "1", visitors: 100 },
+      Visitors { version: "2", visitors: 500 },
+      Visitors { version: "3", visitors: 40 },
+      Visitors { version: "9", visitors: 7 },
+    ])
+
+    expect json.encode(answer.visitors)
+      == `{"total":647,"fully_served":500,"degraded":140,"unsupported":0,"unknown":7}`
+    expect_smallest(answer, 57_000, numbered("shim-abc", 1, 30))
+    expect answer.audience[2].load is some(["shim-abc1"])
+    expect answer.shipment.fallbacks[0]
+      == model.Shipped { name: "shim-abc1", bytes: 1_900, visitors: 140 }
+  })
+}
+
+test "a helper is too dear for one widget, and worth it for two" {
+  with_widgets(30, () => {
+    record_support("helper", "2", "supported")
+    put("/fallbacks/helper-shim", `{"bytes":400,"provides":["helper"],"needs":[]}`)
+    make_fallback_need("shim-abc1", "helper")
+    expect_smallest(
+      report_on(numbered("widget", 1, 30)),
+      57_300,
+      numbered("shim-abc", 2, 30) + ["shim-ac1", "shim-b1"],
+    )
+
+    make_fallback_need("shim-abc2", "helper")
+    expect_smallest(report_on(["widget1", "widget2"]), 4_200, [
+      "helper-shim", "shim-abc1", "shim-abc2",
+    ])
+  })
+}
+
+test "a family that's too large to search doesn't add to the widgets' share" {
+  with_widgets(30, () => {
+    others = numbered("other", 1, 100)
+    for feature in others { record_support(feature, "2", "supported") }
+    put("/components/tangle", json.object().put("needs", others).finish())
+
+    var rng = random.new(1)
+    for at in 0..200 {
+      provides = List.filled_by(4, _ => copy others[rng.below(100)]) + [copy others[at % 100]]
+      script = model.Script { bytes: 900 + rng.below(201), provides, needs: [] }
+      put("/fallbacks/bundle{at}", json.encode(script))
+    }
+
+    components = numbered("widget", 1, 30) + ["tangle"]
+    answer = report_on(components)
+    expect shipped_in(answer).filter(name => name.starts_with("shim-"))
+      == numbered("shim-abc", 1, 30).sorted()
+    expect report_on(components.reversed()) == answer
   })
 }
 
