@@ -33,6 +33,12 @@ fn serves(needs: [Text], natives: [Set<Text>], fallbacks: [Fallback]) -> Bool {
 
 fn total_bytes(fallbacks: [Fallback]) -> Int { fallbacks.sum(fallback => Int(fallback.bytes)) }
 
+fn subsets_of(fallbacks: [Fallback]) -> List<List<Fallback>> {
+  var subsets: List<List<Fallback>> = [[]]
+  for fallback in fallbacks { subsets += subsets.map(subset => subset + [copy fallback]) }
+  subsets
+}
+
 fn expect_none_to_spare(needs: [Text], natives: [Set<Text>], choice: Choice) {
   expect serves(needs, natives, choice.fallbacks)
   for spare in choice.fallbacks {
@@ -44,9 +50,8 @@ fn expect_none_to_spare(needs: [Text], natives: [Set<Text>], choice: Choice) {
 // whether its first attempt was left in doubt.
 fn expect_smallest(needs: [Text], versions: [Set<Text>], fallbacks: [Fallback]) -> Bool {
   natives = versions.filter(native => serves(needs, [copy native], fallbacks))
-  var subsets: List<List<Fallback>> = [[]]
-  for fallback in fallbacks { subsets += subsets.map(subset => subset + [copy fallback]) }
-  least = subsets.filter(subset => serves(needs, natives, subset)).map(total_bytes).min()
+  least =
+    subsets_of(fallbacks).filter(subset => serves(needs, natives, subset)).map(total_bytes).min()
 
   choice = choose(needs, natives, fallbacks)
   expect choice.is_smallest and total_bytes(choice.fallbacks) == least
@@ -83,4 +88,107 @@ test "matches trying every subset where the search has to branch" {
   }
 
   expect branched >= 40
+}
+
+// ## Families
+
+data Question { needs: List<Text>, natives: List<Set<Text>>, fallbacks: List<Fallback> }
+
+// Has a cluster of fallbacks for each size, with features of its own. Any fallback may also name
+// "common", which every version has, or need "rare", which nothing provides. A helper serves the
+// first two clusters.
+fn draw_clusters(edit rng: random.Rng, sizes: [Size], version_count: Size) -> Question {
+  var needs: List<Text> = ["common"]
+  var fallbacks: List<Fallback> = [script("helper", 3, ["help"])]
+  var natives = List.filled_by(version_count, _ => {
+    Set.of(List<Text>.filled(1, "common") + [copy ["help", "rare", "common"][rng.below(3)]])
+  })
+
+  for cluster, size in sizes {
+    own = List.filled_by(7, at => "{cluster}-{at}")
+    needs.extend(own[..6])
+    for edit native in natives { native.add(own[rng.below(7)]) }
+
+    // This one is dear, but with it every version can be served.
+    fallbacks.push(script("{cluster}-whole", 60, own))
+    shared: List<Text> = if cluster < 2 { ["common", "help"] } else { ["common", "rare"] }
+    for at in 1..size {
+      provides = List.filled_by(3, _ => copy (own + ["common"])[rng.below(8)])
+      wanted = List.filled_by(Size(rng.below(2)), _ => copy (own[5..] + shared)[rng.below(4)])
+      fallbacks.push(script("{cluster}-{at}", u16(10 + rng.below(10)), provides, wanted))
+    }
+  }
+
+  rng.shuffle(edit fallbacks)
+  Question { needs, natives, fallbacks }
+}
+
+// This and `families` follow README.md's words, and share nothing with the search.
+fn Question.are_related(self, one: Fallback, other: Fallback) -> Bool {
+  one.provides.any(
+    feature => (other.provides.has(feature) or other.needs.has(feature))
+      and @natives.any(native => not native.has(feature))
+  )
+}
+
+fn Question.families(self) -> List<List<Fallback>> {
+  var found = List<List<Fallback>>()
+  for fallback in @fallbacks {
+    var joined: List<Fallback> = [fallback], apart = List<List<Fallback>>()
+    for family in found {
+      if family.any(member => @are_related(member, fallback) or @are_related(fallback, member)) {
+        joined.extend(family)
+      } else {
+        apart.push(family)
+      }
+    }
+
+    found = apart + [joined]
+  }
+
+  found
+}
+
+fn share_of(family: [Fallback], choice: Choice) -> Int {
+  total_bytes(choice.fallbacks.filter(fallback => family.has(fallback)))
+}
+
+// Whether fewer bytes of this family would do, even with every fallback outside it.
+fn Question.could_take_less(self, family: [Fallback], choice: Choice) -> Bool {
+  (share, outside) = (share_of(family, choice), @fallbacks.filter(other => not family.has(other)))
+  subsets_of(family)
+    .any(subset => total_bytes(subset) < share and serves(@needs, @natives, outside + subset))
+}
+
+test "each small family gives its fewest bytes, however little work is allowed" {
+  var rng = random.new(each(1, 2, 3)), smallest = 0, stopped = 0
+  for round in 0..20 {
+    most = if round % 2 == 0 { 10 } else { 12 }
+    sizes = List.filled_by(Size(2 + rng.below(8)), at => {
+      Size(if at < 2 { 4 + at } else { most - rng.below(3) })
+    })
+
+    question = draw_clusters(edit rng, sizes, if round % 10 == 0 { 70 } else { 3 })
+    families = question.families()
+    for work_limit in [0, 3_000, 1_000_000] {
+      choice = choose(question.needs, question.natives, question.fallbacks, work_limit)
+      expect_none_to_spare(question.needs, question.natives, choice)
+      for family in families {
+        if family.size <= 10 or choice.is_smallest {
+          expect not question.could_take_less(family, choice)
+        }
+      }
+
+      if families.all(family => family.size <= 10) {
+        expect choice.is_smallest
+      } else if choice.is_smallest {
+        smallest += 1
+      } else {
+        stopped += 1
+      }
+    }
+  }
+
+  // The larger families were both searched to the end and cut short.
+  expect smallest >= 5 and stopped >= 5
 }
