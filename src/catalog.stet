@@ -86,13 +86,13 @@ pub fn relevant_fallbacks(needs: [Text], fallbacks: [Fallback]) -> List<Fallback
 }
 
 // For each feature, the positions of the fallbacks that provide it.
-type Providers = Map<Text, List<Size>>
+pub type Providers = Map<Text, List<Size>>
 
-spec fn lists(providers: Providers, feature: Text, at: Int) -> Bool {
+pub spec fn lists(providers: Providers, feature: Text, at: Int) -> Bool {
   providers.get(feature) is some(positions) and any position in positions { position == at }
 }
 
-fn providers_of(fallbacks: [Fallback]) -> Providers {
+pub fn providers_of(fallbacks: [Fallback]) -> Providers {
   claim every at, fallback in fallbacks {
     every feature in fallback.provides { lists(result, feature, at) }
   }

@@ -1,18 +1,23 @@
 // Chooses the fallbacks that serve an audience in the fewest bytes. That's a set cover, for which
-// no quick method is known, so this is a branch-and-bound search with a limit on its work. Whenever
-// it stops, it has a selection that serves everyone and has nothing to spare.
+// no quick method is known, so each family of fallbacks gets a branch-and-bound search, and the
+// large ones have a limit on their work. Whenever a search stops, it has a selection that serves
+// everyone and has nothing to spare.
 part proofs/choice
 
 import ./coverage { Coverage, Problem, Selection, Shortfall }
+import ./families
 import ./loading { Fallback }
 
-// A few tenths of a second. It counts steps and not time, so a request always gets the same
-// answer.
+// A family with no more fallbacks than this is always searched to the end.
+const largest_small_family = 10
+
+// What the larger families have between them, which is a few tenths of a second. It counts steps
+// and not time, so a request always gets the same answer.
 const usual_work_limit = 100_000_000
 
 pub data Choice {
   fallbacks: List<Fallback>,
-  is_smallest: Bool,  // False if the search stopped before it had ruled out a smaller selection.
+  is_smallest: Bool,  // False if a search stopped before it had ruled out a smaller selection.
 }
 
 // What a branch of the search has settled about a fallback.
@@ -45,6 +50,31 @@ pub fn choose(
   claim every fallback in result.fallbacks {
     is_essential(fallback, result.fallbacks, needs, natives)
   }
+
+  var selection = List.filled(fallbacks.size, true), is_smallest = true, work_left = work_limit
+  by_size = families.split(needs, natives, fallbacks).sorted_by(family => family.positions.size)
+  for done, family in by_size {
+    // Each large family gets an equal share of the work, and passes on what it doesn't use.
+    is_large = family.positions.size > largest_small_family
+    share = if is_large { work_left / (by_size.size - done) } else { Int.max_value() }
+    found = search(family.needs, natives, family.fallbacks, share)
+    if is_large { work_left -= found.work }
+    if not found.is_smallest { is_smallest = false }
+
+    for member, at in family.positions {
+      if not found.selection[member] { selection[at] = false }
+    }
+  }
+
+  shipped = positions_in(selection).map(at => copy fallbacks[at])
+  proof each_is_essential(Problem { needs, natives, fallbacks }, selection, shipped)
+  Choice { fallbacks: shipped, is_smallest }
+}
+
+data Found { selection: Selection, is_smallest: Bool, work: Int }
+
+fn search(needs: [Text], natives: [Set<Text>], fallbacks: [Fallback], work_limit: Int) -> Found {
+  claim has_none_to_spare(Problem { needs, natives, fallbacks }, result.selection)
 
   var coverage = Coverage(needs, natives, fallbacks)
   var branches: List<List<Decision>> = [List.filled(fallbacks.size, Decision.open)]
@@ -80,9 +110,7 @@ pub fn choose(
   }
 
   chosen = best else panic("all of the fallbacks together serve every version")
-  shipped = positions_in(chosen).map(at => copy fallbacks[at])
-  proof each_is_essential(coverage.problem, chosen, shipped)
-  Choice { fallbacks: shipped, is_smallest: branches.is_empty() }
+  Found { selection: chosen, is_smallest: branches.is_empty(), work: coverage.work }
 }
 
 data Attempt {

@@ -57,7 +57,13 @@ fn expect_smallest(needs: [Text], versions: [Set<Text>], fallbacks: [Fallback]) 
   expect choice.is_smallest and total_bytes(choice.fallbacks) == least
   expect_none_to_spare(needs, natives, choice)
 
-  hurried = choose(needs, natives, fallbacks, work_limit: 0)
+  // `choose` sets no limit on so few fallbacks.
+  found = search(needs, natives, fallbacks, work_limit: 0)
+  hurried = Choice {
+    fallbacks: positions_in(found.selection).map(at => copy fallbacks[at]),
+    is_smallest: found.is_smallest,
+  }
+
   expect not hurried.is_smallest or total_bytes(hurried.fallbacks) == least
   expect_none_to_spare(needs, natives, hurried)
   not hurried.is_smallest
