@@ -570,6 +570,25 @@ test "a need that the whole audience has natively doesn't tie widgets together" 
   })
 }
 
+test "a component that degrades another version doesn't add to the widgets' share" {
+  with_widgets(30, () => {
+    make_every_shim_need_promise()
+
+    // Zephyr 3 has all that the widgets need, so it doesn't matter to them that promises are
+    // broken.
+    record_support("promise", "3", "broken")
+    record_support("grid", "1", "supported")
+    record_support("grid", "3", "broken")
+    put("/components/table", `{"needs":["grid"]}`)
+    put("/fallbacks/grid-shim", `{"bytes":500,"provides":["grid"],"needs":[]}`)
+
+    audience = on_zephyr_1 + [Visitors { version: "3", visitors: 40 }]
+    (widgets, shims) = (numbered("widget", 1, 30), numbered("shim-abc", 1, 30))
+    expect_smallest(report_on(widgets, audience), 57_000, shims)
+    expect_smallest(report_on(widgets + ["table"], audience), 57_500, shims + ["grid-shim"])
+  })
+}
+
 test "a version loads only the widgets' fallbacks that it needs" {
   with_widgets(30, () => {
     record_support("b1", "3", "broken")
