@@ -198,3 +198,39 @@ test "each small family gives its fewest bytes, however little work is allowed" 
   // The larger families were both searched to the end and cut short.
   expect smallest >= 5 and stopped >= 5
 }
+
+// The same question about other features, and other fallbacks.
+fn Question.renamed(self) -> Question {
+  Question {
+    needs: primed(@needs),
+    natives: @natives.map(native => Set.of(primed(native.keys()))),
+    fallbacks: @fallbacks.map(
+      one => script("{one.name}'", u16(one.bytes), primed(one.provides), primed(one.needs))
+    ),
+  }
+}
+
+fn primed(features: [Text]) -> List<Text> { features.map(feature => "{feature}'") }
+
+test "an unrelated component never adds to a small family's share" {
+  var rng = random.new(each(1, 2, 3))
+  for _ in 0..20 {
+    var before = draw_clusters(edit rng, [4, 5, 10, 9, 8, 10], 3)
+    before.needs.retain(need => need != "common")
+    added = draw_clusters(edit rng, [4, 5, Size(3 + rng.below(20))], 5).renamed()
+
+    // Two more versions are degraded by the new component alone. They have the earlier needs, and
+    // none of the other features that those fallbacks name.
+    versions = before.natives + List.filled(2, Set.of(before.needs))
+    natives = List.filled_by(5, at => versions[at].union(added.natives[at]))
+
+    work_limit = [0, 3_000][rng.below(2)]
+    alone = choose(before.needs, before.natives, before.fallbacks, work_limit)
+    (needs, fallbacks) = (added.needs + before.needs, added.fallbacks + before.fallbacks)
+    together = choose(needs, natives, fallbacks, work_limit)
+    expect_none_to_spare(needs, natives, together)
+    for family in before.families() {
+      expect family.size <= 10 and share_of(family, together) == share_of(family, alone)
+    }
+  }
+}
