@@ -1,26 +1,59 @@
 // Sorts fallbacks into families, such that what's shipped from one has no effect on what has to be
 // shipped from another.
 import graph { UnionFind }
-import ./catalog
+import ./catalog { Providers }
 import ./loading { Fallback }
 
 pub data Family {
   positions: List<Size>,      // Where its fallbacks are among all of them.
-  fallbacks: List<Fallback>,  // Those, with only the features that some version lacks.
+  fallbacks: List<Fallback>,  // Those, with only the features that are wanted.
   needs: List<Text>,          // The needs that they provide.
 }
 
 // `natives` has the features of each version to serve.
 pub fn split(needs: [Text], natives: [Set<Text>], fallbacks: [Fallback]) -> List<Family> {
-  lacking = lacking_features(needs, natives, fallbacks)
-  trimmed = fallbacks.map(fallback => with_only(lacking, fallback))
+  wanted = wanted_features(needs, natives, fallbacks)
+  trimmed = fallbacks.map(fallback => with_only(wanted, fallback))
   labels = labels_of(trimmed)
   Set.of(labels).keys().map(label => family_of(label, labels, needs, trimmed))
 }
 
-fn lacking_features(needs: [Text], natives: [Set<Text>], fallbacks: [Fallback]) -> Set<Text> {
+// The features that some version lacks, and could have a use for. A gap that it has no use for
+// mustn't join two families, or a version that's degraded by one component could make the search
+// for another's fallbacks too large.
+fn wanted_features(needs: [Text], natives: [Set<Text>], fallbacks: [Fallback]) -> Set<Text> {
+  providers = catalog.providers_of(fallbacks)
   in_play = catalog.features_in_play(needs, fallbacks)
-  Set.of(in_play.filter(feature => natives.any(native => not native.has(feature))))
+  var wanted = Set<Text>()
+  for native in natives {
+    // In a large audience, most versions lack nothing new.
+    if in_play.all(feature => wanted.has(feature) or native.has(feature)) { continue }
+    wanted.add_all(wanted_by(native, needs, fallbacks, providers))
+  }
+
+  wanted
+}
+
+// What a version lacks of the needs, and of the needs of each fallback that provides any of that.
+fn wanted_by(
+  native: Set<Text>,
+  needs: [Text],
+  fallbacks: [Fallback],
+  providers: Providers,
+) -> Set<Text> {
+  var wanted = Set.of(needs.filter(need => not native.has(need))), next = 0
+  var is_seen = List.filled(fallbacks.size, false)
+  while next < wanted.size {
+    next += 1
+    for at in providers.get(wanted.key_at(next - 1)) else continue {
+      if replace(edit is_seen[at], true) { continue }
+      for need in fallbacks[at].needs {
+        if not native.has(need) { wanted.add(need) }
+      }
+    }
+  }
+
+  wanted
 }
 
 fn with_only(features: Set<Text>, fallback: Fallback) -> Fallback {
