@@ -4,8 +4,9 @@
 // everyone and has nothing to spare.
 part proofs/choice
 
+import ./catalog
 import ./coverage { Coverage, Problem, Selection, Shortfall }
-import ./families
+import ./families { Family }
 import ./loading { Fallback }
 
 // A family with no more fallbacks than this is always searched to the end.
@@ -53,7 +54,14 @@ pub fn choose(
 
   var selection = List.filled(fallbacks.size, true), is_smallest = true, work_left = work_limit
   by_size = families.split(needs, natives, fallbacks).sorted_by(family => family.positions.size)
+  spec problem = Problem { needs, natives, fallbacks }
   for done, family in by_size {
+    invariant selection.size == fallbacks.size and every at in 0..selection.size {
+      if selection[at] {
+        is_stuck_without(problem, selection, at) or any later in by_size[done..] { later.has(at) }
+      }
+    }
+
     // Each large family gets an equal share of the work, and passes on what it doesn't use.
     is_large = family.positions.size > largest_small_family
     share = if is_large { work_left / (by_size.size - done) } else { Int.max_value() }
@@ -61,14 +69,26 @@ pub fn choose(
     if is_large { work_left -= found.work }
     if not found.is_smallest { is_smallest = false }
 
-    for member, at in family.positions {
-      if not found.selection[member] { selection[at] = false }
-    }
+    leave_out_rest(edit selection, family, found.selection)
+    proof spares_none_of_the_family(problem, selection, family, found.selection)
   }
 
   shipped = positions_in(selection).map(at => copy fallbacks[at])
-  proof each_is_essential(Problem { needs, natives, fallbacks }, selection, shipped)
+  proof each_is_essential(problem, selection, shipped)
   Choice { fallbacks: shipped, is_smallest }
+}
+
+// Takes the fallbacks that the family didn't choose out of the whole selection.
+fn leave_out_rest(edit selection: Selection, family: Family, chosen: Selection) {
+  claim selection.size == old selection.size and every at, is_selected in selection {
+    if is_selected { (old selection)[at] }
+  }
+
+  claim follows(selection, family, chosen)
+
+  for member, at in family.positions {
+    if not chosen[member] { selection[at] = false }
+  }
 }
 
 data Found { selection: Selection, is_smallest: Bool, work: Int }

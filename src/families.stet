@@ -1,7 +1,9 @@
 // Sorts fallbacks into families, such that what's shipped from one has no effect on what has to be
 // shipped from another.
+part proofs/families
+
 import graph { UnionFind }
-import ./catalog { Providers }
+import ./catalog { Providers, is_wanted }
 import ./loading { Fallback }
 
 pub data Family {
@@ -10,12 +12,46 @@ pub data Family {
   needs: List<Text>,          // The needs that they provide.
 }
 
+// Whether the family is a part of these needs and fallbacks, and has every provider of the features
+// that its own needs and fallbacks call for.
+pub spec fn Family.stands_alone(self, needs: [Text], fallbacks: [Fallback]) -> Bool {
+  (every need in @needs { needs.has(need) })
+    and @positions.size == @fallbacks.size
+    and (every member, at in @positions {
+      at < fallbacks.size
+        and every need in @fallbacks[member].needs { fallbacks[at].needs.has(need) }
+    })
+    and every at, fallback in fallbacks {
+      every feature in fallback.provides {
+        if is_wanted(@needs, @fallbacks, feature) {
+          any member, position in @positions {
+            position == at and @fallbacks[member].provides.has(feature)
+          }
+        }
+      }
+    }
+}
+
+pub spec fn Family.has(self, at: Int) -> Bool {
+  any position in @positions { position == at }
+}
+
 // `natives` has the features of each version to serve.
 pub fn split(needs: [Text], natives: [Set<Text>], fallbacks: [Fallback]) -> List<Family> {
+  claim every family in result { family.stands_alone(needs, fallbacks) }
+  claim every at in 0..fallbacks.size {
+    any family in result { family.has(at) }
+  }
+
   wanted = wanted_features(needs, natives, fallbacks)
   trimmed = fallbacks.map(fallback => with_only(wanted, fallback))
   labels = labels_of(trimmed)
-  Set.of(labels).keys().map(label => family_of(label, labels, needs, trimmed))
+  found = Set.of(labels).keys().map(label => family_of(label, labels, needs, trimmed))
+  prove every family in found { family.stands_alone(needs, fallbacks) } by {
+    trimming_hides_no_provider(family, needs, fallbacks, trimmed, wanted)
+  }
+
+  found
 }
 
 // The features that some version lacks, and could have a use for. A gap that it has no use for
@@ -57,6 +93,8 @@ fn wanted_by(
 }
 
 fn with_only(features: Set<Text>, fallback: Fallback) -> Fallback {
+  claim is_trimmed(result, fallback, features)
+
   Fallback {
     name: fallback.name,
     bytes: fallback.bytes,
@@ -65,13 +103,20 @@ fn with_only(features: Set<Text>, fallback: Fallback) -> Fallback {
   }
 }
 
-// A number for each fallback. It's the same for two if one provides what the other provides or
-// needs.
+// A number for each fallback, which it shares with the rest of its family.
 fn labels_of(fallbacks: [Fallback]) -> List<Size> {
+  claim are_labels_of(result, fallbacks)
+
   providers = catalog.providers_of(fallbacks)
   var related = UnionFind()
   for at, fallback in fallbacks {
-    for feature in fallback.provides + fallback.needs {
+    invariant every done in 0..at { is_joined_by_all(related, providers, done, fallbacks[done]) }
+
+    features = fallback.provides + fallback.needs
+    for next, feature in features {
+      invariant every done in 0..at { is_joined_by_all(related, providers, done, fallbacks[done]) }
+      invariant every done in features[..next] { is_joined(related, providers, at, done) }
+
       if providers.get(feature) is some([first, ..]) { _ = related.union(at, first) }
     }
   }
@@ -80,6 +125,10 @@ fn labels_of(fallbacks: [Fallback]) -> List<Size> {
 }
 
 fn family_of(label: Size, labels: [Size], needs: [Text], fallbacks: [Fallback]) -> Family {
+  proved require are_labels_of(labels, fallbacks)
+  claim result.stands_alone(needs, fallbacks) and result.is_drawn_from(fallbacks)
+  claim every at, other in labels { result.has(at) == (other == label) }
+
   positions = List.filled_by(labels.size, at => Size(at)).filter(at => labels[at] == label)
   members = positions.map(at => copy fallbacks[at])
   provided = Set.of(members.flat_map(member => copy member.provides))
