@@ -74,15 +74,17 @@ def bundles(needing=FEATURES):
 
 
 def fill_fallbacks(links):
-    """`links` has what each fallback provides and needs."""
+    """`links` has what each fallback provides and needs. Returns their sizes, which are drawn."""
     scripts = dict(zip(FALLBACKS, links))
-    fill("fallback", ((name, rng.randrange(1000, 9000)) for name in scripts))
+    sizes = [rng.randrange(1000, 9000) for _ in scripts]
+    fill("fallback", zip(scripts, sizes))
     fill("fallback_link", (
         (name, relation, feature)
         for name, (provides, needs) in scripts.items()
         for relation, features in [("provides", provides), ("needs", needs)]
         for feature in features
     ))
+    return sizes
 
 
 def report_with(title, links):
