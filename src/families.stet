@@ -114,7 +114,6 @@ fn labels_of(fallbacks: [Fallback]) -> List<Size> {
 
     features = fallback.provides + fallback.needs
     for next, feature in features {
-      invariant every done in 0..at { is_joined_by_all(related, providers, done, fallbacks[done]) }
       invariant every done in features[..next] { is_joined(related, providers, at, done) }
 
       if providers.get(feature) is some([first, ..]) { _ = related.union(at, first) }

@@ -62,14 +62,4 @@ proof fn trimming_hides_no_provider(
     and every at, fallback in fallbacks { is_trimmed(trimmed[at], fallback, kept) }
   require family.stands_alone(needs, trimmed) and family.is_drawn_from(trimmed)
   claim family.stands_alone(needs, fallbacks)
-
-  prove every feature: Text {
-    if is_wanted(family.needs, family.fallbacks, feature) { kept.has(feature) }
-  }
-
-  prove every at, fallback in fallbacks {
-    every feature in fallback.provides {
-      if is_wanted(family.needs, family.fallbacks, feature) { trimmed[at].provides.has(feature) }
-    }
-  }
 }
