@@ -62,7 +62,7 @@ pub fn choose(
       }
     }
 
-    // Each large family gets an equal share of the work, and passes on what it doesn't use.
+    // The large families come last. Each gets an equal share of the work that's left.
     is_large = family.positions.size > largest_small_family
     share = if is_large { work_left / (by_size.size - done) } else { Int.max_value() }
     found = search(family.needs, natives, family.fallbacks, share)

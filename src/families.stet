@@ -1,5 +1,5 @@
 // Sorts fallbacks into families, such that what's shipped from one has no effect on what has to be
-// shipped from another.
+// shipped from another. Each is all or part of a family as README.md defines it.
 part proofs/families
 
 import graph { UnionFind }
@@ -8,7 +8,7 @@ import ./loading { Fallback }
 
 pub data Family {
   positions: List<Size>,      // Where its fallbacks are among all of them.
-  fallbacks: List<Fallback>,  // Those, with only the features that are wanted.
+  fallbacks: List<Fallback>,  // Those, with only the features that some version misses.
   needs: List<Text>,          // The needs that they provide.
 }
 
@@ -43,53 +43,53 @@ pub fn split(needs: [Text], natives: [Set<Text>], fallbacks: [Fallback]) -> List
     any family in result { family.has(at) }
   }
 
-  wanted = wanted_features(needs, natives, fallbacks)
-  trimmed = fallbacks.map(fallback => with_only(wanted, fallback))
+  missed = missed_features(needs, natives, fallbacks)
+  trimmed = fallbacks.map(fallback => with_only(missed, fallback))
   labels = labels_of(trimmed)
   found = Set.of(labels).keys().map(label => family_of(label, labels, needs, trimmed))
   prove every family in found { family.stands_alone(needs, fallbacks) } by {
-    trimming_hides_no_provider(family, needs, fallbacks, trimmed, wanted)
+    trimming_hides_no_provider(family, needs, fallbacks, trimmed, missed)
   }
 
   found
 }
 
-// The features that some version lacks, and could have a use for. A gap that it has no use for
-// mustn't join two families, or a version that's degraded by one component could make the search
-// for another's fallbacks too large.
-fn wanted_features(needs: [Text], natives: [Set<Text>], fallbacks: [Fallback]) -> Set<Text> {
+// A version misses a feature if it lacks it and could have a use for it. No other gap may join two
+// families, or a version that's degraded by one component could make the search for another's
+// fallbacks too large.
+fn missed_features(needs: [Text], natives: [Set<Text>], fallbacks: [Fallback]) -> Set<Text> {
   providers = catalog.providers_of(fallbacks)
   in_play = catalog.features_in_play(needs, fallbacks)
-  var wanted = Set<Text>()
+  var missed = Set<Text>()
   for native in natives {
     // In a large audience, most versions lack nothing new.
-    if in_play.all(feature => wanted.has(feature) or native.has(feature)) { continue }
-    wanted.add_all(wanted_by(native, needs, fallbacks, providers))
+    if in_play.all(feature => missed.has(feature) or native.has(feature)) { continue }
+    missed.add_all(missed_by(native, needs, fallbacks, providers))
   }
 
-  wanted
+  missed
 }
 
 // What a version lacks of the needs, and of the needs of each fallback that provides any of that.
-fn wanted_by(
+fn missed_by(
   native: Set<Text>,
   needs: [Text],
   fallbacks: [Fallback],
   providers: Providers,
 ) -> Set<Text> {
-  var wanted = Set.of(needs.filter(need => not native.has(need))), next = 0
+  var missed = Set.of(needs.filter(need => not native.has(need))), next = 0
   var is_seen = List.filled(fallbacks.size, false)
-  while next < wanted.size {
+  while next < missed.size {
     next += 1
-    for at in providers.get(wanted.key_at(next - 1)) else continue {
+    for at in providers.get(missed.key_at(next - 1)) else continue {
       if replace(edit is_seen[at], true) { continue }
       for need in fallbacks[at].needs {
-        if not native.has(need) { wanted.add(need) }
+        if not native.has(need) { missed.add(need) }
       }
     }
   }
 
-  wanted
+  missed
 }
 
 fn with_only(features: Set<Text>, fallback: Fallback) -> Fallback {
