@@ -1,17 +1,5 @@
 # Notes
 
-## Open questions about the spec
-Each has the answer that the service gives today.
-
-- **What is "degraded"?** A visitor for whom the components work only with fallbacks. "Fully served" means that they work with none.
-- **Is a feature that's broken in one version still broken in the next?** Yes, until a later version is recorded as supporting it. The spec only says "there", and this reading never promises support that nobody has seen.
-- **Does a feature's first "supported" record mean that it arrived in that version?** Yes, so every earlier version lacks it. A contributor who only tries the newest version therefore has all the older ones counted as unsupported, which strains rule 4. They could be unknown instead, but then each feature would need a "missing" record too.
-- **May a fallback stand in for a broken feature?** Yes, as it does for a missing one.
-- **Which fallbacks does an audience "require"?** Those that serve every visitor who can be served, in the fewest bytes. One visitor is enough to ship a fallback.
-- **Is a shipment that's nearly the smallest good enough?** Yes, if the report says so with `is_smallest: false`. Searching unrelated groups of fallbacks one at a time would find the smallest more often.
-- **Who may do what?** Anyone may read the records and ask for a report. Changing the records takes a token from a maintainer.
-- **May strangers ask for the largest reports?** Yes. With every quota full, two addresses can keep everyone else's reports waiting for seconds, and one that doesn't read its replies can tie up gigabytes. Tokens for adopters, or a smaller audience, would stop that.
-
 ## Rules that must always hold
 1. Each of my visitors is counted once: fully served, degraded, unsupported and unknown add up to the total that I sent.
 2. A fallback counts only where its own needs are met, by the browser or by a fallback that I ship and load before it.
@@ -19,12 +7,18 @@ Each has the answer that the service gives today.
 4. Where nobody has recorded enough to tell, my visitors are unknown, and not served or shut out by a guess.
 5. Nobody is shut out whom the recorded fallbacks could serve, and I ship no fallback that I could do without.
 6. Only contributors and maintainers change the records, and nothing that a record refers to can vanish from under it.
+7. Adding a component to my question never makes me ship more bytes from a family of ten or fewer that it has nothing to do with.
+8. When a report says `is_smallest: true`, no shipment serves the same visitors in fewer bytes.
 
 ## Other rules
-- A support record stands for its version and the later ones, up to the next record of that feature in that browser.
+- A support record stands for its version and the later ones, up to the next record of that feature in that browser. So a broken feature stays broken until a later version is recorded as supporting it.
+- If a feature's first record in a browser says "supported", that's the contributor's statement that the earlier versions lack it, and not a guess under rule 4.
 - Before a feature's first record in a browser, it's unknown if that record says "broken" or "missing". With no record, it's unknown too.
 - A version that isn't recorded is unknown, even between two that are, and even if the components need nothing.
 - An outcome is for the whole list of components. If one of them can't work in a version, it's unsupported, and no fallback is shipped for it. Nor is one shipped for unknown visitors.
+- A fallback may stand in for a broken feature, as it does for a missing one.
+- The fallbacks that an audience requires are those that serve every visitor who can be served, in the fewest bytes. One visitor is enough to ship a fallback. Nearly the fewest is good enough only from a family of more than ten, as README.md defines it.
+- Rule 7 goes by the family's size before the component is added, as well as after. A component has to do with a family only if it, or a fallback that bears on it, names a feature that the family's fallbacks name too. Degrading another version isn't enough.
 - Where a needed feature's support is unknown but a fallback is sure to cover it, the fallback is shipped and the visitors are degraded.
 - A version's `load` has no fallback that could be left out of that order, though other shipped ones might serve it in fewer bytes. A fallback's `visitors` are those who load it.
 - A blocker is always a component's own need. A fallback's unmet need counts against the feature that it would have provided.
@@ -34,5 +28,6 @@ Each has the answer that the service gives today.
 - A version that's listed twice in an audience counts twice. A group with no visitors is left out of the report.
 - A report on no components, or on one that isn't recorded, gets 400. So does a component or a fallback that names a feature that isn't recorded.
 - Deleting a feature or a version that another record refers to gets 409.
+- Strangers may ask for the largest reports, within README.md's limits, though that can keep others' reports waiting for seconds.
 - Any contributor may change any record. Issuing a contributor a token ends their last one, and removing them leaves their records.
 - Once a maintainer is told that a token has ended, nothing more is saved with it. A write that was on its way is refused. Writes with one contributor's token take turns.

@@ -56,7 +56,20 @@ An adopter needs no token.
 | `unsupported` | Some need can't be met with any fallbacks. `blocked_by` has those needs. |
 | `unknown` | The version isn't recorded, or the answer hangs on support that isn't. In the second case, `in_doubt` has the needs that may not be met. |
 
-`shipment` serves everyone who can be served, and has no fallback to spare. If `is_smallest` is true, nothing does that in fewer bytes. It's false if the search reached its limit first, as it may when as few as forty overlapping fallbacks bear on one report. With 120 to 480 of those, shipments were 1 to 11% larger than the smallest. `blockers` starts with the feature that shuts out the most visitors, and one visitor may be under several.
+`shipment` serves everyone who can be served, and has no fallback to spare. If `is_smallest` is true, nothing does that in fewer bytes. Among shipments of one size, the same question on the same records always gets the same one. `blockers` starts with the feature that shuts out the most visitors, and one visitor may be under several.
+
+### How small the shipment is
+Among the fallbacks that bear on a report, two are *related* if one provides a feature that the other provides or needs, and some degraded version in the audience doesn't have that feature natively. Fallbacks that are related, directly or through others, make one *family*.
+
+From each family of ten fallbacks or fewer, the shipment takes the fewest bytes possible, whatever else is in the report. If no family is larger than that, `is_smallest` is true.
+
+The larger families share a search of a few tenths of a second. If that runs out for any of them, `is_smallest` is false, as it may be with a few dozen overlapping fallbacks in a family. No bound is promised then. These are the excesses that were measured, with one family in the report:
+
+| Fallbacks in the family | Six for each component, all needing one helper, against the smallest | Drawn bundles of five features, against the best that a long search found |
+|-|-|-|
+| Up to 60 | None | None |
+| 70 to 120 | 1 to 9% | 0 to 16% |
+| 180 to 500 | 11 to 21% | 15 to 31% |
 
 ## Routes
 | Route | Who | Body |
@@ -66,11 +79,13 @@ An adopter needs no token.
 | `GET /features/:name/support` | Anyone | |
 | `PUT`, `DELETE /features/:name` | Contributors | An optional `description`, of up to 1,000 characters |
 | `PUT`, `DELETE /browsers/:name/versions/:version` | Contributors | |
-| `PUT`, `DELETE /features/:name/support/:browser/:version` | Contributors | `status`: `supported`, `broken` or `missing` |
+| `PUT`, `DELETE /features/:name/support/:browser/:version` | Contributors | `status`: `supported`, `broken` or `missing`. See the warning below |
 | `PUT`, `DELETE /components/:name` | Contributors | Up to 200 `needs` |
 | `PUT`, `DELETE /fallbacks/:name` | Contributors | `bytes` up to 10^9, 1 to 50 `provides`, and up to 20 `needs` |
 | `GET /contributors`, `POST /contributors/:name/token`, `DELETE /contributors/:name` | Maintainers, who may also contribute | |
 | `GET /healthz` | Anyone | |
+
+**When you record support, record the earliest version that has the feature.** If a feature's first record in a browser says `supported`, you're stating that it arrived in that version, and that every earlier one lacks it. So if you only record the newest version, visitors on all the older ones are counted as degraded or unsupported.
 
 A PUT replaces the whole record, so it's safe to repeat. A list has `items`, and takes a `limit` of up to 100. If it has a `next`, pass that as `after` for the following page. A feature's support is listed whole. There's room for 1,000 features, 500 fallbacks, 10,000 versions and 200 support records of each feature, and one more gets 409.
 
@@ -93,7 +108,8 @@ Two more things are proved around that:
 
 **Checked at run time.** On every report, the chosen fallbacks have to serve each degraded visitor, or the request fails. So that part of Loading holds by this check, and not by a proof of the search. On every write, foreign keys keep whatever a record refers to from vanishing.
 
-**Only tested.** All that the proofs don't cover, and also that the shipment is the smallest, that a `load` has nothing to spare, that no fallback or blocker is listed twice, each fallback's `visitors`, a blocker's `sole_blocker_for` and `needed_by`, the order of ties, quotas and writes that race.
+**Only tested.** All that the proofs don't cover, and also that the shipment is the smallest, or a small family's share of it, that an unrelated component doesn't add to that share, that a `load` has nothing to spare, that no fallback or blocker is listed twice, each fallback's `visitors`, a blocker's `sole_blocker_for` and `needed_by`, the order of ties, quotas and writes that race.
 - src/drawn.tests sends drawn writes and questions through the routes, and checks every field of each report against src/model.tests, which shares no code with the program and tries every subset of the fallbacks.
+- src/choice.tests draws catalogs with many families, finds them by the definition above, and tries every cheaper subset of each. It also adds unrelated components to drawn questions.
 - src/main.tests finds the routes by itself, and has strangers and former contributors try each write, even with a token that ends while the write is on its way. It also tests that no reply tells an outsider who has a token.
-- The scripts in test/ fill every quota, and ask the built server for the slowest reports, the widest, those on long chains of fallbacks, and 60 large ones at once. One removes a contributor who is writing without a pause. slow/every_size.py asks for reports of a hundred sizes, and isn't part of `stet test --scripts`.
+- The scripts in test/ fill every quota, and ask the built server for the slowest reports, the widest, those on long chains of fallbacks, one on fifty families of ten, and 60 large ones at once. One removes a contributor who is writing without a pause. slow/every_size.py asks for reports of a hundred sizes, and isn't part of `stet test --scripts`.
