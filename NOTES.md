@@ -5,10 +5,13 @@
 2. A fallback counts only where its own needs are met, by the browser or by a fallback that I ship and load before it.
 3. A feature that's recorded as broken in a version is unsupported there, even if earlier versions had it.
 4. Where nobody has recorded enough to tell, my visitors are unknown, and not served or shut out by a guess.
-5. Nobody is shut out whom the recorded fallbacks could serve, and I ship no fallback that I could do without.
+5. Unless I set a budget, nobody is shut out whom the recorded fallbacks could serve. With or without one, I ship no fallback that I could do without.
 6. Only contributors and maintainers change the records, and nothing that a record refers to can vanish from under it.
-7. Adding a component to my question never makes me ship more bytes from a family of ten or fewer that it has nothing to do with.
+7. Unless I set a budget, adding a component to my question never makes me ship more bytes from a family of ten or fewer that it has nothing to do with.
 8. When a report says `is_smallest: true`, no shipment serves the same visitors in fewer bytes.
+9. My shipment is never larger than my budget.
+10. A visitor is left out only if what I ship isn't sure to serve them, and a budget never changes the outcome of anyone who isn't left out.
+11. When a report says `serves_most: true`, nothing within my budget serves more visitors.
 
 ## Other rules
 - A support record stands for its version and the later ones, up to the next record of that feature in that browser. So a broken feature stays broken until a later version is recorded as supporting it.
@@ -17,7 +20,10 @@
 - A version that isn't recorded is unknown, even between two that are, and even if the components need nothing.
 - An outcome is for the whole list of components. If one of them can't work in a version, it's unsupported, and no fallback is shipped for it. Nor is one shipped for unknown visitors.
 - A fallback may stand in for a broken feature, as it does for a missing one.
-- The fallbacks that an audience requires are those that serve every visitor who can be served, in the fewest bytes. One visitor is enough to ship a fallback. Nearly the fewest is good enough only from a family of more than ten, as README.md defines it.
+- Without a budget, the fallbacks that an audience requires are those that serve every visitor who can be served, in the fewest bytes. One visitor is enough to ship a fallback. Nearly the fewest is good enough only from a family of more than ten, as README.md defines it.
+- A budget only counts the visitors who would be degraded without it. Nothing is shipped to turn an unsupported group into an unknown one, or to shorten a `blocked_by`.
+- A group that stays degraded under a budget gets its `load` from the new shipment, so that may differ from the one without a budget.
+- A `max_bytes` of null is no budget. One of 0 still ships fallbacks that are recorded at 0 bytes.
 - Rule 7 goes by the family's size before the component is added, as well as after. A component has to do with a family only if it, or a fallback that bears on it, names a feature that the family's fallbacks name too. Degrading another version isn't enough.
 - Where a needed feature's support is unknown but a fallback is sure to cover it, the fallback is shipped and the visitors are degraded.
 - A version's `load` has no fallback that could be left out of that order, though other shipped ones might serve it in fewer bytes. A fallback's `visitors` are those who load it.
@@ -25,7 +31,7 @@
 - A version is one to three numbers below a million, compared as numbers. 10, 10.0 and 10.0.0 are one version.
 - A name is 1 to 64 of a-z, 0-9, "-", "_" and ".", and starts with a letter or a digit. A path with a malformed name or version gets 404.
 - In an audience, a browser's name may have capitals. Any other browser or version of up to 100 characters is counted as unknown, and not refused.
-- A version that's listed twice in an audience counts twice. A group with no visitors is left out of the report.
+- A version that's listed twice in an audience counts twice. A group with no visitors gets no line.
 - A report on no components, or on one that isn't recorded, gets 400. So does a component or a fallback that names a feature that isn't recorded.
 - Deleting a feature or a version that another record refers to gets 409.
 - Strangers may ask for the largest reports, within README.md's limits, though that can keep others' reports waiting for seconds.
