@@ -40,12 +40,14 @@ pub spec fn is_essential(
 }
 
 // `natives` has the features of each version to serve. All of the fallbacks together have to be
-// enough for every one of them.
+// enough for every one of them. If `enough` is a smaller selection that's known to be, no family
+// gives more bytes than it does there.
 pub fn choose(
   needs: [Text],
   natives: [Set<Text>],
   fallbacks: [Fallback],
   work_limit: Int = usual_work_limit,
+  enough: Selection? = none,
 ) -> Choice {
   claim every fallback in result.fallbacks { fallbacks.has(fallback) }
   claim every fallback in result.fallbacks {
@@ -65,7 +67,8 @@ pub fn choose(
     // The large families come last. Each gets an equal share of the work that's left.
     is_large = family.positions.size > largest_small_family
     share = if is_large { work_left / (by_size.size - done) } else { Int.max_value() }
-    found = search(family.needs, natives, family.fallbacks, share)
+    known = family.positions.map(at => if enough is some(given) { given[at] } else { true })
+    found = search(family.needs, natives, family.fallbacks, known, share)
     if is_large { work_left -= found.work }
     if not found.is_smallest { is_smallest = false }
 
@@ -93,7 +96,14 @@ fn leave_out_rest(edit selection: Selection, family: Family, chosen: Selection) 
 
 data Found { selection: Selection, is_smallest: Bool, work: Int }
 
-fn search(needs: [Text], natives: [Set<Text>], fallbacks: [Fallback], work_limit: Int) -> Found {
+// `known` has to serve every version. The result has no more bytes than it.
+fn search(
+  needs: [Text],
+  natives: [Set<Text>],
+  fallbacks: [Fallback],
+  known: Selection,
+  work_limit: Int,
+) -> Found {
   claim has_none_to_spare(Problem { needs, natives, fallbacks }, result.selection)
 
   var coverage = Coverage(needs, natives, fallbacks)
@@ -129,7 +139,11 @@ fn search(needs: [Text], natives: [Set<Text>], fallbacks: [Fallback], work_limit
     }
   }
 
-  chosen = best else panic("all of the fallbacks together serve every version")
+  var chosen = best else panic("all of the fallbacks together serve every version")
+  if bytes_of(fallbacks, chosen) > bytes_of(fallbacks, known) {
+    chosen = without_spares(edit coverage, Attempt { selection: known, added: [], lower_bound: 0 })
+  }
+
   Found { selection: chosen, is_smallest: branches.is_empty(), work: coverage.work }
 }
 

@@ -58,7 +58,7 @@ fn expect_smallest(needs: [Text], versions: [Set<Text>], fallbacks: [Fallback]) 
   expect_none_to_spare(needs, natives, choice)
 
   // `choose` sets no limit on so few fallbacks.
-  found = search(needs, natives, fallbacks, work_limit: 0)
+  found = search(needs, natives, fallbacks, List.filled(fallbacks.size, true), work_limit: 0)
   hurried = Choice {
     fallbacks: positions_in(found.selection).map(at => copy fallbacks[at]),
     is_smallest: found.is_smallest,
@@ -197,6 +197,26 @@ test "each small family gives its fewest bytes, however little work is allowed" 
 
   // The larger families were both searched to the end and cut short.
   expect smallest >= 5 and stopped >= 5
+}
+
+test "a search that stops short does no worse than a selection that it was given" {
+  var rng = random.new(each(1, 2, 3)), helped = 0
+  for _ in 0..20 {
+    Question { needs, natives, fallbacks } = draw_clusters(edit rng, [4, 5, 9, 20, 25], 3)
+    best = choose(needs, natives, fallbacks)
+    expect best.is_smallest
+
+    // The clusters are numbered. The given selection has all of the first three, so it has spares.
+    enough = fallbacks.map(one => one.name < "3" or best.fallbacks.has(one) or one.name == "helper")
+    choice = choose(needs, natives, fallbacks, work_limit: 0, enough: enough)
+    expect_none_to_spare(needs, natives, choice)
+    expect total_bytes(choice.fallbacks) == total_bytes(best.fallbacks)
+
+    unaided = choose(needs, natives, fallbacks, work_limit: 0)
+    if total_bytes(unaided.fallbacks) > total_bytes(best.fallbacks) { helped += 1 }
+  }
+
+  expect helped >= 5
 }
 
 // The same question about other features, and other fallbacks.
