@@ -22,7 +22,7 @@ pub data Choice {
 }
 
 // What a branch of the search has settled about a fallback.
-type Decision = open | shipped | left_out
+pub type Decision = open | shipped | left_out
 
 // Whether some version has a shortfall that only this one of the shipped fallbacks can make a start
 // on.
@@ -206,12 +206,12 @@ fn without_spares(edit coverage: Coverage, attempt: Attempt) -> Selection {
   selection
 }
 
-fn positions_in(selection: Selection) -> List<Size> {
+pub fn positions_in(selection: Selection) -> List<Size> {
   claim every at: Size { result.has(at) == (at < selection.size and selection[at]) }
 
   List.filled_by(selection.size, at => Size(at)).filter(at => selection[at])
 }
 
-fn bytes_of(fallbacks: [Fallback], selection: Selection) -> Int {
+pub fn bytes_of(fallbacks: [Fallback], selection: Selection) -> Int {
   positions_in(selection).sum(at => Int(fallbacks[at].bytes))
 }

@@ -1,8 +1,9 @@
-// Tells quickly whether a selection of fallbacks serves a whole audience, for the search in
-// choice.stet. It follows the rule in loading.stet, but for 64 versions at a time. A report never
-// rests on it alone, since what's shipped is loaded again there.
+// Tells quickly whom in an audience a selection of fallbacks serves, for the searches in
+// choice.stet and triage.stet. It follows the rule in loading.stet, but for 64 versions at a time.
+// A report never rests on it alone, since what's shipped is loaded again there.
 part proofs/coverage
 
+import bitset { BitSet }
 import ./loading { Fallback }
 
 // For each feature's number, a bit for each of up to 64 versions, which is set if that one lacks
@@ -234,9 +235,17 @@ pub fn Coverage.is_served_by(edit self, selection: Selection) -> Bool {
 // `gaps` is what the selection leaves. Returns none if that already meets every need.
 pub fn Coverage.ways_forward(self, gaps: Gaps, selection: Selection) -> List<Size>? {
   unmet = try @needs.first_where(need => gaps[need] != 0)
-  version = u64(1) << gaps[unmet].trailing_zeros()
+  @ways_to_fill(unmet, u64(1) << gaps[unmet].trailing_zeros(), gaps, selection)
+}
 
-  // In that version, the need takes another provider, or help for a selected one that can't run.
+// The gap takes another provider, or help for a selected one that can't run in that version.
+fn Coverage.ways_to_fill(
+  self,
+  unmet: Size,
+  version: u64,
+  gaps: Gaps,
+  selection: Selection,
+) -> List<Size> {
   var wanted = Set.of([unmet]), ways = Set<Size>(), next = 0
   while next < wanted.size {
     feature = wanted.key_at(next)
@@ -252,4 +261,35 @@ pub fn Coverage.ways_forward(self, gaps: Gaps, selection: Selection) -> List<Siz
   }
 
   ways.into_list()
+}
+
+// A need, and the positions of the versions in which it isn't met.
+pub data Want { need: Size, versions: BitSet }
+
+// The needs that a selection leaves unmet in some version.
+pub fn Coverage.wants_after(edit self, selection: Selection) -> List<Want> {
+  batches = List.filled_by(@batches.size, batch => @gaps_after(Size(batch), selection))
+  @work += @needs.size * (batches.size + 20)
+  @needs
+    .filter(need => batches.any(gaps => gaps[need] != 0))
+    .map(need => Want { need, versions: BitSet.of_words(batches.map(gaps => gaps[need])) })
+}
+
+// The positions of the versions that a selection doesn't serve.
+pub fn Coverage.unserved_by(edit self, selection: Selection) -> BitSet {
+  var words = List.filled(@batches.size, u64(0))
+  for batch, edit word in words {
+    gaps = @gaps_after(batch, selection)
+    for need in @needs { word |= gaps[need] }
+  }
+
+  BitSet.of_words(words)
+}
+
+// Some fallbacks outside the selection, such that nothing meets the need in the want's first
+// version without one of them.
+pub fn Coverage.ways_to_meet(edit self, want: Want, selection: Selection) -> List<Size> {
+  version = want.versions.first_from(0) else panic("a want has a version")
+  gaps = @gaps_after(version / 64, selection)
+  @ways_to_fill(want.need, u64(1) << (version % 64), gaps, selection)
 }

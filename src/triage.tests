@@ -1,0 +1,142 @@
+import random
+import ./examples { Feature, Few, Sketches, fallbacks_of, names }
+import ./verdict
+
+data Question {
+  needs: List<Text>,
+  natives: List<Set<Text>>,
+  visitors: List<Int>,
+  fallbacks: List<Fallback>,
+}
+
+data Score { visitors: Int, bytes: Int }
+
+fn Question.serves(self, version: Size, shipped: [Fallback]) -> Bool {
+  verdict.load_order(@needs, @natives[version], shipped) is not none
+}
+
+fn Question.score(self, shipped: [Fallback]) -> Score {
+  var visitors = 0
+  for version, count in @visitors {
+    if @serves(version, shipped) { visitors += count }
+  }
+
+  Score { visitors, bytes: shipped.sum(fallback => Int(fallback.bytes)) }
+}
+
+fn Question.score_of_every_subset(self) -> List<Score> {
+  var subsets: List<List<Fallback>> = [[]]
+  for fallback in @fallbacks { subsets += subsets.map(subset => subset + [copy fallback]) }
+  subsets.map(subset => @score(subset))
+}
+
+fn best_within(scores: [Score], max_bytes: Int) -> Score {
+  scores.filter(score => score.bytes <= max_bytes).max_by(score => (score.visitors, -score.bytes))
+    else panic("the empty subset fits")
+}
+
+// Searches from an empty start, and checks what the plan says of its own selection.
+fn Question.search(self, max_bytes: Int, work_limit: Int) -> (Score, Bool) {
+  start = List.filled(@fallbacks.size, false)
+  Found { plan, is_best } =
+    search(@needs, @natives, @visitors, @fallbacks, max_bytes, start, work_limit)
+  shipped = choice.positions_in(plan.selection).map(at => copy @fallbacks[at])
+  score = @score(shipped)
+  expect score == Score { visitors: plan.visitors, bytes: plan.bytes } and score.bytes <= max_bytes
+  for version, _ in @natives {
+    expect plan.unserved.has(version) != @serves(version, shipped)
+  }
+
+  (score, is_best)
+}
+
+test "matches trying every subset" (
+  needs: Few,
+  versions: List<(List<Feature>, u8)>,
+  sketches: Sketches,
+  max_bytes: u8,
+) {
+  question = Question {
+    needs: names(needs),
+    natives: versions.map(version => Set.of(names(version.0))),
+    visitors: versions.map(version => Int(version.1) + 1),
+    fallbacks: fallbacks_of(sketches),
+  }
+
+  expect question.search(max_bytes, 0)
+    == (best_within(question.score_of_every_subset(), max_bytes), true)
+}
+
+fn draw_features(edit rng: random.Rng, count: Int) -> List<Text> {
+  List.filled_by(Size(count), _ => "feature-{rng.below(9)}")
+}
+
+// Two of the features are only helpers. Sizes and counts are often tied, and some are extreme.
+fn draw(edit rng: random.Rng, fallback_count: Size, version_count: Size) -> Question {
+  unit = [1, 1, 100_000_000][rng.below(3)]
+  counts: List<Int> = [[1, 1, 1], [1, 2, 3], [1, 40, 1_000_000_000_000]][rng.below(3)].map(it => it)
+  Question {
+    needs: List.filled_by(7, at => "feature-{at}"),
+    natives: List.filled_by(version_count, _ => Set.of(draw_features(edit rng, 4 + rng.below(12)))),
+    visitors: List.filled_by(version_count, _ => counts[rng.below(3)]),
+    fallbacks: List.filled_by(fallback_count, at => {
+      provides = draw_features(edit rng, 1 + rng.below(3))
+      Fallback {
+        name: "script-{at}",
+        bytes: unit * (provides.size * rng.below(4)),
+        provides,
+        needs: draw_features(edit rng, rng.below(3) / 2),
+      }
+    }),
+  }
+}
+
+// The budgets at which the best answer changes, and those just below them.
+fn telling_budgets(scores: [Score]) -> List<Int> {
+  sizes = Set.of(scores.map(score => score.bytes)).keys()
+  sizes
+    .filter(size => best_within(scores, size).bytes == size)
+    .flat_map(size => [size, size - 1].filter(it => it >= 0))
+}
+
+test "matches trying every subset at each budget that matters, on overlapping fallbacks" {
+  var rng = random.new(each(1, 2, 3)), tried = 0
+  for round in 0..25 {
+    // Some audiences fill more than one batch.
+    question = draw(edit rng, 8, if round % 12 == 0 { 70 } else { 8 })
+    scores = question.score_of_every_subset()
+    for max_bytes in telling_budgets(scores) {
+      expect question.search(max_bytes, 0) == (best_within(scores, max_bytes), true)
+      tried += 1
+    }
+  }
+
+  expect tried >= 100
+}
+
+test "twelve fallbacks are searched to the end, and more only as far as the limit" {
+  var rng = random.new(each(1, 2)), finished = 0, stopped = 0
+  for count in [12, 13] {
+    question = draw(edit rng, Size(count), 8)
+    scores = question.score_of_every_subset()
+    for max_bytes in telling_budgets(scores) {
+      for work_limit in [0, 3_000, 1_000_000] {
+        (score, is_best) = question.search(max_bytes, work_limit)
+        expect if is_best { score == best_within(scores, max_bytes) } else { count > 12 }
+        if count > 12 and is_best { finished += 1 }
+        if not is_best { stopped += 1 }
+      }
+    }
+  }
+
+  expect finished >= 3 and stopped >= 3
+}
+
+test "a search that stops short keeps the selection that it started from" {
+  var rng = random.new(1)
+  Question { needs, natives, visitors, fallbacks } = draw(edit rng, 13, 8)
+  start = List.filled(13, true)
+  found =
+    search(needs, natives, visitors, fallbacks, bytes_of(fallbacks, start), start, work_limit: 0)
+  expect found.plan.selection == start and not found.is_best
+}
