@@ -647,6 +647,173 @@ test "a family that's too large to search doesn't add to the widgets' share" {
   })
 }
 
+// ## Budgets
+
+fn record_shims() {
+  for (feature, version) in [("grid", "2"), ("dialog", "2"), ("promise", "3"), ("fetch", "4")] {
+    record_support(feature, version, "supported")
+  }
+
+  record_support("dialog", "5", "broken")
+  put("/browsers/zephyr/versions/1")
+  put("/browsers/comet/versions/1")
+  for feature in ["grid", "dialog", "promise"] {
+    put("/features/{feature}/support/comet/1", `{"status":"supported"}`)
+  }
+
+  put("/components/search", `{"needs":["grid","dialog","fetch"]}`)
+  put("/fallbacks/promise-shim", `{"bytes":700,"provides":["promise"],"needs":[]}`)
+  put("/fallbacks/fetch-shim", fetch_shim)
+  put("/fallbacks/dialog-shim", `{"bytes":1500,"provides":["dialog"],"needs":[]}`)
+}
+
+fn search_audience(on_zephyr_5: Int = 300) -> List<Visitors> {
+  [
+    Visitors { version: "1", visitors: 5 },
+    Visitors { version: "2", visitors: 200 },
+    Visitors { version: "3", visitors: 150 },
+    Visitors { version: "4", visitors: 1_000 },
+    Visitors { version: "5", visitors: on_zephyr_5 },
+    Visitors { version: "9", visitors: 7 },
+    Visitors { browser: "comet", version: "1", visitors: 40 },
+  ]
+}
+
+// `budget` is the JSON of `max_bytes`, if it's to be sent.
+fn ask_within(
+  budget: Str?,
+  components: [Text] = ["search"],
+  audience: [Visitors] = search_audience(),
+) -> Reply {
+  var question = json.object().put("components", components).put("audience", audience).finish()
+  if budget is some(value) {
+    question = question.trim_suffix("}") + `,"max_bytes":` + value + "}"
+  }
+
+  anonymous().post("/reports", question)
+}
+
+fn report_within(max_bytes: Int, components: [Text], audience: [Visitors]) -> model.Answer {
+  json.decode_strict<model.Answer>(ask_within("{max_bytes}", components, audience).body)
+}
+
+// Also checks what's the same under any budget that's too small for the search box.
+fn search_within(
+  max_bytes: Int,
+  left_out: Int,
+  audience: [Visitors] = search_audience(),
+) -> model.Answer {
+  (usual, answer) =
+    (report_on(["search"], audience), report_within(max_bytes, ["search"], audience))
+  for at in [0, 3, 5] { expect answer.audience[at] == usual.audience[at] }
+  expect answer.audience[0].blocked_by is some(["grid"])
+  expect answer.budget
+    == model.Budget { max_bytes, bytes_for_all: usual.shipment.bytes, left_out, serves_most: true }
+  answer
+}
+
+fn left_out_in(answer: model.Answer) -> List<Text> {
+  answer.audience.filter(line => line.is_left_out is not none).map(line => {
+    expect line.is_left_out == true and line.load is none
+    "{line.browser} {line.version}: {line.outcome} {(line.blocked_by else line.in_doubt else []).join(" ")}"
+  })
+}
+
+fn totals_in(answer: model.Answer) -> Text { answer.visitors.values().map(n => "{n}").join(" ") }
+
+fn blockers_in(answer: model.Answer) -> Text {
+  answer.blockers.map(blocker => "{blocker.feature} {blocker.visitors}").join(", ")
+}
+
+test "a budget that everything fits in only adds its summary to the reply" {
+  with_server(() => {
+    record_shims()
+    usual = ask_within(none)
+    expect usual.int_at("shipment.bytes") == 3_100
+      and not usual.contains("budget")
+      and not usual.contains("left_out")
+    expect usual.json_at("visitors")
+      == `{"total":1702,"fully_served":1000,"degraded":690,"unsupported":5,"unknown":7}`
+    for max_bytes in ["3100", "1000000000000"] {
+      expect ask_within(max_bytes).body
+        == usual.body.trim_suffix("}")
+          + `,"budget":{"max_bytes":`
+          + max_bytes
+          + `,"bytes_for_all":3100,"left_out":0,"serves_most":true}}`
+    }
+
+    expect ask_within("null").body == usual.body
+  })
+}
+
+test "a budget has to be a whole number from 0 to a trillion" {
+  with_server(() => {
+    record_shims()
+    for max_bytes in ["-1", "1.5", `"3100"`, "1000000000001", "1e30"] {
+      reply = ask_within(max_bytes)
+      expect reply.status() == 400 and reply.text_at("field") == "max_bytes"
+    }
+  })
+}
+
+test "a group is left out if a shipped fallback can't run there" {
+  with_server(() => {
+    record_shims()
+    answer = search_within(3_099, left_out: 200)
+    expect_smallest(answer, 2_400, ["dialog-shim", "fetch-shim"])
+    expect left_out_in(answer) == ["zephyr 2: unsupported fetch"]
+    expect totals_in(answer) == "1702 1000 490 205 7"
+    expect answer.shipment.fallbacks[1].visitors == 190
+    expect blockers_in(answer) == "fetch 200, grid 5"
+  })
+}
+
+test "several smaller groups may be served in place of the largest" {
+  with_server(() => {
+    record_shims()
+    answer = search_within(1_600, left_out: 300)
+    expect_smallest(answer, 1_600, ["fetch-shim", "promise-shim"])
+    expect left_out_in(answer) == ["zephyr 5: unsupported dialog"]
+    expect totals_in(answer) == "1702 1000 390 305 7"
+
+    // The same goes when the report without a budget ships neither of those.
+    put("/fallbacks/all-in-one", `{"bytes":2000,"provides":["fetch","dialog"],"needs":[]}`)
+    bundled = search_within(1_999, left_out: 300)
+    expect bundled.budget?.bytes_for_all == 2_000
+    expect (bundled.shipment, bundled.audience) == (answer.shipment, answer.audience)
+  })
+}
+
+test "a group that's left out is unknown if the records don't tell" {
+  with_server(() => {
+    record_shims()
+    answer = search_within(1_599, left_out: 390)
+    expect_smallest(answer, 1_500, ["dialog-shim"])
+    expect left_out_in(answer)
+      == ["zephyr 2: unsupported fetch", "zephyr 3: unsupported fetch", "comet 1: unknown fetch"]
+    expect totals_in(answer) == "1702 1000 300 355 47"
+    expect blockers_in(answer) == "fetch 350, grid 5"
+  })
+}
+
+test "of two shipments that serve equally many, the smaller is chosen" {
+  with_server(() => {
+    record_shims()
+    answer = search_within(1_599, left_out: 390, audience: search_audience(on_zephyr_5: 190))
+    expect_smallest(answer, 900, ["fetch-shim"])
+  })
+}
+
+test "a fallback that fits isn't shipped if it would serve nobody" {
+  with_server(() => {
+    record_shims()
+    answer = search_within(899, left_out: 690)
+    expect_smallest(answer, 0, [])
+    expect totals_in(answer) == "1702 1000 0 655 47"
+    expect model.Answer { ..search_within(0, left_out: 690), budget: answer.budget } == answer
+  })
+}
+
 // ## Every route
 // These tests find the routes by themselves, so they cover one that's added later.
 

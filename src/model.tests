@@ -25,6 +25,7 @@ pub data Answer {
   shipment: Shipment,
   blockers: List<Blocker>,
   audience: List<Line>,
+  budget: Budget? = none,
 }
 
 pub Answer is Json
@@ -32,6 +33,8 @@ pub Answer is Json
 pub data Shipment { bytes: Int, is_smallest: Bool, fallbacks: List<Shipped> }
 pub data Shipped { name: Text, bytes: Int, visitors: Int }
 pub data Blocker { feature: Text, visitors: Int, sole_blocker_for: Int, needed_by: List<Text> }
+
+pub data Budget { max_bytes: Int, bytes_for_all: Int, left_out: Int, serves_most: Bool }
 
 pub data Line {
   browser: Text,
@@ -42,6 +45,7 @@ pub data Line {
   load: List<Text>? = none,
   blocked_by: List<Text>? = none,
   in_doubt: List<Text>? = none,
+  is_left_out: Bool? = none,
 }
 
 // Returns none if the records don't tell.

@@ -1,12 +1,13 @@
 // The answer to an adopter: who is served, which fallbacks to ship, and what shuts visitors out.
-part proofs/report
+part budget, proofs/report
 
 import json { Json }
 import ./catalog { Catalog, Component, Release, is_in_play }
 import ./choice
-import ./coverage { Shortfall }
+import ./coverage { Selection, Shortfall }
 import ./loading { Fallback }
 import ./rules { are_needs_of }
+import ./triage
 import ./verdict { Abilities, Verdict, has_no_repeats }
 
 // An audience's total stays below 2^53, so that any JSON reader gets it exactly.
@@ -23,6 +24,7 @@ pub data Report is Json {
   shipment: Shipment,
   blockers: List<Blocker>,
   audience: List<Line>,
+  budget: Budget? = none,  // Only if the question has one.
 }
 
 pub data Totals { total: Int, fully_served: Int, degraded: Int, unsupported: Int, unknown: Int }
@@ -54,6 +56,7 @@ pub data Line {
   load: List<Text>? = none,        // If it's degraded, the fallbacks to load, in order.
   blocked_by: List<Text>? = none,  // If it's unsupported, the needs that nothing could meet.
   in_doubt: List<Text>? = none,    // If it's unknown but recorded, the needs that may not be met.
+  is_left_out: Bool? = none,       // True if only the budget keeps it from being degraded.
 }
 
 // A group whose version is in the catalog has both of these.

@@ -13,7 +13,7 @@ import ./components
 import ./fallbacks
 import ./loading { Fallback }
 import ./name { Name }
-import ./report { Audience, Report }
+import ./report { Audience, MaxBytes, Report }
 import ./support { Record }
 import ./version { Version }
 
@@ -30,7 +30,11 @@ Reports is http.Limit { rate = rate.Rate { name: "reports", n: 120, per: 1m } }
 
 type ComponentNames = List<Name> where 1 <= it.size <= 500
 
-data Question is Json { components: ComponentNames, audience: Audience }
+data Question is Json {
+  components: ComponentNames,
+  audience: Audience,
+  max_bytes: MaxBytes? = none,
+}
 
 // The largest report takes seconds and hundreds of megabytes. If a crowd of those all ran at once,
 // none would finish in time. One address can't take every place, so others needn't wait behind it.
@@ -55,7 +59,11 @@ fn make_report(_: Anyone<Reports>, request: http.Request, question: Question) ->
 fn answer(request: http.Request, question: Question) -> Report {
   // One snapshot, so that a contributor's change is either wholly in the report or not at all.
   records = db.snapshot(tx => read_catalog(edit tx, question))
-  request.compute(() => report.make(records, question.audience))
+  request.compute(() => if question.max_bytes is some(max_bytes) {
+    report.make_within(records, question.audience, max_bytes)
+  } else {
+    report.make(records, question.audience)
+  })
 }
 
 fn read_catalog(edit tx: Tx, question: Question) -> Catalog {
