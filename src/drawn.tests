@@ -153,8 +153,11 @@ fn Session.visit(edit self) -> Visit {
   }
 }
 
-// Asks for a report and checks it. Returns none if it was rightly refused.
-pub fn Session.ask(edit self) -> Answer? {
+data Question is json.Json { components: List<Text>, audience: List<Group>, max_bytes: Int? = none }
+
+// Asks for a report, and then for the same within smaller and smaller budgets, and checks each.
+// Returns no answers if it was rightly refused.
+pub fn Session.ask(edit self) -> List<Answer> {
   count = 1 + @rng.below(2)
   components = List.filled_by(count, _ => @component())
   visits = List.filled_by(8, _ => @visit())
@@ -164,14 +167,24 @@ pub fn Session.ask(edit self) -> Answer? {
     visitors: visit.visitors,
   })
 
-  question = json.object().put("components", components).put("audience", audience).finish()
-
-  reply = anonymous().post("/reports", question)
+  reply = anonymous().post("/reports", json.encode(Question { components, audience }))
   is_valid = components.all(name => @model.components.has(name))
   expect reply.status() == if is_valid { 200 } else { 400 }
-  if not is_valid { return none }
+  if not is_valid { return [] }
 
-  answer = json.decode_strict<Answer>(reply.body)
-  @model.expect_answer(components, visits, answer)
-  answer
+  usual = json.decode_strict<Answer>(reply.body)
+  @model.expect_answer(components, visits, usual)
+
+  // Each budget after the first is a byte too small for the shipment before it.
+  var answers: List<Answer> = [usual], max_bytes = usual.shipment.bytes + @rng.below(2)
+  while max_bytes >= 0 {
+    question = json.encode(Question { components, audience, max_bytes })
+    answer = json.decode_strict<Answer>(anonymous().post("/reports", question).body)
+    @model.expect_answer(components, visits, answer, max_bytes)
+    if usual.shipment.bytes <= max_bytes { expect Answer { ..answer, budget: none } == usual }
+    max_bytes = answer.shipment.bytes - 1
+    answers.push(answer)
+  }
+
+  answers
 }

@@ -358,7 +358,7 @@ test "a report follows the records as they change" {
 fn compare_with_model(seed: u32, rounds: Int) -> List<model.Answer> {
   var session = drawn.Session(contributor("ann"), seed), answers = List<model.Answer>()
   for _ in 0..rounds {
-    if session.ask() is some(answer) { answers.push(answer) }
+    answers += session.ask()
     for _ in 0..3 { session.change() }
   }
 
@@ -377,6 +377,12 @@ test "the drawn catalogs give every kind of line" {
     with_server(() => answers += compare_with_model(u32(seed), 15))
   }
 
+  budgeted = answers.filter(answer => answer.budget is not none)
+  left_out = budgeted.flat_map(answer => answer.audience.filter(line => line.is_left_out == true))
+  expect left_out.count(line => line.outcome == "unsupported") >= 10
+  expect left_out.count(line => line.outcome == "unknown") >= 10
+
+  answers.retain(answer => answer.budget is none)
   lines = answers.flat_map(answer => copy answer.audience)
   expect lines.count(line => line.outcome == "fully_served") >= 10
   expect lines.count(line => line.load is some([_, _, ..])) >= 10

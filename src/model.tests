@@ -104,15 +104,38 @@ fn Model.line(self, needs: [Text], visit: Visit) -> Line {
   if in_doubt.is_empty() { Line { ..line, outcome: "degraded" } } else { Line { ..line, in_doubt } }
 }
 
-// Tries every subset of the scripts.
-fn Model.fewest_bytes(self, needs: [Text], to_serve: [List<Text>]) -> Int {
+fn Model.subsets(self) -> List<List<Text>> {
   var subsets: List<List<Text>> = [[]]
   for name, _ in @scripts { subsets += subsets.map(subset => subset + [copy name]) }
   subsets
+}
+
+// Tries every subset of the scripts.
+fn Model.fewest_bytes(self, needs: [Text], to_serve: [List<Text>]) -> Int {
+  @subsets()
       .filter(subset => to_serve.all(natives => @unmet(needs, natives, subset).is_empty()))
       .map(subset => subset.sum(name => @scripts[name].bytes))
       .min()
     else panic("all of the scripts together serve a degraded version")
+}
+
+// The most of these visitors that any subset within the budget serves, and the fewest bytes for
+// that many.
+fn Model.best_within(self, max_bytes: Int, needs: [Text], visits: [Visit]) -> (Int, Int) {
+  groups = visits.map(visit => (@natives(visit.release, false), visit.visitors))
+  var most = 0, fewest = 0
+  for subset in @subsets() {
+    bytes = subset.sum(name => @scripts[name].bytes)
+    if bytes > max_bytes { continue }
+
+    served = groups.filter(group => @unmet(needs, group.0, subset).is_empty()).sum(group => group.1)
+    if served > most or (served == most and bytes < fewest) {
+      most = served
+      fewest = bytes
+    }
+  }
+
+  (most, fewest)
 }
 
 // Whether the scripts, in this order, can each run and then meet every need.
@@ -150,13 +173,30 @@ fn Model.blockers(self, components: [Text], needs: [Text], lines: [Line]) -> Lis
 
 // Checks every field of a report. Shipments can tie, and several orders of loading can work, so
 // those two are taken from the answer once they've been checked.
-pub fn Model.expect_answer(self, components: [Text], audience: [Visit], answer: Answer) {
+pub fn Model.expect_answer(
+  self,
+  components: [Text],
+  audience: [Visit],
+  answer: Answer,
+  max_bytes: Int? = none,
+) {
   needs = Set.of(components.flat_map(name => copy @components[name])).keys().sorted()
   shipped = Set.of(answer.shipment.fallbacks.map(fallback => copy fallback.name)).keys().sorted()
 
-  var lines = List<Line>(), to_serve = List<List<Text>>()
+  only_shipped = Model {
+    ..self,
+    scripts: Map.of(shipped, name => (copy name, copy @scripts[name])),
+  }
+
+  var lines = List<Line>(), helpable = List<Visit>(), to_serve = List<List<Text>>()
   for at, visit in audience.filter(visit => visit.visitors > 0) {
     var line = @line(needs, visit)
+    if line.outcome == "degraded" and max_bytes is not none {
+      helpable.push(visit)
+      line = only_shipped.line(needs, visit)
+      if line.outcome != "degraded" { line.is_left_out = true }
+    }
+
     if line.outcome == "degraded" {
       order = copy answer.audience[at].load else []
       @expect_good_order(order, needs, @natives(visit.release, false), shipped)
@@ -191,5 +231,16 @@ pub fn Model.expect_answer(self, components: [Text], audience: [Visit], answer: 
   for spare in shipped {
     rest = shipped.filter(name => name != spare)
     expect to_serve.any(natives => not @unmet(needs, natives, rest).is_empty())
+  }
+
+  expect answer.budget == max_bytes.map(limit => Budget {
+    max_bytes: limit,
+    bytes_for_all: @fewest_bytes(needs, helpable.map(visit => @natives(visit.release, false))),
+    left_out: visitors(lines, line => line.is_left_out == true),
+    serves_most: true,
+  })
+
+  if max_bytes is some(limit) {
+    expect (totals["degraded"], answer.shipment.bytes) == @best_within(limit, needs, helpable)
   }
 }

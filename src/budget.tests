@@ -1,0 +1,96 @@
+// The catalogs in drawn.tests seldom have to choose between groups. These are drawn so that they
+// do.
+import json
+import random
+import ./catalog { Browser, Catalog, Component }
+import ./loading { Fallback }
+import ./model { Answer, Model, Script, Visit }
+import ./report { Group }
+import ./support { Record, Status }
+import ./version { Version }
+
+const features: List<Text> = ["a", "b", "c", "d", "e", "f", "helper"]
+const components: List<Text> = ["page"]
+
+data Question { model: Model, visits: List<Visit> }
+
+fn draw_features(edit rng: random.Rng, count: Int) -> List<Text> {
+  List.filled_by(Size(count), _ => copy features[rng.below(features.size)])
+}
+
+fn draw(edit rng: random.Rng, script_count: Size) -> Question {
+  var drawn = Model { features: Set.of(features) }, visits = List<Visit>()
+  drawn.components["page"] = copy features[..6]
+  for browser in ["zephyr", "comet"] {
+    for at, version in model.versions {
+      release: (Text, Int) = (browser, at)
+      drawn.releases.add(release)
+      visits.push(Visit { release, browser, version, visitors: [0, 1, 2, 3, 30][rng.below(5)] })
+      for feature in draw_features(edit rng, 5) {
+        drawn.support[(feature, browser, at)] = if rng.below(4) == 0 {
+          "broken"
+        } else {
+          "supported"
+        }
+      }
+    }
+  }
+
+  for at in 0..script_count {
+    provides = draw_features(edit rng, rng.below(2)) + [copy features[at % features.size]]
+    needs = draw_features(edit rng, rng.below(3) / 2)
+    drawn.scripts["script-{at}"] = Script { bytes: provides.size * rng.below(6), provides, needs }
+  }
+
+  Question { model: drawn, visits }
+}
+
+fn version_at(at: Int) -> Version {
+  Version.parse(model.versions[at]) else panic("not a version")
+}
+
+fn Question.records(self) -> Catalog {
+  var browsers = Map<Text, Browser>()
+  for (browser, at) in @model.releases {
+    browsers.get_or_insert(browser, Browser {}).versions.add(version_at(at))
+  }
+
+  for (feature, browser, at), word in @model.support {
+    status = Status.from_name(word) else panic("not a status")
+    browsers[browser].histories.get_or_insert(feature, [])
+      .push(Record { version: version_at(at), status })
+  }
+
+  Catalog {
+    components: @model.components.map((name, needs) => Component { name, needs }),
+    fallbacks: @model.scripts.map((name, it) => Fallback {
+      name,
+      bytes: it.bytes,
+      provides: it.provides,
+      needs: it.needs,
+    }),
+    browsers,
+  }
+}
+
+fn Question.ask(self, max_bytes: Int) -> Answer {
+  audience =
+    @visits.map(it => Group { browser: it.browser, version: it.version, visitors: it.visitors })
+  json.decode_strict<Answer>(json.encode(report.make_within(@records(), audience, max_bytes)))
+}
+
+test "reports agree with the plain model, under each budget that changes the shipment" {
+  var rng = random.new(each(1, 2, 3)), partly_served = 0
+  for _ in 0..12 {
+    question = draw(edit rng, Size(6 + rng.below(4)))
+    var max_bytes = 1_000
+    while max_bytes >= 0 {
+      answer = question.ask(max_bytes)
+      question.model.expect_answer(components, question.visits, answer, max_bytes)
+      if answer.budget?.left_out != 0 and answer.shipment.bytes > 0 { partly_served += 1 }
+      max_bytes = answer.shipment.bytes - 1
+    }
+  }
+
+  expect partly_served >= 10
+}
