@@ -263,16 +263,18 @@ fn Coverage.ways_to_fill(
   ways.into_list()
 }
 
-// A need, and the positions of the versions in which it isn't met.
-pub data Want { need: Size, versions: BitSet }
+// A need, with the positions of the versions in which it isn't met, and of its providers.
+pub data Want { need: Size, versions: BitSet, providers: List<Size> }
 
 // The needs that a selection leaves unmet in some version.
 pub fn Coverage.wants_after(edit self, selection: Selection) -> List<Want> {
   batches = List.filled_by(@batches.size, batch => @gaps_after(Size(batch), selection))
   @work += @needs.size * (batches.size + 20)
-  @needs
-    .filter(need => batches.any(gaps => gaps[need] != 0))
-    .map(need => Want { need, versions: BitSet.of_words(batches.map(gaps => gaps[need])) })
+  @needs.filter(need => batches.any(gaps => gaps[need] != 0)).map(need => Want {
+    need,
+    versions: BitSet.of_words(batches.map(gaps => gaps[need])),
+    providers: @providers[need],
+  })
 }
 
 // The positions of the versions that a selection doesn't serve.

@@ -820,6 +820,49 @@ test "a fallback that fits isn't shipped if it would serve nobody" {
   })
 }
 
+// Five browsers gain 48 features in roughly the same order. Each has a shim, and each eight a
+// bundle.
+const library: List<Sql> = [
+  "insert into browser_version select 'b' || j, v::text from generate_series(1, 5) j, generate_series(1, 40) v",
+  "insert into feature select 'f' || i, '' from generate_series(1, 48) i",
+  "insert into component values ('library')",
+  "insert into component_need select 'library', name from feature",
+  """
+    insert into support
+    select 'f' || i, 'b' || j, (1 + i / 2 + i * (j + 1) % 11)::text, 'supported'
+    from generate_series(1, 48) i, generate_series(1, 5) j
+    """,
+  """
+    insert into fallback
+    select 'shim' || i, 500 + 379 * i * i % 9000 from generate_series(1, 48) i
+    union select 'bundle' || k, 25000 from generate_series(1, 6) k
+    """,
+  """
+    insert into fallback_link
+    select 'shim' || i, 'provides', 'f' || i from generate_series(1, 48) i
+    union select 'shim' || i, 'needs', 'f' || i / 3 from generate_series(3, 48, 3) i
+    union select 'bundle' || (i + 7) / 8, 'provides', 'f' || i from generate_series(1, 48) i
+    """,
+]
+
+test "an ordinary library gets the best shipment for its budget" {
+  test_db.run(main, database.Migrations.steps, inserts: library, () => {
+    audience = List.filled_by(200, at => {
+      version = at % 40 + 1
+      Visitors { browser: "b{at / 40 + 1}", version: "{version}", visitors: 1 << (version / 2) }
+    })
+
+    usual = report_on(["library"], audience)
+    expect shipped_in(usual) == numbered("bundle", 1, 6) and usual.visitors["degraded"] == 917_489
+    for (max_bytes, bytes, left_out) in [(40_000, 36_468, 122_865), (60_000, 59_988, 49_137)] {
+      answer = report_within(max_bytes, ["library"], audience)
+      expect (answer.shipment.bytes, answer.shipment.is_smallest) == (bytes, true)
+      expect answer.budget
+        == model.Budget { max_bytes, bytes_for_all: 150_000, left_out, serves_most: true }
+    }
+  })
+}
+
 // ## Every route
 // These tests find the routes by themselves, so they cover one that's added later.
 

@@ -2,6 +2,7 @@
 // known for that either, so it's a branch-and-bound search with a limit on its work. Families can't
 // be searched apart here, since a version is only served if it gets what it needs from each.
 import bitset { BitSet }
+import ./ceiling { Ceiling }
 import ./choice { Decision, bytes_of }
 import ./coverage { Coverage, Selection, Want }
 import ./loading { Fallback }
@@ -21,6 +22,14 @@ pub data Plan {
 
 fn Plan.is_better_than(self, other: Plan) -> Bool {
   @visitors > other.visitors or (@visitors == other.visitors and @bytes < other.bytes)
+}
+
+// Whether adding up to `room` bytes might serve more visitors than `best`, or as many in fewer
+// bytes.
+fn Plan.might_grow_to_beat(self, best: Plan, limit: Ceiling, room: Int) -> Bool {
+  behind = best.visitors - @visitors
+  limit.most_visitors(room) > behind
+    or (@bytes < best.bytes and limit.most_visitors(best.bytes - @bytes - 1) >= behind)
 }
 
 pub data Found {
@@ -54,31 +63,29 @@ pub fn search(
     },
   ]
 
-  while fallbacks.size <= most_for_a_full_search or coverage.work < work_limit {
+  var pricing_work = 0
+  while fallbacks.size <= most_for_a_full_search or coverage.work + pricing_work < work_limit {
     Branch { decisions, hopefuls: earlier } = branches.pop() else break
     plan = plan_of(edit coverage, visitors, fallbacks, decisions.map(it => it == :shipped))
     if plan.is_better_than(best) { best = plan }
 
     room = max_bytes - plan.bytes
-    affordable =
-      List.filled_by(fallbacks.size, at => decisions[at] == :open and fallbacks[at].bytes <= room)
+    costs = List.filled_by(fallbacks.size, at => cost_of(fallbacks[at], decisions[at], room))
     var hopefuls = copy earlier
     hopefuls.retain_all(plan.unserved)
-    hopefuls.remove_all(
-      coverage.unserved_by(
-        List.filled_by(fallbacks.size, at => plan.selection[at] or affordable[at])
-      )
-    )
-    if hopefuls.is_empty() or plan.visitors + visitors_on(hopefuls, visitors) < best.visitors {
-      continue
-    }
+    hopefuls.remove_all(coverage.unserved_by(costs.map(cost => cost is not none)))
+    if hopefuls.is_empty() { continue }
+
+    wants = wants_of(edit coverage, hopefuls, plan.selection)
+    limit = Ceiling(wants, costs, visitors)
+    pricing_work += limit.work
+    if not plan.might_grow_to_beat(best, limit, room) { continue }
+    hopefuls.remove_all(limit.out_of_reach(room))
 
     // Settling the largest first decides on a bundle before the fallbacks that it would replace.
-    wants = wants_of(edit coverage, hopefuls, plan.selection)
-    largest = coverage.ways_to_meet(wants[0], plan.selection)
-        .filter(at => affordable[at])
-        .max_by(at => fallbacks[at].bytes)
-      else panic("the affordable fallbacks together serve a hopeful version")
+    ways = coverage.ways_to_meet(wants[0], plan.selection).filter(at => costs[at] is not none)
+    largest = ways.max_by(at => fallbacks[at].bytes)
+      else panic("the fallbacks that can be had serve every hopeful version between them")
     for decision in [Decision.left_out, Decision.shipped] {
       var branch = Branch { decisions, hopefuls }
       branch.decisions[largest] = decision
@@ -98,13 +105,20 @@ fn plan_of(
   unserved = coverage.unserved_by(selection)
   Plan {
     selection,
-    visitors: visitors.sum() - visitors_on(unserved, visitors),
+    visitors: visitors.sum() - unserved.list().sum(at => visitors[at]),
     unserved,
     bytes: bytes_of(fallbacks, selection),
   }
 }
 
-fn visitors_on(versions: BitSet, visitors: [Int]) -> Int { versions.list().sum(at => visitors[at]) }
+// What a fallback would add to a branch's bytes, or none if the branch can't have it.
+fn cost_of(fallback: Fallback, decision: Decision, room: Int) -> Int? {
+  match decision {
+    :shipped => 0
+    :open if fallback.bytes <= room => Int(fallback.bytes)
+    :open | :left_out => none
+  }
+}
 
 // What the hopeful versions still need. The need that the most of them have comes first.
 fn wants_of(edit coverage: Coverage, hopefuls: BitSet, selection: Selection) -> List<Want> {

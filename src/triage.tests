@@ -140,3 +140,51 @@ test "a search that stops short keeps the selection that it started from" {
     search(needs, natives, visitors, fallbacks, bytes_of(fallbacks, start), start, work_limit: 0)
   expect found.plan.selection == start and not found.is_best
 }
+
+// Eight browsers gain 80 features in roughly the same order, and now and then break one. Each
+// feature has a shim, which may need another feature or a helper, and each eight have a bundle.
+fn draw_library(edit rng: random.Rng) -> Question {
+  needs = List.filled_by(80, at => "feature-{at}")
+  var natives = List<Set<Text>>(), fallbacks = List<Fallback>()
+  for _ in 0..8 {
+    arrivals = List.filled_by(80, at => at * 3 / 10 + rng.below(11))
+    for version in 0..40 {
+      var native = Set<Text>()
+      for at, need in needs {
+        if arrivals[at] <= version and rng.below(150) > 0 { native.add(need) }
+      }
+
+      natives.push(native)
+    }
+  }
+
+  for at, need in needs {
+    helpers: List<Text> = if at % 3 == 2 {
+      [needs[at / 3]]
+    } else if at % 7 == 0 {
+      ["helper"]
+    } else {
+      []
+    }
+
+    fallbacks.push(Fallback {
+      name: need,
+      bytes: 500 + rng.below(9_000),
+      provides: [need],
+      needs: helpers,
+    })
+  }
+
+  fallbacks.push(Fallback { name: "helper", bytes: 2_000, provides: ["helper"], needs: [] })
+  for provides in needs.chunks(8) {
+    fallbacks.push(Fallback { name: "from-{provides[0]}", bytes: 25_000, provides, needs: [] })
+  }
+
+  Question { needs, visitors: natives.map(_ => 1 + rng.below(1_000)), natives, fallbacks }
+}
+
+test "a library of ninety fallbacks is searched to the end" {
+  var rng = random.new(each(1, 2))
+  (score, is_best) = draw_library(edit rng).search(each(40_000, 120_000, 200_000), usual_work_limit)
+  expect is_best and score.visitors > 0
+}
