@@ -22,7 +22,7 @@
 - A fallback may stand in for a broken feature, as it does for a missing one.
 - Without a budget, the fallbacks that an audience requires are those that serve every visitor who can be served, in the fewest bytes. One visitor is enough to ship a fallback. Nearly the fewest is good enough only from a family of more than ten, as README.md defines it.
 - A budget only counts the visitors who would be degraded without it. Nothing is shipped to turn an unsupported group into an unknown one, or to shorten a `blocked_by`.
-- A group that stays degraded under a budget gets its `load` from the new shipment, so that may differ from the one without a budget.
+- A group that stays degraded under a budget keeps its `load` if all of that is shipped. Otherwise it gets another from the new shipment.
 - A `max_bytes` of null is no budget. One of 0 still ships fallbacks that are recorded at 0 bytes.
 - Rule 7 goes by the family's size before the component is added, as well as after. A component has to do with a family only if it, or a fallback that bears on it, names a feature that the family's fallbacks name too. Degrading another version isn't enough.
 - Where a needed feature's support is unknown but a fallback is sure to cover it, the fallback is shipped and the visitors are degraded.

@@ -65,7 +65,8 @@ fn loads_that_fit(lines: [Line], fallbacks: [Fallback], max_bytes: MaxBytes) -> 
   kept
 }
 
-// Judges each degraded line again, as if the shipped fallbacks were the only ones recorded.
+// If a line loads a fallback that isn't shipped, judges it again as if the shipped ones were the
+// only ones recorded.
 fn lines_with_only(
   shipped: [Fallback],
   records: Catalog,
@@ -74,9 +75,10 @@ fn lines_with_only(
 ) -> List<Line> {
   narrowed = Catalog { ..records, fallbacks: shipped }
   features = catalog.features_in_play(needs, shipped)
+  names = Set.of(shipped.map(fallback => copy fallback.name))
   var lines = copy usual
   for edit line in lines {
-    if line.outcome != :degraded { continue }
+    if (line.load else continue).all(name => names.has(name)) { continue }
 
     group = Group { browser: line.browser, version: line.version, visitors: line.visitors }
     finding = examine(narrowed, group, needs, features)

@@ -79,6 +79,20 @@ fn Question.ask(self, max_bytes: Int) -> Answer {
   json.decode_strict<Answer>(json.encode(report.make_within(@records(), audience, max_bytes)))
 }
 
+test "a line keeps its load for as long as all of that is shipped" {
+  var rng = random.new(each(1, 2, 3))
+  for _ in 0..12 {
+    question = draw(edit rng, 12)
+    usual = question.ask(1_000)
+    answer = question.ask(max(usual.shipment.bytes - 1, 0))
+    for at, line in usual.audience {
+      if (line.load else []).all(name => answer.shipment.fallbacks.any(it => it.name == name)) {
+        expect answer.audience[at] == line
+      }
+    }
+  }
+}
+
 test "reports agree with the plain model, under each budget that changes the shipment" {
   var rng = random.new(each(1, 2, 3)), partly_served = 0
   for _ in 0..12 {
