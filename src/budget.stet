@@ -10,13 +10,18 @@ pub data Budget {
   serves_most: Bool,   // True only if no shipment within the budget serves more visitors.
 }
 
-pub fn make_within(records: Catalog, audience: Audience, max_bytes: MaxBytes) -> Report {
+pub fn make_within(
+  records: Catalog,
+  audience: Audience,
+  max_bytes: MaxBytes,
+  work_limit: Int = triage.usual_work_limit,
+) -> Report {
   usual = make(records, audience)
   budget = Budget { max_bytes, bytes_for_all: usual.shipment.bytes, left_out: 0, serves_most: true }
   if usual.shipment.bytes <= max_bytes { return Report { ..usual, budget } }
 
   needs = catalog.needs_of(records.components)
-  rationed = ration(records, needs, usual.audience, max_bytes)
+  rationed = ration(records, needs, usual.audience, max_bytes, work_limit)
   lines = lines_with_only(rationed.chosen.fallbacks, records, needs, usual.audience)
   left_out = lines.sum(line => if line.is_left_out == true { line.visitors } else { 0 })
   Report {
@@ -32,7 +37,13 @@ data Rationed { chosen: choice.Choice, is_best: Bool }
 
 // Decides whom to serve, and then chooses their fallbacks as if they were the whole audience.
 // `usual` has the lines of the report without a budget.
-fn ration(records: Catalog, needs: [Text], usual: [Line], max_bytes: MaxBytes) -> Rationed {
+fn ration(
+  records: Catalog,
+  needs: [Text],
+  usual: [Line],
+  max_bytes: MaxBytes,
+  work_limit: Int,
+) -> Rationed {
   features = catalog.features_in_play(needs, records.fallbacks)
   degraded = usual.filter(line => line.outcome == :degraded)
   natives = degraded.map(line => {
@@ -43,12 +54,12 @@ fn ration(records: Catalog, needs: [Text], usual: [Line], max_bytes: MaxBytes) -
 
   visitors = degraded.map(line => Int(line.visitors))
   start = loads_that_fit(degraded, records.fallbacks, max_bytes)
-  found = triage.search(needs, natives, visitors, records.fallbacks, max_bytes, start)
+  found = triage.search(needs, natives, visitors, records.fallbacks, max_bytes, start, work_limit)
   served = found.plan.unserved.complement(natives.size).list().map(at => copy natives[at])
 
   // The best plan already has the fewest bytes, but may have a spare fallback of no size.
-  work_limit = if found.is_best { 0 } else { choice.usual_work_limit }
-  var chosen = choice.choose(needs, served, records.fallbacks, work_limit, found.plan.selection)
+  more_work = if found.is_best { 0 } else { work_limit }
+  var chosen = choice.choose(needs, served, records.fallbacks, more_work, found.plan.selection)
   if found.is_best { chosen.is_smallest = true }
   Rationed { chosen, is_best: found.is_best }
 }

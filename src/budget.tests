@@ -73,10 +73,12 @@ fn Question.records(self) -> Catalog {
   }
 }
 
-fn Question.ask(self, max_bytes: Int) -> Answer {
+fn Question.ask(self, max_bytes: Int, work_limit: Int = 0) -> Answer {
   audience =
     @visits.map(it => Group { browser: it.browser, version: it.version, visitors: it.visitors })
-  json.decode_strict<Answer>(json.encode(report.make_within(@records(), audience, max_bytes)))
+  json.decode_strict<Answer>(
+    json.encode(report.make_within(@records(), audience, max_bytes, work_limit))
+  )
 }
 
 test "a line keeps its load for as long as all of that is shipped" {
@@ -107,4 +109,31 @@ test "reports agree with the plain model, under each budget that changes the shi
   }
 
   expect partly_served >= 10
+}
+
+test "a search that stops short still gives a valid report, and does as well as keeping loads" {
+  var rng = random.new(each(1, 2, 3)), stopped = 0, improved = 0
+  for _ in 0..25 {
+    question = draw(edit rng, Size(13 + rng.below(12)))
+    usual = question.ask(1_000)
+    for max_bytes in 0..usual.shipment.bytes {
+      floor = question.model.floor_within(max_bytes, components, question.visits, usual)
+      best = question.ask(max_bytes, work_limit: 100_000_000)
+      expect best.budget?.serves_most == true and best.shipment.is_smallest
+      if best.visitors["degraded"] > floor { improved += 1 }
+
+      for work_limit in [0, 2_000] {
+        answer = question.ask(max_bytes, work_limit)
+        question.model.expect_valid_answer(components, question.visits, answer, max_bytes)
+        expect floor <= answer.visitors["degraded"] <= best.visitors["degraded"]
+        if answer.budget?.serves_most == true {
+          expect answer.visitors["degraded"] == best.visitors["degraded"]
+        } else {
+          stopped += 1
+        }
+      }
+    }
+  }
+
+  expect stopped >= 10 and improved >= 10
 }

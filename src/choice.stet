@@ -14,7 +14,7 @@ const largest_small_family = 10
 
 // What the larger families have between them, which is a few tenths of a second. It counts steps
 // and not time, so a request always gets the same answer.
-pub const usual_work_limit = 100_000_000
+const usual_work_limit = 100_000_000
 
 pub data Choice {
   fallbacks: List<Fallback>,

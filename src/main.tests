@@ -820,6 +820,17 @@ test "a fallback that fits isn't shipped if it would serve nobody" {
   })
 }
 
+test "each widget gives its fewest bytes for the visitors who are served" {
+  with_widgets(30, () => {
+    for feature in numbered("b", 1, 20) { record_support(feature, "3", "broken") }
+    audience = on_zephyr_1 + [Visitors { version: "3", visitors: 40 }]
+    answer = report_within(56_999, numbered("widget", 1, 30), audience)
+    expect_smallest(answer, 20_000, numbered("shim-b", 1, 20))
+    expect answer.budget?.left_out == 100
+    expect report_within(56_999, numbered("widget", 1, 30).reversed(), audience) == answer
+  })
+}
+
 // Five browsers gain 48 features in roughly the same order. Each has a shim, and each eight a
 // bundle.
 const library: List<Sql> = [

@@ -171,6 +171,10 @@ fn Model.blockers(self, components: [Text], needs: [Text], lines: [Line]) -> Lis
   all.filter(blocker => blocker.visitors > 0).sorted_by(blocker => -blocker.visitors)
 }
 
+fn Model.needs(self, components: [Text]) -> List<Text> {
+  Set.of(components.flat_map(name => copy @components[name])).keys().sorted()
+}
+
 // Checks every field of a report. Shipments can tie, and several orders of loading can work, so
 // those two are taken from the answer once they've been checked.
 pub fn Model.expect_answer(
@@ -180,20 +184,38 @@ pub fn Model.expect_answer(
   answer: Answer,
   max_bytes: Int? = none,
 ) {
-  needs = Set.of(components.flat_map(name => copy @components[name])).keys().sorted()
+  @expect_valid_answer(components, audience, answer, max_bytes)
+
+  needs = @needs(components)
+  degraded =
+    audience.filter(visit => visit.visitors > 0 and @line(needs, visit).outcome == "degraded")
+  bytes_for_all = @fewest_bytes(needs, degraded.map(visit => @natives(visit.release, false)))
+  expect answer.shipment.is_smallest
+  if max_bytes is some(limit) {
+    expect answer.budget?.bytes_for_all == bytes_for_all and answer.budget?.serves_most == true
+    expect (answer.visitors["degraded"], answer.shipment.bytes)
+      == @best_within(limit, needs, degraded)
+  } else {
+    expect answer.shipment.bytes == bytes_for_all
+  }
+}
+
+// Checks all that holds even if a search has stopped short.
+pub fn Model.expect_valid_answer(
+  self,
+  components: [Text],
+  audience: [Visit],
+  answer: Answer,
+  max_bytes: Int?,
+) {
+  needs = @needs(components)
   shipped = Set.of(answer.shipment.fallbacks.map(fallback => copy fallback.name)).keys().sorted()
 
-  only_shipped = Model {
-    ..self,
-    scripts: Map.of(shipped, name => (copy name, copy @scripts[name])),
-  }
-
-  var lines = List<Line>(), helpable = List<Visit>(), to_serve = List<List<Text>>()
+  var lines = List<Line>(), to_serve = List<List<Text>>()
   for at, visit in audience.filter(visit => visit.visitors > 0) {
     var line = @line(needs, visit)
     if line.outcome == "degraded" and max_bytes is not none {
-      helpable.push(visit)
-      line = only_shipped.line(needs, visit)
+      line = @with_only(shipped).line(needs, visit)
       if line.outcome != "degraded" { line.is_left_out = true }
     }
 
@@ -217,15 +239,11 @@ pub fn Model.expect_answer(
   }
 
   expect answer.visitors == totals
-  expect answer.shipment == Shipment {
-    bytes: @fewest_bytes(needs, to_serve),
-    is_smallest: true,
-    fallbacks: shipped.map(name => Shipped {
-      name,
-      bytes: @scripts[name].bytes,
-      visitors: visitors(lines, line => line.load is some(order) and order.has(name)),
-    }),
-  }
+  expect answer.shipment.fallbacks == shipped.map(name => Shipped {
+    name,
+    bytes: @scripts[name].bytes,
+    visitors: visitors(lines, line => line.load is some(order) and order.has(name)),
+  })
 
   expect answer.shipment.bytes == shipped.sum(name => @scripts[name].bytes)
   for spare in shipped {
@@ -233,14 +251,35 @@ pub fn Model.expect_answer(
     expect to_serve.any(natives => not @unmet(needs, natives, rest).is_empty())
   }
 
-  expect answer.budget == max_bytes.map(limit => Budget {
-    max_bytes: limit,
-    bytes_for_all: @fewest_bytes(needs, helpable.map(visit => @natives(visit.release, false))),
-    left_out: visitors(lines, line => line.is_left_out == true),
-    serves_most: true,
-  })
-
-  if max_bytes is some(limit) {
-    expect (totals["degraded"], answer.shipment.bytes) == @best_within(limit, needs, helpable)
+  expect answer.budget?.max_bytes == max_bytes
+  if answer.budget is some(budget) {
+    expect answer.shipment.bytes <= budget.max_bytes
+    expect budget.left_out == visitors(lines, line => line.is_left_out == true)
   }
+}
+
+// The fewest visitors that a budget may serve, given the answer without one. It takes the degraded
+// lines, most visitors first and ties in order, and keeps each load if all that's kept still fits.
+pub fn Model.floor_within(
+  self,
+  max_bytes: Int,
+  components: [Text],
+  audience: [Visit],
+  usual: Answer,
+) -> Int {
+  var kept = Set<Text>()
+  for line in usual.audience.sorted_by(line => -line.visitors) {
+    more = kept.union(Set.of(line.load else []))
+    if more.keys().sum(name => @scripts[name].bytes) <= max_bytes { kept = more }
+  }
+
+  only_kept = @with_only(kept.keys())
+  visitors(
+    audience.map(visit => only_kept.line(@needs(components), visit)),
+    line => line.outcome == "degraded",
+  )
+}
+
+fn Model.with_only(self, scripts: [Text]) -> Model {
+  Model { ..self, scripts: Map.of(scripts, name => (copy name, copy @scripts[name])) }
 }

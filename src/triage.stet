@@ -11,7 +11,7 @@ import ./loading { Fallback }
 const most_for_a_full_search = 12
 
 // A few tenths of a second. It counts steps and not time, so a request always gets the same answer.
-const usual_work_limit = 100_000_000
+pub const usual_work_limit = 100_000_000
 
 pub data Plan {
   selection: Selection,
