@@ -55,7 +55,10 @@ fn ration(
   visitors = degraded.map(line => Int(line.visitors))
   start = loads_that_fit(degraded, records.fallbacks, max_bytes)
   found = triage.search(needs, natives, visitors, records.fallbacks, max_bytes, start, work_limit)
-  served = found.plan.unserved.complement(natives.size).list().map(at => copy natives[at])
+
+  // With the neediest versions first, it's quick to see that a fallback can't be spared.
+  positions = found.plan.unserved.complement(natives.size).list().sorted_by(at => natives[at].size)
+  served = positions.map(at => copy natives[at])
 
   // The best plan already has the fewest bytes, but may have a spare fallback of no size.
   more_work = if found.is_best { 0 } else { work_limit }

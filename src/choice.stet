@@ -67,7 +67,7 @@ pub fn choose(
     // The large families come last. Each gets an equal share of the work that's left.
     is_large = family.positions.size > largest_small_family
     share = if is_large { work_left / (by_size.size - done) } else { Int.max_value() }
-    known = family.positions.map(at => if enough is some(given) { given[at] } else { true })
+    known = enough.map(given => family.positions.map(at => given[at]))
     found = search(family.needs, natives, family.fallbacks, known, share)
     if is_large { work_left -= found.work }
     if not found.is_smallest { is_smallest = false }
@@ -96,12 +96,12 @@ fn leave_out_rest(edit selection: Selection, family: Family, chosen: Selection) 
 
 data Found { selection: Selection, is_smallest: Bool, work: Int }
 
-// `known` has to serve every version. The result has no more bytes than it.
+// If a selection is `known`, it has to serve every version. The result has no more bytes than it.
 fn search(
   needs: [Text],
   natives: [Set<Text>],
   fallbacks: [Fallback],
-  known: Selection,
+  known: Selection?,
   work_limit: Int,
 ) -> Found {
   claim has_none_to_spare(Problem { needs, natives, fallbacks }, result.selection)
@@ -109,6 +109,11 @@ fn search(
   var coverage = Coverage(needs, natives, fallbacks)
   var branches: List<List<Decision>> = [List.filled(fallbacks.size, Decision.open)]
   var best: Selection? = none, best_bytes = Int.max_value()
+  if known is some(start) {
+    trimmed = without_spares(edit coverage, Attempt { selection: start, added: [], lower_bound: 0 })
+    best_bytes = bytes_of(fallbacks, trimmed)
+    best = trimmed
+  }
 
   while not branches.is_empty() and (best is none or coverage.work < work_limit) {
     invariant identical(coverage.problem, Problem { needs, natives, fallbacks })
@@ -139,11 +144,7 @@ fn search(
     }
   }
 
-  var chosen = best else panic("all of the fallbacks together serve every version")
-  if bytes_of(fallbacks, chosen) > bytes_of(fallbacks, known) {
-    chosen = without_spares(edit coverage, Attempt { selection: known, added: [], lower_bound: 0 })
-  }
-
+  chosen = best else panic("all of the fallbacks together serve every version")
   Found { selection: chosen, is_smallest: branches.is_empty(), work: coverage.work }
 }
 

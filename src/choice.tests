@@ -58,7 +58,7 @@ fn expect_smallest(needs: [Text], versions: [Set<Text>], fallbacks: [Fallback]) 
   expect_none_to_spare(needs, natives, choice)
 
   // `choose` sets no limit on so few fallbacks.
-  found = search(needs, natives, fallbacks, List.filled(fallbacks.size, true), work_limit: 0)
+  found = search(needs, natives, fallbacks, known: none, work_limit: 0)
   hurried = Choice {
     fallbacks: positions_in(found.selection).map(at => copy fallbacks[at]),
     is_smallest: found.is_smallest,
