@@ -73,10 +73,10 @@ def bundles(needing=FEATURES):
     return [(rng.sample(FEATURES, 50), rng.sample(needing, 20)) for _ in FALLBACKS]
 
 
-def fill_fallbacks(links):
-    """`links` has what each fallback provides and needs. Returns their sizes, which are drawn."""
+def fill_fallbacks(links, sizes=None):
+    """`links` has what each fallback provides and needs. Returns their sizes, drawn if not given."""
     scripts = dict(zip(FALLBACKS, links))
-    sizes = [rng.randrange(1000, 9000) for _ in scripts]
+    sizes = sizes or [rng.randrange(1000, 9000) for _ in scripts]
     fill("fallback", zip(scripts, sizes))
     fill("fallback_link", (
         (name, relation, feature)
