@@ -16,24 +16,92 @@ pub fn make_within(
   max_bytes: MaxBytes,
   work_limit: Int = triage.usual_work_limit,
 ) -> Report {
+  claim result.shipment.bytes <= max_bytes
+  claim compares_with(result, make(records, audience), max_bytes)
+  claim every line in result.audience {
+    if line.is_left_out is none {
+      rules.is_right_line(records, line)
+    } else {
+      rules.is_rightly_left_out(records, result.shipment, line)
+    }
+  }
+
+  // The rest is as `make` claims.
+  claim result.visitors.total == audience.sum(group => group.visitors)
+  claim result.visitors.fully_served
+      + result.visitors.degraded
+      + result.visitors.unsupported
+      + result.visitors.unknown
+    == audience.sum(group => group.visitors)
+  claim are_lines_of(result.audience, audience.filter(group => group.visitors > 0))
+  claim are_totals_of(result.visitors, result.audience)
+  claim every line in result.audience {
+    every name in line.load else [] { result.shipment.has(name) }
+  }
+
+  claim every shipped in result.shipment.fallbacks { is_one_of(shipped, records.fallbacks) }
+  claim result.shipment.bytes == result.shipment.fallbacks.sum(shipped => shipped.bytes)
+  claim if rules.have_distinct_names(records.fallbacks) {
+    rules.has_none_to_spare(records, result.shipment, result.audience)
+  }
+
+  claim are_blockers_of(result.blockers, result.audience)
+
   usual = make(records, audience)
   budget = Budget { max_bytes, bytes_for_all: usual.shipment.bytes, left_out: 0, serves_most: true }
   if usual.shipment.bytes <= max_bytes { return Report { ..usual, budget } }
 
   needs = catalog.needs_of(records.components)
   rationed = ration(records, needs, usual.audience, max_bytes, work_limit)
-  lines = lines_with_only(rationed.chosen.fallbacks, records, needs, usual.audience)
+  narrowed = Catalog { ..records, fallbacks: rationed.chosen.fallbacks }
+  lines = lines_under(narrowed, proof_only(records), needs, usual.audience)
+  shipment = shipment_of(rationed.chosen, lines)
+
+  // The searches aren't proved to keep to the budget or to their plan, so their answer is checked.
+  if shipment.bytes > max_bytes or rationed.served.any(at => lines[at].outcome != :degraded) {
+    panic("the chosen fallbacks fit, and serve the lines that they were chosen for")
+  }
+
+  proof nothing_is_spare(
+    records, needs, rationed.natives, rationed.chosen.fallbacks, shipment, lines,
+  )
+
   left_out = lines.sum(line => if line.is_left_out == true { line.visitors } else { 0 })
   Report {
     visitors: totals_of(lines),
-    shipment: shipment_of(rationed.chosen, lines),
+    shipment,
     blockers: blockers_of(lines, records.components),
     audience: lines,
     budget: Budget { ..budget, left_out, serves_most: rationed.is_best or left_out == 0 },
   }
 }
 
-data Rationed { chosen: choice.Choice, is_best: Bool }
+// Whether a report differs from the one without a budget only as far as it may.
+spec fn compares_with(report: Report, usual: Report, max_bytes: Int) -> Bool {
+  report.budget is some(budget)
+    and budget.max_bytes == max_bytes
+    and budget.bytes_for_all == usual.shipment.bytes
+    and budget.left_out
+      == report.audience.sum(line => if line.is_left_out == true { line.visitors } else { 0 })
+    and (if usual.shipment.bytes <= max_bytes {
+      budget.serves_most and Report { ..report, budget: none } == usual
+    })
+    and report.audience.size == usual.audience.size
+    and every at, line in report.audience { follows_from(line, usual.audience[at]) }
+}
+
+// Only a degraded line may change, and its outcome only if it's left out.
+spec fn follows_from(line: Line, usual: Line) -> Bool {
+  line == usual
+    or (usual.outcome == :degraded and (line.outcome == :degraded) == (line.is_left_out is none))
+}
+
+data Rationed {
+  chosen: choice.Choice,
+  served: List<Size>,                   // The positions of the lines that it was chosen for.
+  natives: ProofOnly<List<Set<Text>>>,  // The features of their versions.
+  is_best: Bool,
+}
 
 // Decides whom to serve, and then chooses their fallbacks as if they were the whole audience.
 // `usual` has the lines of the report without a budget.
@@ -44,27 +112,41 @@ fn ration(
   max_bytes: MaxBytes,
   work_limit: Int,
 ) -> Rationed {
+  claim every fallback in result.chosen.fallbacks {
+    records.fallbacks.has(fallback)
+      and choice.is_essential(fallback, result.chosen.fallbacks, needs, result.natives)
+  }
+
+  claim result.natives.size == result.served.size and every next, at in result.served {
+    at < usual.size and is_degraded_with(records, needs, usual[at], result.natives[next])
+  }
+
   features = catalog.features_in_play(needs, records.fallbacks)
-  degraded = usual.filter(line => line.outcome == :degraded)
-  natives = degraded.map(line => {
-    abilities = records.abilities(line.browser, line.version, features)
+  degraded = choice.positions_in(usual.map(line => line.outcome == :degraded))
+  natives = degraded.map(at => {
+    abilities = records.abilities(usual[at].browser, usual[at].version, features)
       else panic("a degraded version is recorded")
     abilities.certain
   })
 
-  visitors = degraded.map(line => Int(line.visitors))
-  start = loads_that_fit(degraded, records.fallbacks, max_bytes)
+  visitors = degraded.map(at => Int(usual[at].visitors))
+  start = loads_that_fit(usual, records.fallbacks, max_bytes)
   found = triage.search(needs, natives, visitors, records.fallbacks, max_bytes, start, work_limit)
 
   // With the neediest versions first, it's quick to see that a fallback can't be spared.
-  positions = found.plan.unserved.complement(natives.size).list().sorted_by(at => natives[at].size)
-  served = positions.map(at => copy natives[at])
+  served = found.plan.unserved.complement(natives.size).list().sorted_by(at => natives[at].size)
+  to_serve = served.map(at => copy natives[at])
 
   // The best plan already has the fewest bytes, but may have a spare fallback of no size.
   more_work = if found.is_best { 0 } else { work_limit }
-  var chosen = choice.choose(needs, served, records.fallbacks, more_work, found.plan.selection)
+  var chosen = choice.choose(needs, to_serve, records.fallbacks, more_work, found.plan.selection)
   if found.is_best { chosen.is_smallest = true }
-  Rationed { chosen, is_best: found.is_best }
+  Rationed {
+    chosen,
+    served: served.map(at => degraded[at]),
+    natives: proof_only(to_serve),
+    is_best: found.is_best,
+  }
 }
 
 // Takes the lines with the most visitors first, and keeps each one's load if all that's kept fits.
@@ -79,25 +161,39 @@ fn loads_that_fit(lines: [Line], fallbacks: [Fallback], max_bytes: MaxBytes) -> 
   kept
 }
 
-// If a line loads a fallback that isn't shipped, judges it again as if the shipped ones were the
-// only ones recorded.
-fn lines_with_only(
-  shipped: [Fallback],
-  records: Catalog,
+// `narrowed` has only the shipped fallbacks. A line that loads any other is judged again by it.
+fn lines_under(
+  narrowed: Catalog,
+  records: ProofOnly<Catalog>,
   needs: [Text],
   usual: [Line],
 ) -> List<Line> {
-  narrowed = Catalog { ..records, fallbacks: shipped }
-  features = catalog.features_in_play(needs, shipped)
-  names = Set.of(shipped.map(fallback => copy fallback.name))
-  var lines = copy usual
-  for edit line in lines {
-    if (line.load else continue).all(name => names.has(name)) { continue }
+  proved require are_needs_of(records, needs)
+    and has_no_repeats(needs)
+    and rules.is_narrowed(narrowed, records)
+  proved require every line in usual { is_usual(records, line) }
+  claim result.size == usual.size
+    and every at, line in result { is_under(narrowed, records, line, usual[at]) }
+  claim result.sum(line => line.visitors) == usual.sum(line => line.visitors)
 
-    group = Group { browser: line.browser, version: line.version, visitors: line.visitors }
-    finding = examine(narrowed, group, needs, features)
-    line = line_for(proof_only(narrowed), group, finding, needs, shipped)
-    if line.outcome != :degraded { line.is_left_out = true }
+  features = catalog.features_in_play(needs, narrowed.fallbacks)
+  shipped = Set.of(narrowed.fallbacks.map(fallback => copy fallback.name))
+  var lines = List<Line>()
+  for at, line in usual {
+    invariant lines.size == at
+      and every done, made in lines { is_under(narrowed, records, made, usual[done]) }
+    invariant lines.sum(made => made.visitors) == usual[..at].sum(done => done.visitors)
+
+    if line.load is some(load) and not load.all(name => shipped.has(name)) {
+      group = Group { browser: line.browser, version: line.version, visitors: line.visitors }
+      finding = examine(narrowed, group, needs, features)
+      again = line_for(proof_only(narrowed), group, finding, needs, narrowed.fallbacks)
+      made = if again.outcome == :degraded { again } else { Line { ..again, is_left_out: true } }
+      proof is_judged_again(narrowed, records, made, line)
+      lines.push(made)
+    } else {
+      lines.push(line)
+    }
   }
 
   lines

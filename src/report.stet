@@ -1,5 +1,5 @@
 // The answer to an adopter: who is served, which fallbacks to ship, and what shuts visitors out.
-part budget, proofs/report
+part budget, proofs/budget, proofs/report
 
 import json { Json }
 import ./catalog { Catalog, Component, Release, is_in_play }
@@ -92,6 +92,9 @@ pub fn make(records: Catalog, audience: Audience) -> Report {
 
   // The blockers are those of the lines, with their visitors, and the largest comes first.
   claim are_blockers_of(result.blockers, result.audience)
+  claim every line in result.audience { has_no_repeats(line.blocked_by else []) }
+
+  claim result.budget is none and every line in result.audience { line.is_left_out is none }
 
   needs = catalog.needs_of(records.components)
   features = catalog.features_in_play(needs, records.fallbacks)
@@ -118,6 +121,7 @@ pub fn make(records: Catalog, audience: Audience) -> Report {
 
     invariant every line in lines { loads_only(line, chosen.fallbacks) }
     invariant every line in lines { has_no_repeats(line.blocked_by else []) }
+    invariant every line in lines { line.is_left_out is none }
 
     prove is_right_finding(records, group, needs, findings[at])
     lines.push(line_for(proof_only(records), group, findings[at], needs, chosen.fallbacks))
@@ -197,7 +201,7 @@ fn line_for(
 ) -> Line {
   proved require are_needs_of(records, needs) and is_right_finding(records, group, needs, finding)
   proved require every fallback in shipped { records.fallbacks.has(fallback) }
-  claim is_line_of(result, group)
+  claim is_line_of(result, group) and result.is_left_out is none
   claim rules.is_right_line(records, result)
   claim (result.outcome == :degraded) == is_degraded(finding)
   claim loads_only(result, shipped) and has_no_repeats(result.blocked_by else [])

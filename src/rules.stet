@@ -141,6 +141,37 @@ pub spec fn is_right_line(records: Catalog, line: Line) -> Bool {
   }
 }
 
+// Whether these are the recorded fallbacks that are shipped.
+pub spec fn are_shipped(records: Catalog, shipment: Shipment, fallbacks: [Fallback]) -> Bool {
+  (every fallback in fallbacks {
+    records.fallbacks.has(fallback) and shipment.has(fallback.name)
+  })
+    and every shipped in shipment.fallbacks {
+      any fallback in fallbacks { fallback.name == shipped.name }
+    }
+}
+
+// A line that's left out would be degraded, but isn't served if the shipped fallbacks are the only
+// ones recorded, and it says what it would then.
+pub spec fn is_rightly_left_out(records: Catalog, shipment: Shipment, line: Line) -> Bool {
+  line.is_left_out == true
+    and line.outcome is :unsupported | :unknown
+    and records.release(line.browser, line.version) is some(release)
+    and is_right_verdict(records, release, :degraded)
+    and any narrowed: Catalog {
+      is_narrowed(narrowed, records)
+        and are_shipped(records, shipment, narrowed.fallbacks)
+        and is_right_line(narrowed, line)
+    }
+}
+
+// Whether the two differ only in that the first has just some of the fallbacks.
+pub spec fn is_narrowed(narrowed: Catalog, records: Catalog) -> Bool {
+  narrowed.components == records.components
+    and identical(narrowed.browsers, records.browsers)
+    and every fallback in narrowed.fallbacks { records.fallbacks.has(fallback) }
+}
+
 pub spec fn are_needs_of(records: Catalog, needs: [Text]) -> Bool {
   every feature: Text { needs.has(feature) == is_needed(records.components, feature) }
 }
@@ -247,5 +278,34 @@ pub proof fn nobody_is_turned_away(records: Catalog, line: Line, order: List<Fal
   if records.release(line.browser, line.version) is some(release) {
     prove can_be_served(records, release, :certain)
     prove can_be_served(records, release, :possible)
+  }
+}
+
+// If I'm left out, nobody can name shipped fallbacks that are sure to serve my version.
+pub proof fn nobody_is_left_out_needlessly(
+  records: Catalog,
+  shipment: Shipment,
+  line: Line,
+  order: List<Fallback>,
+) {
+  require have_distinct_names(records.fallbacks) and is_rightly_left_out(records, shipment, line)
+  require every fallback in order { shipment.has(fallback.name) }
+  claim if records.release(line.browser, line.version) is some(release) {
+    not serves(records, release, order)
+  }
+
+  prove every narrowed: Catalog {
+    if is_narrowed(narrowed, records)
+        and are_shipped(records, shipment, narrowed.fallbacks)
+        and is_right_line(narrowed, line)
+        and records.release(line.browser, line.version) is some(release) {
+      not serves(records, release, order)
+    }
+  } by {
+    if records.release(line.browser, line.version) is some(release)
+        and serves(records, release, order) {
+      prove every fallback in order { narrowed.fallbacks.has(fallback) }
+      nobody_is_turned_away(narrowed, line, order)
+    }
   }
 }
