@@ -39,7 +39,7 @@ pub spec fn Problem.is_stuck_on(self, shortfall: Shortfall, selection: [Bool]) -
 pub type Coverage {
   needs: List<Size>,
   scripts: List<Script>,
-  providers: List<List<Size>>,   // For each feature, the scripts that provide it.
+  providers: List<List<Size>>,   // For each feature, the scripts that provide it, each once.
   dependents: List<List<Size>>,  // For each feature, the scripts that need it.
   batches: List<Gaps>,
   pub readonly work: Int = 0,  // Roughly how many steps have been taken so far.
@@ -63,7 +63,7 @@ pub fn Coverage.new(needs: [Text], natives: [Set<Text>], fallbacks: [Fallback]) 
 
   var providers = List.filled(names.size, List<Size>())
   for at, script in scripts {
-    for feature in script.provides { providers[feature].push(at) }
+    for feature in script.provides { providers[feature].push_unique(at) }
   }
 
   Coverage {

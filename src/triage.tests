@@ -100,7 +100,7 @@ fn telling_budgets(scores: [Score]) -> List<Int> {
 }
 
 test "matches trying every subset at each budget that matters, on overlapping fallbacks" {
-  var rng = random.new(each(1, 2, 3)), tried = 0
+  var rng = random.new(each(1..30)), tried = 0
   for round in 0..25 {
     // Some audiences fill more than one batch.
     question = draw(edit rng, 8, if round % 12 == 0 { 70 } else { 8 })
@@ -112,6 +112,22 @@ test "matches trying every subset at each budget that matters, on overlapping fa
   }
 
   expect tried >= 100
+}
+
+test "a fallback that lists a feature twice is only priced once" {
+  question = Question {
+    needs: ["a", "b"],
+    natives: [Set<Text>(), Set.of(names([:b])), Set.of(names([:a]))],
+    visitors: [1, 5, 2],
+    fallbacks: [
+      Fallback { name: "twice", bytes: 3, provides: ["a", "b", "a"], needs: [] },
+      Fallback { name: "other", bytes: 3, provides: ["b"], needs: [] },
+    ],
+  }
+
+  var coverage = Coverage(question.needs, question.natives, question.fallbacks)
+  expect coverage.wants_after([false, false])[0].providers == [0]
+  expect question.search(3, 0) == (Score { visitors: 8, bytes: 3 }, true)
 }
 
 test "twelve fallbacks are searched to the end, and more only as far as the limit" {
