@@ -56,7 +56,7 @@ An adopter needs no token.
 | `unsupported` | Some need can't be met with any fallbacks. `blocked_by` has those needs. |
 | `unknown` | The version isn't recorded, or the answer hangs on support that isn't. In the second case, `in_doubt` has the needs that may not be met. |
 
-`shipment` serves everyone who can be served, and has no fallback to spare. If `is_smallest` is true, nothing does that in fewer bytes. Among shipments of one size, the same question on the same records always gets the same one. `blockers` starts with the feature that shuts out the most visitors, and one visitor may be under several.
+`shipment` serves everyone who can be served, unless there's [a budget](#a-budget-of-bytes), and has no fallback to spare. If `is_smallest` is true, nothing serves the same visitors in fewer bytes. Among shipments of one size, the same question on the same records always gets the same one. `blockers` starts with the feature that shuts out the most visitors, and one visitor may be under several.
 
 ### How small the shipment is
 Among the fallbacks that bear on a report, two are *related* if one provides a feature that the other provides or needs, and some degraded version in the audience doesn't have that feature natively. Fallbacks that are related, directly or through others, make one *family*.
@@ -71,10 +71,50 @@ The larger families share a search of a few tenths of a second. If that runs out
 | 70 to 120 | 1 to 9% | 0 to 16% |
 | 180 to 500 | 11 to 21% | 15 to 31% |
 
+## A budget of bytes
+One visitor on an old browser is enough to ship a fallback. To stay under a limit on page weight, add `max_bytes` to the question. Here a second script could serve Zephyr 3 too, but both don't fit.
+
+    put /fallbacks/promise-shim '{"bytes": 700, "provides": ["promise"], "needs": []}'
+
+    curl -s 127.0.0.1:8080/reports --json '{"components": ["search"], "max_bytes": 1000, "audience": [
+      {"browser": "zephyr", "version": "3", "visitors": 20},
+      {"browser": "zephyr", "version": "6", "visitors": 250}]}'
+
+```json
+{
+  "visitors": {"total": 270, "fully_served": 0, "degraded": 250, "unsupported": 20, "unknown": 0},
+  "shipment": {"bytes": 900, "is_smallest": true, "fallbacks": [{"name": "fetch-shim", "bytes": 900, "visitors": 250}]},
+  "blockers": [{"feature": "fetch", "visitors": 20, "sole_blocker_for": 20, "needed_by": ["search"]}],
+  "audience": [
+    {"browser": "zephyr", "version": "3", "visitors": 20, "outcome": "unsupported", "is_recorded": true, "blocked_by": ["fetch"], "is_left_out": true},
+    {"browser": "zephyr", "version": "6", "visitors": 250, "outcome": "degraded", "is_recorded": true, "load": ["fetch-shim"]}
+  ],
+  "budget": {"max_bytes": 1000, "bytes_for_all": 1600, "left_out": 20, "serves_most": true}
+}
+```
+
+The shipment is never larger than `max_bytes`. It serves as many as possible of the visitors who would be degraded without a budget, and has the fewest bytes for that many. It may use fallbacks that wouldn't be shipped without a budget. The same question on the same records always gets the same answer.
+
+A group that would be degraded stays so if the shipment is sure to serve it. Otherwise its line has `is_left_out`, and is `unsupported` or `unknown`, as if the shipped fallbacks were the only ones recorded. A budget changes nobody else's outcome. The totals and blockers count the lines as they now stand.
+
+| In `budget` | Meaning |
+|-|-|
+| `bytes_for_all` | The shipment's bytes without a budget. If that fits, the rest of the reply is just as without one. |
+| `left_out` | The visitors in the groups that are left out. |
+| `serves_most` | If it's true, no shipment within the budget serves more visitors. |
+
+### How good the shipment is
+- If twelve fallbacks or fewer bear on the report and `bytes_for_all` doesn't fit, it's always the best, and `serves_most` and `is_smallest` are true.
+- An ordinary library gets the best too. One with 48 features, a shim for each, six bundles and 200 versions takes about 0.03 seconds. Drawn ones with 80 features and 320 versions were also searched to the end.
+- Beyond that, the search stops after a few tenths of a second, as it may with 30 components that have six overlapping fallbacks each. If anyone is left out then, `serves_most` is false. Some other shipment may serve more, or as many in fewer bytes.
+- It never serves fewer visitors than this method would: take the degraded lines of the report without a budget, most visitors first and ties in order, and keep each line's `load` if all that's kept still fits. On the largest questions, expect little more than that.
+
+Nothing spare is shipped, and `is_smallest` and the promise about small families apply to the visitors who are served. But all components compete for one budget, so an unrelated one may change a family's share.
+
 ## Routes
 | Route | Who | Body |
 |-|-|-|
-| `POST /reports` | Anyone, 120 times a minute | Up to 500 `components`, and up to 1,000 groups in `audience`, each of up to 10^12 visitors |
+| `POST /reports` | Anyone, 120 times a minute | Up to 500 `components`, and up to 1,000 groups in `audience`, each of up to 10^12 visitors. An optional `max_bytes`, from 0 to 10^12 |
 | `GET /features`, `/browsers`, `/components`, `/fallbacks`, and each of those with `/:name` | Anyone | |
 | `GET /features/:name/support` | Anyone | |
 | `PUT`, `DELETE /features/:name` | Contributors | An optional `description`, of up to 1,000 characters |
@@ -89,16 +129,17 @@ The larger families share a search of a few tenths of a second. If that runs out
 
 A PUT replaces the whole record, so it's safe to repeat. A list has `items`, and takes a `limit` of up to 100. If it has a `next`, pass that as `after` for the following page. A feature's support is listed whole. There's room for 1,000 features, 500 fallbacks, 10,000 versions and 200 support records of each feature, and one more gets 409.
 
-Each copy of the server makes three reports at a time, and at most two for one address. Another waits for up to five seconds, and then gets 503 with the code `busy`. Behind a proxy, set STET_BEHIND_PROXY, or all adopters count as one address. With every quota full, the largest reports that were tried take up to 6 seconds, and the server peaked near 950 MB with three at once. Replies that are waiting to be read come on top of that, at up to 70 MB each. A report that isn't made in 30 seconds gets 504.
+Each copy of the server makes three reports at a time, and at most two for one address. Another waits for up to five seconds, and then gets 503 with the code `busy`. Behind a proxy, set STET_BEHIND_PROXY, or all adopters count as one address. With every quota full, the largest reports that were tried take up to about 6 seconds, or 9 with a budget, and the server peaked near 950 MB with three at once. Replies that are waiting to be read come on top of that, at up to 70 MB each. A report that isn't made in 30 seconds gets 504.
 
 ## What's proved
-These hold for every report that's made, given the records that were read. The claims are on `make` in src/report.stet, and src/rules.stet defines their terms.
+These hold for every report that's made, given the records that were read. The claims are on `make` in src/report.stet and `make_within` in src/budget.stet, and src/rules.stet defines their terms.
 - **Totals.** Each group that has visitors gets one line, in order. Each outcome's total is the sum of its own lines. The four add up to the submitted total, and so does `total`.
 - **Support.** A feature is native exactly when that version or an earlier one is recorded as supporting it, with no record against it since. It's a gap in the records exactly when it has no record up to that version, and its first later one, if any, says "broken" or "missing". Otherwise it's absent.
-- **Outcomes.** A recorded version is fully served exactly when every need is native. It's otherwise degraded whenever some order of recorded fallbacks is sure to meet every need. It's unsupported only if no order could meet a need even if every gap turned out well, and `blocked_by` has just those needs. It's unknown only if the gaps decide it, and `in_doubt` has just the needs that aren't sure to be met. A version that isn't recorded is unknown.
+- **Outcomes.** This is for lines that aren't left out. A recorded version is fully served exactly when every need is native. It's otherwise degraded whenever some order of recorded fallbacks is sure to meet every need. It's unsupported only if no order could meet a need even if every gap turned out well, and `blocked_by` has just those needs. It's unknown only if the gaps decide it, and `in_doubt` has just the needs that aren't sure to be met. A version that isn't recorded is unknown.
 - **Loading.** In a line's `load`, each fallback is shipped, its needs are met by the browser or by one before it, and the components' needs are met by the end. So fallbacks can't vouch for each other in a circle, and nothing relies on a feature that's recorded as broken in that version unless a fallback has provided it.
 - **The shipment.** It has only recorded fallbacks, at their recorded sizes, and `bytes` is their sum. Without any one of them, the rest couldn't serve some degraded visitors. That takes fallbacks' names to be distinct, which a primary key sees to.
 - **Blockers.** Every feature that shuts visitors out is listed, with the sum of the lines that it blocks, and the largest comes first.
+- **Budgets.** A line is left out only if it would be degraded without a budget, and no order of shipped fallbacks is sure to serve it, given distinct names. It then has the outcome and the list that it would if those were the only ones recorded. Every other line keeps its outcome, and only a degraded one changes at all. `left_out` is the sum of its lines, and `bytes_for_all` is the bytes without a budget. If that fits, the rest of the report is the same as without one.
 
 Two more things are proved around that:
 - A report leaves out the fallbacks and the features' support that don't bear on it, and each line is just as right with them put back.
@@ -106,10 +147,11 @@ Two more things are proved around that:
 
 **Where the proofs stop.** They don't cover what a SQL statement returns or changes, gathering its rows by browser, or the route's passing them on and writing the JSON. They take on trust how a version's text and a browser's name are read, whose token is whose, and whether it has ended. Nor do they say that a report is made at all, rather than refused or stopped.
 
-**Checked at run time.** On every report, the chosen fallbacks have to serve each degraded visitor, or the request fails. So that part of Loading holds by this check, and not by a proof of the search. On every write, foreign keys keep whatever a record refers to from vanishing.
+**Checked at run time.** On every report, the chosen fallbacks have to serve each degraded visitor, or the request fails. So that part of Loading holds by this check, and not by a proof of the search. With a budget, the shipment also has to fit, and to serve each group that it was chosen for. So it's this check that keeps a shipment from ever being larger than its budget, and the proof that none of it is spare rests on it too. On every write, foreign keys keep whatever a record refers to from vanishing.
 
-**Only tested.** All that the proofs don't cover, and also that the shipment is the smallest, or a small family's share of it, that an unrelated component doesn't add to that share, that a `load` has nothing to spare, that no fallback or blocker is listed twice, each fallback's `visitors`, a blocker's `sole_blocker_for` and `needed_by`, the order of ties, quotas and writes that race.
+**Only tested.** All that the proofs don't cover, and also that the shipment is the smallest, or a small family's share of it, that an unrelated component doesn't add to that share, that `serves_most` is right and all else in "How good the shipment is", that a `load` has nothing to spare, that no fallback or blocker is listed twice, each fallback's `visitors`, a blocker's `sole_blocker_for` and `needed_by`, the order of ties, quotas and writes that race.
 - src/drawn.tests sends drawn writes and questions through the routes, and checks every field of each report against src/model.tests, which shares no code with the program and tries every subset of the fallbacks.
 - src/choice.tests draws catalogs with many families, finds them by the definition above, and tries every cheaper subset of each. It also adds unrelated components to drawn questions.
+- src/budget.tests and src/triage.tests draw catalogs where a budget has to choose between groups, and try every subset at each budget that changes the answer. They also stop the search early. src/ceiling.tests tries every subset against the bound by which it rules shipments out.
 - src/main.tests finds the routes by itself, and has strangers and former contributors try each write, even with a token that ends while the write is on its way. It also tests that no reply tells an outsider who has a token.
-- The scripts in test/ fill every quota, and ask the built server for the slowest reports, the widest, those on long chains of fallbacks, one on fifty families of ten, and 60 large ones at once. One removes a contributor who is writing without a pause. slow/every_size.py asks for reports of a hundred sizes, and isn't part of `stet test --scripts`.
+- The scripts in test/ fill every quota, and ask the built server for the slowest reports, the widest, those on long chains of fallbacks, one on fifty families of ten, some with budgets, and 60 large ones at once. One removes a contributor who is writing without a pause. slow/every_size.py asks for reports of a hundred sizes, and isn't part of `stet test --scripts`.
