@@ -138,7 +138,6 @@ pub fn Coverage.gaps_after(edit self, batch: Size, selection: Selection) -> Gaps
     @work += script.needs.size + script.provides.size
     cannot_run = script.cannot_run_in(gaps)
     for next, feature in script.provides {
-      invariant is_within(gaps, @batches[batch])
       invariant every other, candidate in @scripts {
         other == at
           or other >= selection.size

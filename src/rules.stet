@@ -304,6 +304,7 @@ pub proof fn nobody_is_left_out_needlessly(
   } by {
     if records.release(line.browser, line.version) is some(release)
         and serves(records, release, order) {
+      // Names are distinct, so a recorded fallback with a shipped name is the shipped one.
       prove every fallback in order { narrowed.fallbacks.has(fallback) }
       nobody_is_turned_away(narrowed, line, order)
     }
