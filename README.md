@@ -142,7 +142,7 @@ These hold for every report that's made, given the records that were read. The c
 - **Budgets.** A line is left out only if it would be degraded without a budget, and no order of shipped fallbacks is sure to serve it, given distinct names. It then has the outcome and the list that it would if those were the only ones recorded. Every other line keeps its outcome, and only a degraded one changes at all. `left_out` is the sum of its lines, and `bytes_for_all` is the bytes without a budget. If that fits, the rest of the report is the same as without one.
 
 Two more things are proved around that:
-- A report leaves out the fallbacks and the features' support that don't bear on it, and each line is just as right with them put back.
+- A report leaves out the fallbacks and the features' support that don't bear on it, and each line that a budget hasn't left out is just as right with them put back.
 - Every route that writes takes a token, including any that's added later. The routes in src/contributors.stet take a maintainer's role.
 
 **Where the proofs stop.** They don't cover what a SQL statement returns or changes, gathering its rows by browser, or the route's passing them on and writing the JSON. They take on trust how a version's text and a browser's name are read, whose token is whose, and whether it has ended. Nor do they say that a report is made at all, rather than refused or stopped.
