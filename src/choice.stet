@@ -17,12 +17,17 @@ const largest_small_family = 10
 const usual_work_limit = 100_000_000
 
 pub data Choice {
-  fallbacks: List<Fallback>,
+  fallbacks: List<Fallback>,  // Those to ship, and all that are already loaded.
   is_smallest: Bool,  // False if a search stopped before it had ruled out a smaller selection.
 }
 
 // What a branch of the search has settled about a fallback.
 pub type Decision = open | shipped | left_out
+
+// A fallback that's already loaded is in every selection, so a search has nothing to settle there.
+pub fn first_decisions(fallbacks: [Fallback]) -> List<Decision> {
+  fallbacks.map(fallback => if fallback.is_already_loaded { Decision.shipped } else { :open })
+}
 
 // Whether some version has a shortfall that only this one of the shipped fallbacks can make a start
 // on.
@@ -41,7 +46,7 @@ pub spec fn is_essential(
 
 // `natives` has the features of each version to serve. All of the fallbacks together have to be
 // enough for every one of them. If `enough` is a smaller selection that's known to be, no family
-// gives more bytes than it does there.
+// gives more bytes than it does there. It has to have those that are already loaded.
 pub fn choose(
   needs: [Text],
   natives: [Set<Text>],
@@ -50,8 +55,12 @@ pub fn choose(
   enough: Selection? = none,
 ) -> Choice {
   claim every fallback in result.fallbacks { fallbacks.has(fallback) }
+  claim every fallback in fallbacks {
+    if fallback.is_already_loaded { result.fallbacks.has(fallback) }
+  }
+
   claim every fallback in result.fallbacks {
-    is_essential(fallback, result.fallbacks, needs, natives)
+    fallback.is_already_loaded or is_essential(fallback, result.fallbacks, needs, natives)
   }
 
   var selection = List.filled(fallbacks.size, true), is_smallest = true, work_left = work_limit
@@ -107,10 +116,15 @@ fn search(
   claim has_none_to_spare(Problem { needs, natives, fallbacks }, result.selection)
 
   var coverage = Coverage(needs, natives, fallbacks)
-  var branches: List<List<Decision>> = [List.filled(fallbacks.size, Decision.open)]
+  var branches: List<List<Decision>> = [first_decisions(fallbacks)]
   var best: Selection? = none, best_bytes = Int.max_value()
   if known is some(start) {
-    trimmed = without_spares(edit coverage, Attempt { selection: start, added: [], lower_bound: 0 })
+    trimmed = without_spares(edit coverage, fallbacks, Attempt {
+      selection: start,
+      added: [],
+      lower_bound: 0,
+    })
+
     best_bytes = bytes_of(fallbacks, trimmed)
     best = trimmed
   }
@@ -125,7 +139,7 @@ fn search(
     attempt = complete(edit coverage, fallbacks, decisions) else continue
     if attempt.lower_bound >= best_bytes { continue }
 
-    selection = without_spares(edit coverage, attempt)
+    selection = without_spares(edit coverage, fallbacks, attempt)
     bytes = bytes_of(fallbacks, selection)
     if bytes < best_bytes {
       best = selection
@@ -185,7 +199,7 @@ fn complete(edit coverage: Coverage, fallbacks: [Fallback], decisions: [Decision
 
 // Drops each fallback that the rest can do without. Trying the latest first keeps the result close
 // to the attempt's bound.
-fn without_spares(edit coverage: Coverage, attempt: Attempt) -> Selection {
+fn without_spares(edit coverage: Coverage, fallbacks: [Fallback], attempt: Attempt) -> Selection {
   claim identical(coverage.problem, old coverage.problem)
   claim has_none_to_spare(coverage.problem, result)
 
@@ -200,6 +214,8 @@ fn without_spares(edit coverage: Coverage, attempt: Attempt) -> Selection {
       }
     }
 
+    if fallbacks[at].is_already_loaded { continue }
+
     was_selected = replace(edit selection[at], false)
     if not coverage.is_served_by(selection) { selection[at] = was_selected }
   }
@@ -213,6 +229,8 @@ pub fn positions_in(selection: Selection) -> List<Size> {
   List.filled_by(selection.size, at => Size(at)).filter(at => selection[at])
 }
 
+// What has to be shipped for a selection.
 pub fn bytes_of(fallbacks: [Fallback], selection: Selection) -> Int {
-  positions_in(selection).sum(at => Int(fallbacks[at].bytes))
+  positions_in(selection)
+    .sum(at => if fallbacks[at].is_already_loaded { 0 } else { Int(fallbacks[at].bytes) })
 }

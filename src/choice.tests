@@ -1,5 +1,5 @@
 import random
-import ./examples { Feature, Few, Sketches, fallbacks_of, names }
+import ./examples { Feature, Few, Sketches, fallbacks_of, names, with_already_loaded }
 import ./verdict
 
 fn script(name: Str, bytes: u16, provides: List<Text>, needs: List<Text> = []) -> Fallback {
@@ -27,11 +27,30 @@ test "a fallback costs its helpers too" {
 
 expect chosen([], [script("free", 0, ["a"])]) == ""
 
+fn already_loaded(fallback: Fallback) -> Fallback {
+  Fallback { ..fallback, is_already_loaded: true }
+}
+
+test "a fallback that's already loaded costs nothing, but its helpers still do" {
+  ways: List<Fallback> = [
+    already_loaded(script("own", 99, ["a"], needs: ["b"])),
+    script("other", 5, ["a"]),
+  ]
+  expect chosen(["a"], ways + [script("helper", 3, ["b"])]) == "own helper"
+  expect chosen(["a"], ways + [script("helper", 9, ["b"])]) == "own other"
+}
+
+test "even a fallback of no size isn't chosen for what's already loaded" {
+  expect chosen(["a"], [script("free", 0, ["a"]), already_loaded(script("own", 9, ["a"]))]) == "own"
+}
+
 fn serves(needs: [Text], natives: [Set<Text>], fallbacks: [Fallback]) -> Bool {
   natives.all(native => verdict.load_order(needs, native, fallbacks) is not none)
 }
 
-fn total_bytes(fallbacks: [Fallback]) -> Int { fallbacks.sum(fallback => Int(fallback.bytes)) }
+fn total_bytes(fallbacks: [Fallback]) -> Int {
+  fallbacks.filter(fallback => not fallback.is_already_loaded).sum(fallback => Int(fallback.bytes))
+}
 
 fn subsets_of(fallbacks: [Fallback]) -> List<List<Fallback>> {
   var subsets: List<List<Fallback>> = [[]]
@@ -41,7 +60,7 @@ fn subsets_of(fallbacks: [Fallback]) -> List<List<Fallback>> {
 
 fn expect_none_to_spare(needs: [Text], natives: [Set<Text>], choice: Choice) {
   expect serves(needs, natives, choice.fallbacks)
-  for spare in choice.fallbacks {
+  for spare in choice.fallbacks.filter(fallback => not fallback.is_already_loaded) {
     expect not serves(needs, natives, choice.fallbacks.filter(other => other.name != spare.name))
   }
 }
@@ -55,6 +74,7 @@ fn expect_smallest(needs: [Text], versions: [Set<Text>], fallbacks: [Fallback]) 
 
   choice = choose(needs, natives, fallbacks)
   expect choice.is_smallest and total_bytes(choice.fallbacks) == least
+  expect fallbacks.all(fallback => choice.fallbacks.has(fallback) or not fallback.is_already_loaded)
   expect_none_to_spare(needs, natives, choice)
 
   // `choose` sets no limit on so few fallbacks.
@@ -90,7 +110,9 @@ test "matches trying every subset where the search has to branch" {
 
     // Some audiences fill more than one batch.
     versions = List.filled_by(if round % 20 == 0 { 70 } else { 3 }, _ => Set.of(draw(edit rng, 2)))
-    if expect_smallest(draw(edit rng, 7), versions, fallbacks) { branched += 1 }
+    needs = draw(edit rng, 7)
+    if expect_smallest(needs, versions, fallbacks) { branched += 1 }
+    _ = expect_smallest(needs, versions, with_already_loaded(fallbacks, u32(round)))
   }
 
   expect branched >= 40

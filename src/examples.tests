@@ -1,4 +1,5 @@
 // Small generated catalogs, with few enough features that their needs often overlap.
+import random
 import ./loading { Fallback }
 
 pub type Feature = a | b | c | d | e | f
@@ -16,4 +17,10 @@ pub fn fallbacks_of(sketches: [Sketch]) -> List<Fallback> {
     provides: names(sketches[at].provides),
     needs: names(sketches[at].needs),
   })
+}
+
+// The same fallbacks, for a site that already loads about a third of them.
+pub fn with_already_loaded(fallbacks: [Fallback], seed: u32) -> List<Fallback> {
+  var rng = random.new(seed)
+  fallbacks.map(fallback => Fallback { ..fallback, is_already_loaded: rng.below(3) == 0 })
 }

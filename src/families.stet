@@ -100,6 +100,7 @@ fn with_only(features: Set<Text>, fallback: Fallback) -> Fallback {
     bytes: fallback.bytes,
     provides: fallback.provides.filter(feature => features.has(feature)),
     needs: fallback.needs.filter(feature => features.has(feature)),
+    is_already_loaded: fallback.is_already_loaded,
   }
 }
 

@@ -5,12 +5,19 @@ import sql { Row }
 
 pub type ScriptSize = Int where 0 <= it <= 1_000_000_000
 
-pub data Fallback is Json, Row {
+pub data Fallback {
   name: Text,
   bytes: ScriptSize,
   provides: List<Text>,
   needs: List<Text>,
+
+  // Whether the adopter's site loads it anyway. That comes from a question, and isn't recorded.
+  // Such a fallback is free and always at hand, but it only runs once its needs are met, like any.
+  is_already_loaded: Bool = false,
 }
+
+pub Fallback is Json { skip is_already_loaded }
+pub Fallback is Row { skip is_already_loaded }
 
 pub data Loaded {
   order: List<Size>,        // Positions in the list of fallbacks, in the order to load them.
