@@ -9,7 +9,7 @@ import ./coverage { Coverage, Problem, Selection, Shortfall }
 import ./families { Family }
 import ./loading { Fallback }
 
-// A family with no more fallbacks than this is always searched to the end.
+// A family with no more fallbacks to decide on than this is always searched to the end.
 const largest_small_family = 10
 
 // What the larger families have between them, which is a few tenths of a second. It counts steps
@@ -27,6 +27,10 @@ pub type Decision = open | shipped | left_out
 // A fallback that's already loaded is in every selection, so a search has nothing to settle there.
 pub fn first_decisions(fallbacks: [Fallback]) -> List<Decision> {
   fallbacks.map(fallback => if fallback.is_already_loaded { Decision.shipped } else { :open })
+}
+
+pub fn count_to_decide(fallbacks: [Fallback]) -> Size {
+  fallbacks.count(fallback => not fallback.is_already_loaded)
 }
 
 // Whether some version has a shortfall that only this one of the shipped fallbacks can make a start
@@ -64,7 +68,8 @@ pub fn choose(
   }
 
   var selection = List.filled(fallbacks.size, true), is_smallest = true, work_left = work_limit
-  by_size = families.split(needs, natives, fallbacks).sorted_by(family => family.positions.size)
+  by_size =
+    families.split(needs, natives, fallbacks).sorted_by(family => count_to_decide(family.fallbacks))
   spec problem = Problem { needs, natives, fallbacks }
   for done, family in by_size {
     invariant selection.size == fallbacks.size and every at in 0..selection.size {
@@ -74,7 +79,7 @@ pub fn choose(
     }
 
     // The large families come last. Each gets an equal share of the work that's left.
-    is_large = family.positions.size > largest_small_family
+    is_large = count_to_decide(family.fallbacks) > largest_small_family
     share = if is_large { work_left / (by_size.size - done) } else { Int.max_value() }
     known = enough.map(given => family.positions.map(at => given[at]))
     found = search(family.needs, natives, family.fallbacks, known, share)

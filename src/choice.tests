@@ -155,8 +155,12 @@ fn draw_clusters(edit rng: random.Rng, sizes: [Size], version_count: Size) -> Qu
 fn Question.are_related(self, one: Fallback, other: Fallback) -> Bool {
   one.provides.any(
     feature => (other.provides.has(feature) or other.needs.has(feature))
-      and @natives.any(native => not native.has(feature))
+      and @natives.any(native => not serves([copy feature], [copy native], @already_loaded()))
   )
+}
+
+fn Question.already_loaded(self) -> List<Fallback> {
+  @fallbacks.filter(fallback => fallback.is_already_loaded)
 }
 
 fn Question.families(self) -> List<List<Fallback>> {
@@ -183,8 +187,9 @@ fn share_of(family: [Fallback], choice: Choice) -> Int {
 
 // Whether fewer bytes of this family would do, even with every fallback outside it.
 fn Question.could_take_less(self, family: [Fallback], choice: Choice) -> Bool {
-  (share, outside) = (share_of(family, choice), @fallbacks.filter(other => not family.has(other)))
-  subsets_of(family)
+  share = share_of(family, choice)
+  outside = @fallbacks.filter(other => other.is_already_loaded or not family.has(other))
+  subsets_of(family.filter(member => not member.is_already_loaded))
     .any(subset => total_bytes(subset) < share and serves(@needs, @natives, outside + subset))
 }
 
@@ -219,6 +224,30 @@ test "each small family gives its fewest bytes, however little work is allowed" 
 
   // The larger families were both searched to the end and cut short.
   expect smallest >= 5 and stopped >= 5
+}
+
+test "what's already loaded neither ties families together nor makes one large" {
+  var rng = random.new(each(1, 2, 3)), over_ten = 0
+  for _ in 0..10 {
+    var question = draw_clusters(edit rng, [4, 5, 10, 10, 10], 3)
+
+    // No version has "common" by itself now. Each cluster gains one that may have to wait.
+    for edit native in question.natives { native.swap_remove("common") }
+    question.fallbacks.push(already_loaded(script("common", 9, ["common"])))
+    for cluster in 0..5 {
+      waiting = script("{cluster}-waiting", 9, ["{cluster}-0"], needs: ["{cluster}-6"])
+      question.fallbacks.push(already_loaded(waiting))
+    }
+
+    choice = choose(question.needs, question.natives, question.fallbacks, work_limit: 0)
+    expect_none_to_spare(question.needs, question.natives, choice)
+    families = question.families()
+    expect choice.is_smallest
+    expect not families.any(family => question.could_take_less(family, choice))
+    over_ten += families.count(family => family.size > 10)
+  }
+
+  expect over_ten >= 3
 }
 
 test "a search that stops short does no worse than a selection that it was given" {

@@ -54,17 +54,24 @@ pub fn split(needs: [Text], natives: [Set<Text>], fallbacks: [Fallback]) -> List
   found
 }
 
-// A version misses a feature if it lacks it and could have a use for it. No other gap may join two
-// families, or a version that's degraded by one component could make the search for another's
-// fallbacks too large.
+// A version misses a feature if it could have a use for it, and lacks it even with the fallbacks
+// that are already loaded. No other gap may join two families, or a version that's degraded by one
+// component could make the search for another's fallbacks too large.
 fn missed_features(needs: [Text], natives: [Set<Text>], fallbacks: [Fallback]) -> Set<Text> {
   providers = catalog.providers_of(fallbacks)
   in_play = catalog.features_in_play(needs, fallbacks)
+  already_loaded = fallbacks.filter(fallback => fallback.is_already_loaded)
   var missed = Set<Text>()
   for native in natives {
     // In a large audience, most versions lack nothing new.
     if in_play.all(feature => missed.has(feature) or native.has(feature)) { continue }
-    missed.add_all(missed_by(native, needs, fallbacks, providers))
+    missed.add_all(
+      if already_loaded.is_empty() {
+        missed_by(native, needs, fallbacks, providers)
+      } else {
+        missed_by(loading.load(native, already_loaded).features, needs, fallbacks, providers)
+      }
+    )
   }
 
   missed
