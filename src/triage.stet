@@ -7,7 +7,7 @@ import ./choice { Decision, bytes_of }
 import ./coverage { Coverage, Selection, Want }
 import ./loading { Fallback }
 
-// With no more fallbacks than this, the search always runs to the end.
+// With no more fallbacks to decide on than this, the search always runs to the end.
 const most_for_a_full_search = 12
 
 // A few tenths of a second. It counts steps and not time, so a request always gets the same answer.
@@ -44,7 +44,8 @@ data Branch {
 }
 
 // `natives` has the features of each version that needs fallbacks, and `visitors` has how many are
-// on it. The result is no worse than `start`, which has to fit.
+// on it. The result is no worse than `start`, which has to fit, and to have the fallbacks that are
+// already loaded.
 pub fn search(
   needs: [Text],
   natives: [Set<Text>],
@@ -58,13 +59,14 @@ pub fn search(
   var best = plan_of(edit coverage, visitors, fallbacks, start)
   var branches: List<Branch> = [
     Branch {
-      decisions: List.filled(fallbacks.size, Decision.open),
+      decisions: choice.first_decisions(fallbacks),
       hopefuls: BitSet().complement(natives.size),
     },
   ]
 
+  is_full = choice.count_to_decide(fallbacks) <= most_for_a_full_search
   var pricing_work = 0
-  while fallbacks.size <= most_for_a_full_search or coverage.work + pricing_work < work_limit {
+  while is_full or coverage.work + pricing_work < work_limit {
     Branch { decisions, hopefuls: earlier } = branches.pop() else break
     plan = plan_of(edit coverage, visitors, fallbacks, decisions.map(it => it == :shipped))
     if plan.is_better_than(best) { best = plan }

@@ -1,5 +1,5 @@
 import random
-import ./examples { Feature, Few, Sketches, fallbacks_of, names }
+import ./examples { Feature, Few, Sketches, fallbacks_of, names, with_already_loaded }
 import ./verdict
 
 data Question {
@@ -21,7 +21,8 @@ fn Question.score(self, shipped: [Fallback]) -> Score {
     if @serves(version, shipped) { visitors += count }
   }
 
-  Score { visitors, bytes: shipped.sum(fallback => Int(fallback.bytes)) }
+  charged = shipped.filter(fallback => not fallback.is_already_loaded)
+  Score { visitors, bytes: charged.sum(fallback => Int(fallback.bytes)) }
 }
 
 fn Question.score_of_every_subset(self) -> List<Score> {
@@ -35,9 +36,9 @@ fn best_within(scores: [Score], max_bytes: Int) -> Score {
     else panic("the empty subset fits")
 }
 
-// Searches from an empty start, and checks what the plan says of its own selection.
+// Searches from a start that ships nothing, and checks what the plan says of its own selection.
 fn Question.search(self, max_bytes: Int, work_limit: Int) -> (Score, Bool) {
-  start = List.filled(@fallbacks.size, false)
+  start = @fallbacks.map(fallback => fallback.is_already_loaded)
   Found { plan, is_best } =
     search(@needs, @natives, @visitors, @fallbacks, max_bytes, start, work_limit)
   shipped = choice.positions_in(plan.selection).map(at => copy @fallbacks[at])
@@ -114,6 +115,21 @@ test "matches trying every subset at each budget that matters, on overlapping fa
   expect tried >= 100
 }
 
+test "matches trying every subset, when some of the fallbacks are already loaded" {
+  var rng = random.new(each(1..10)), tried = 0
+  for round in 0..25 {
+    var question = draw(edit rng, 8, if round % 12 == 0 { 70 } else { 8 })
+    question.fallbacks = with_already_loaded(question.fallbacks, u32(round))
+    scores = question.score_of_every_subset()
+    for max_bytes in telling_budgets(scores) {
+      expect question.search(max_bytes, 0) == (best_within(scores, max_bytes), true)
+      tried += 1
+    }
+  }
+
+  expect tried >= 50
+}
+
 test "a fallback that lists a feature twice is only priced once" {
   question = Question {
     needs: ["a", "b"],
@@ -146,6 +162,13 @@ test "twelve fallbacks are searched to the end, and more only as far as the limi
   }
 
   expect finished >= 3 and stopped >= 3
+}
+
+test "fallbacks that are already loaded don't count toward the twelve" {
+  var rng = random.new(each(1, 2))
+  var question = draw(edit rng, 14, 8)
+  for edit fallback in question.fallbacks[12..] { fallback.is_already_loaded = true }
+  expect question.search(each(0, 3, 300_000_000), work_limit: 0).1
 }
 
 test "a search that stops short keeps the selection that it started from" {
@@ -202,5 +225,14 @@ fn draw_library(edit rng: random.Rng) -> Question {
 test "a library of ninety fallbacks is searched to the end" {
   var rng = random.new(each(1, 2))
   (score, is_best) = draw_library(edit rng).search(each(40_000, 120_000, 200_000), usual_work_limit)
+  expect is_best and score.visitors > 0
+}
+
+test "a library of ninety is searched to the end, if a site already loads a third of it" {
+  seed: u32 = each(1, 2, 3)
+  var rng = random.new(seed)
+  var question = draw_library(edit rng)
+  question.fallbacks = with_already_loaded(question.fallbacks, seed)
+  (score, is_best) = question.search(each(20_000, 60_000, 100_000), usual_work_limit)
   expect is_best and score.visitors > 0
 }
