@@ -294,3 +294,37 @@ pub fn Coverage.ways_to_meet(edit self, want: Want, selection: Selection) -> Lis
   gaps = @gaps_after(version / 64, selection)
   @ways_to_fill(want.need, u64(1) << (version % 64), gaps, selection)
 }
+
+// Each version that's served by all of the fallbacks drops the candidates that it can do without,
+// one at a time and in order. Returns, for each fallback, the versions that dropped it.
+pub fn Coverage.dropped_by(self, candidates: [Size]) -> List<BitSet> {
+  batches = @batches.map(gaps => {
+    var dropped = List.filled(@scripts.size, u64(0))
+    for at in candidates {
+      dropped[at] = u64.max_value()
+      dropped[at] = ~@unserved_without(dropped, gaps)
+    }
+
+    dropped
+  })
+
+  List.filled_by(@scripts.size, at => BitSet.of_words(batches.map(dropped => dropped[at])))
+}
+
+// Loads as `gaps_after` does, but each script is kept from the versions that have dropped it.
+fn Coverage.unserved_without(self, dropped: [u64], batch: Gaps) -> u64 {
+  var gaps = copy batch, turns = Turns(@scripts.size)
+  while turns.next() is some(at) {
+    cannot_run = dropped[at] | @scripts[at].cannot_run_in(gaps)
+    for feature in @scripts[at].provides {
+      if (gaps[feature] & ~cannot_run) == 0 { continue }
+      gaps[feature] &= cannot_run
+      turns.repeat(@dependents[feature])
+    }
+  }
+
+  var unserved: u64 = 0
+  for need in @needs { unserved |= gaps[need] }
+
+  unserved
+}

@@ -52,3 +52,24 @@ test "a chain takes work in proportion to its length, in whatever order it's lis
   expect coverage.is_served_by(List.filled(chain.size, true))
   expect coverage.work <= 20 * chain.size
 }
+
+test "each version drops what it would by itself" (
+  needs: Few,
+  versions: List<List<Feature>>,
+  sketches: Sketches,
+) {
+  // After sixty bare versions, the generated ones spill into a second batch.
+  natives = List.filled(60, Set<Text>()) + versions.map(version => Set.of(names(version)))
+  fallbacks = fallbacks_of(sketches)
+  candidates = List.filled_by(fallbacks.size, at => Size(at)).filter(at => at % 3 != 1)
+  dropped = Coverage(names(needs), natives, fallbacks).dropped_by(candidates)
+  for version, native in natives {
+    var kept = copy fallbacks
+    for at in candidates {
+      rest = kept.filter(other => other != fallbacks[at])
+      if verdict.load_order(names(needs), native, rest) is not none { kept = rest }
+    }
+
+    for at, fallback in fallbacks { expect dropped[at].has(version) != kept.has(fallback) }
+  }
+}
