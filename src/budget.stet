@@ -151,7 +151,7 @@ fn ration(
 
 // Takes the lines with the most visitors first, and keeps each one's load if all that's kept fits.
 fn loads_that_fit(lines: [Line], fallbacks: [Fallback], max_bytes: MaxBytes) -> Selection {
-  var kept = List.filled(fallbacks.size, false)
+  var kept = fallbacks.map(fallback => fallback.is_already_loaded)
   for line in lines.sorted_by(line => -line.visitors) {
     load = Set.of(line.load else continue)
     more = List.filled_by(fallbacks.size, at => kept[at] or load.has(fallbacks[at].name))
@@ -161,7 +161,8 @@ fn loads_that_fit(lines: [Line], fallbacks: [Fallback], max_bytes: MaxBytes) -> 
   kept
 }
 
-// `narrowed` has only the shipped fallbacks. A line that loads any other is judged again by it.
+// `narrowed` has only the fallbacks that are shipped or already loaded. A line that loads any other
+// is judged again by it.
 fn lines_under(
   narrowed: Catalog,
   records: ProofOnly<Catalog>,
@@ -178,16 +179,29 @@ fn lines_under(
 
   features = catalog.features_in_play(needs, narrowed.fallbacks)
   shipped = Set.of(narrowed.fallbacks.map(fallback => copy fallback.name))
+  stays = usual.map(line => line.load is not some(load) or load.all(name => shipped.has(name)))
+  findings = List.filled_by(usual.size, at => if stays[at] {
+    none
+  } else {
+    examine(narrowed, usual[at].group(), needs, features)
+  })
+
+  spares = spares_of(findings, needs, narrowed.fallbacks)
   var lines = List<Line>()
   for at, line in usual {
     invariant lines.size == at
       and every done, made in lines { is_under(narrowed, records, made, usual[done]) }
     invariant lines.sum(made => made.visitors) == usual[..at].sum(done => done.visitors)
 
-    if line.load is some(load) and not load.all(name => shipped.has(name)) {
-      group = Group { browser: line.browser, version: line.version, visitors: line.visitors }
-      finding = examine(narrowed, group, needs, features)
-      again = line_for(proof_only(narrowed), group, finding, needs, narrowed.fallbacks)
+    if not stays[at] {
+      again = line_for(
+        proof_only(narrowed),
+        line.group(),
+        findings[at],
+        needs,
+        narrowed.fallbacks,
+        spares[at],
+      )
       made = if again.outcome == :degraded { again } else { Line { ..again, is_left_out: true } }
       proof is_judged_again(narrowed, records, made, line)
       lines.push(made)
@@ -197,4 +211,8 @@ fn lines_under(
   }
 
   lines
+}
+
+fn Line.group(self) -> Group {
+  Group { browser: @browser, version: @version, visitors: @visitors }
 }

@@ -42,6 +42,7 @@ pub type Coverage {
   providers: List<List<Size>>,   // For each feature, the scripts that provide it, each once.
   dependents: List<List<Size>>,  // For each feature, the scripts that need it.
   batches: List<Gaps>,
+  version_count: Size,
   pub readonly work: Int = 0,  // Roughly how many steps have been taken so far.
   pub readonly problem: ProofOnly<Problem>,
   names: ProofOnly<List<Text>>,  // The feature that each number stands for.
@@ -72,6 +73,7 @@ pub fn Coverage.new(needs: [Text], natives: [Set<Text>], fallbacks: [Fallback]) 
     providers,
     dependents: dependents_of(scripts, names.size),
     batches: batches_of(natives, names),
+    version_count: natives.size,
     problem: proof_only(Problem { needs, natives, fallbacks }),
     names: proof_only(names.keys()),
   }
@@ -308,7 +310,13 @@ pub fn Coverage.dropped_by(self, candidates: [Size]) -> List<BitSet> {
     dropped
   })
 
-  List.filled_by(@scripts.size, at => BitSet.of_words(batches.map(dropped => dropped[at])))
+  // The last batch may have bits that stand for no version.
+  all = BitSet().complement(@version_count)
+  List.filled_by(@scripts.size, at => {
+    var versions = BitSet.of_words(batches.map(dropped => dropped[at]))
+    versions.retain_all(all)
+    versions
+  })
 }
 
 // Loads as `gaps_after` does, but each script is kept from the versions that have dropped it.

@@ -1,10 +1,11 @@
 // The answer to an adopter: who is served, which fallbacks to ship, and what shuts visitors out.
-part budget, proofs/budget, proofs/report
+part budget, spares, proofs/budget, proofs/report
 
+import bitset { BitSet }
 import json { Json }
 import ./catalog { Catalog, Component, Release, is_in_play }
 import ./choice
-import ./coverage { Selection, Shortfall }
+import ./coverage { Coverage, Selection, Shortfall }
 import ./loading { Fallback }
 import ./rules { are_needs_of }
 import ./triage
@@ -53,7 +54,7 @@ pub data Line {
   visitors: VisitorCount,
   outcome: Outcome,
   is_recorded: Bool = true,        // Whether the catalog has this version.
-  load: List<Text>? = none,        // If it's degraded, the fallbacks to load, in order.
+  load: List<Text>? = none,        // If it's degraded, the shipped fallbacks to load, in order.
   blocked_by: List<Text>? = none,  // If it's unsupported, the needs that nothing could meet.
   in_doubt: List<Text>? = none,    // If it's unknown but recorded, the needs that may not be met.
   is_left_out: Bool? = none,       // True if only the budget keeps it from being degraded.
@@ -77,7 +78,8 @@ pub fn make(records: Catalog, audience: Audience) -> Report {
   // Each outcome's total is the sum of its own lines.
   claim are_totals_of(result.visitors, result.audience)
 
-  // The shipment has every fallback that a line loads, each at its recorded size.
+  // The shipment has every fallback that a line loads, each at its recorded size, and none that's
+  // already loaded.
   claim every line in result.audience {
     every name in line.load else [] { result.shipment.has(name) }
   }
@@ -109,6 +111,7 @@ pub fn make(records: Catalog, audience: Audience) -> Report {
   })
 
   chosen = choice.choose(needs, to_serve, records.fallbacks)
+  spares = spares_of(findings, needs, chosen.fallbacks)
 
   var lines = List<Line>()
   for at, group in groups {
@@ -124,7 +127,9 @@ pub fn make(records: Catalog, audience: Audience) -> Report {
     invariant every line in lines { line.is_left_out is none }
 
     prove is_right_finding(records, group, needs, findings[at])
-    lines.push(line_for(proof_only(records), group, findings[at], needs, chosen.fallbacks))
+    lines.push(
+      line_for(proof_only(records), group, findings[at], needs, chosen.fallbacks, spares[at])
+    )
   }
 
   shipment = shipment_of(chosen, lines)
@@ -188,7 +193,7 @@ spec fn are_lines_of(lines: [Line], groups: [Group]) -> Bool {
 
 spec fn loads_only(line: Line, fallbacks: [Fallback]) -> Bool {
   every name in line.load else [] {
-    any fallback in fallbacks { fallback.name == name }
+    any fallback in fallbacks { fallback.name == name and not fallback.is_already_loaded }
   }
 }
 
@@ -197,14 +202,15 @@ fn line_for(
   group: Group,
   finding: Finding?,
   needs: [Text],
-  shipped: [Fallback],
+  chosen: [Fallback],
+  spares: BitSet,
 ) -> Line {
   proved require are_needs_of(records, needs) and is_right_finding(records, group, needs, finding)
-  proved require every fallback in shipped { records.fallbacks.has(fallback) }
+  proved require every fallback in chosen { records.fallbacks.has(fallback) }
   claim is_line_of(result, group) and result.is_left_out is none
   claim rules.is_right_line(records, result)
   claim (result.outcome == :degraded) == is_degraded(finding)
-  claim loads_only(result, shipped) and has_no_repeats(result.blocked_by else [])
+  claim loads_only(result, chosen) and has_no_repeats(result.blocked_by else [])
 
   line = Line {
     browser: group.browser,
@@ -219,20 +225,46 @@ fn line_for(
     :unsupported(blockers) => Line { ..line, outcome: :unsupported, blocked_by: blockers }
     :unknown(in_doubt) => Line { ..line, in_doubt }
     :degraded => {
-      // The search isn't proved to ship enough, so its answer is put through the loading rule.
-      order = verdict.load_order(needs, found.native, shipped)
-        else panic("the chosen fallbacks serve every version that can be served")
-      proof {
-        if records.release(group.browser, group.version) is some(release) {
-          loaded = order.map(at => shipped[at])
-          rules.orders_agree(release, :certain, found.native, needs, shipped, order, loaded)
-          prove rules.serves(records, release, loaded)
-        }
+      load = if spares.is_empty() {
+        load_for(records, proof_only(group), found.native, needs, chosen)
+      } else {
+        load_for(records, proof_only(group), found.native, needs, without(spares, chosen))
       }
 
-      Line { ..line, outcome: :degraded, load: order.map(at => copy shipped[at].name) }
+      Line { ..line, outcome: :degraded, load }
     }
   }
+}
+
+// The search isn't proved to ship enough, so its answer is put through the loading rule.
+fn load_for(
+  records: ProofOnly<Catalog>,
+  group: ProofOnly<Group>,
+  native: Set<Text>,
+  needs: [Text],
+  usable: [Fallback],
+) -> List<Text> {
+  proved require are_needs_of(records, needs)
+  proved require every fallback in usable { records.fallbacks.has(fallback) }
+  proved require records.release(group.browser, group.version) is some(release)
+    and is_native_of(records, needs, release, native)
+  claim records.release(group.browser, group.version) is some(release)
+    and rules.is_right_load(records, release, result)
+  claim every name in result {
+    any fallback in usable { fallback.name == name and not fallback.is_already_loaded }
+  }
+
+  order = verdict.load_order(needs, native, usable)
+    else panic("the chosen fallbacks serve every version that can be served")
+  proof {
+    if records.release(group.browser, group.version) is some(release) {
+      loaded = order.map(at => usable[at])
+      rules.orders_agree(release, :certain, native, needs, usable, order, loaded)
+      prove rules.serves(records, release, loaded)
+    }
+  }
+
+  order.filter(at => not usable[at].is_already_loaded).map(at => copy usable[at].name)
 }
 
 spec fn visitors_with(outcome: Outcome, lines: [Line]) -> Int {
@@ -267,13 +299,17 @@ fn totals_of(lines: [Line]) -> Totals {
 
 spec fn is_one_of(shipped: Shipped, fallbacks: [Fallback]) -> Bool {
   any fallback in fallbacks {
-    fallback.name == shipped.name and fallback.bytes == shipped.bytes
+    fallback.name == shipped.name
+      and fallback.bytes == shipped.bytes
+      and not fallback.is_already_loaded
   }
 }
 
 fn shipment_of(chosen: choice.Choice, lines: [Line]) -> Shipment {
   claim every shipped in result.fallbacks { is_one_of(shipped, chosen.fallbacks) }
-  claim every fallback in chosen.fallbacks { result.has(fallback.name) }
+  claim every fallback in chosen.fallbacks {
+    fallback.is_already_loaded or result.has(fallback.name)
+  }
 
   claim result.bytes == result.fallbacks.sum(shipped => shipped.bytes)
 
@@ -282,7 +318,8 @@ fn shipment_of(chosen: choice.Choice, lines: [Line]) -> Shipment {
     for name in line.load else continue { loaded_by[name] += line.visitors }
   }
 
-  fallbacks = chosen.fallbacks.map(fallback => Shipped {
+  charged = chosen.fallbacks.filter(fallback => not fallback.is_already_loaded)
+  fallbacks = charged.map(fallback => Shipped {
     name: fallback.name,
     bytes: fallback.bytes,
     visitors: loaded_by[fallback.name],

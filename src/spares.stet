@@ -1,0 +1,34 @@
+// Keeps a line from loading what the site's own fallbacks make needless in its version. An order of
+// loading only sees what came before each step, and one of those may come to run later on.
+part of report
+
+// For each finding, the positions of the chosen fallbacks that its version is to do without.
+fn spares_of(findings: [Finding?], needs: [Text], chosen: [Fallback]) -> List<BitSet> {
+  var spares = List.filled(findings.size, BitSet()), from_site = Set<Text>()
+  for fallback in chosen {
+    if fallback.is_already_loaded { from_site.extend(fallback.provides) }
+  }
+
+  var helped = List<Size>(), natives = List<Set<Text>>()
+  for at, found in findings {
+    if found is some(Finding { native, verdict: :degraded }) and not native.has_all(from_site) {
+      helped.push(at)
+      natives.push(native)
+    }
+  }
+
+  if helped.is_empty() { return spares }
+
+  shipped = choice.positions_in(chosen.map(fallback => not fallback.is_already_loaded))
+  for position, versions in Coverage(needs, natives, chosen).dropped_by(shipped.reversed()) {
+    for version in versions.list() { spares[helped[version]].add(position) }
+  }
+
+  spares
+}
+
+fn without(spares: BitSet, chosen: [Fallback]) -> List<Fallback> {
+  claim every fallback in result { chosen.has(fallback) }
+
+  spares.complement(chosen.size).list().map(at => copy chosen[at])
+}
