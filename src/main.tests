@@ -874,6 +874,152 @@ test "an ordinary library gets the best shipment for its budget" {
   })
 }
 
+// ## Fallbacks that a site already loads
+
+// `list` is the JSON of `already_loaded`.
+fn ask_having(list: Str, max_bytes: Int? = none) -> Reply {
+  question = json.object()
+    .put("components", ["search"])
+    .put("audience", search_audience())
+    .put("max_bytes", max_bytes)
+    .finish()
+  anonymous().post("/reports", question.trim_suffix("}") + `,"already_loaded":` + list + "}")
+}
+
+fn search_having(list: Str, max_bytes: Int? = none) -> model.Answer {
+  json.decode_strict<model.Answer>(ask_having(list, max_bytes).body)
+}
+
+fn loads_in(answer: model.Answer) -> Text {
+  answer.audience
+    .filter_map(line => line.load.map(load => "{line.browser} {line.version} [{load.join(" ")}]"))
+    .join(", ")
+}
+
+const usual_totals: Str = "1702 1000 690 5 7"
+
+test "a version that relies on what the site already loads is degraded, with nothing to load" {
+  with_server(() => {
+    record_shims()
+    answer = search_having(`["dialog-shim"]`)
+    expect_smallest(answer, 1_600, ["fetch-shim", "promise-shim"])
+    expect totals_in(answer) == usual_totals
+    expect answer.audience[4].outcome == "degraded"
+    expect ask_having(`["dialog-shim"]`).json_at("audience.4.load") == "[]"
+  })
+}
+
+test "what the site already loads meets a shipped fallback's need" {
+  with_server(() => {
+    record_shims()
+    answer = search_having(`["promise-shim"]`)
+    expect_smallest(answer, 2_400, ["dialog-shim", "fetch-shim"])
+    expect totals_in(answer) == usual_totals
+    expect answer.audience[1].load is some(["fetch-shim"])
+    expect answer.shipment.fallbacks[1].visitors == 390
+  })
+}
+
+test "a site that already loads every fallback ships nothing, and needs no budget" {
+  with_server(() => {
+    record_shims()
+    all = `["fetch-shim","promise-shim","dialog-shim","fetch-shim"]`
+    answer = search_having(all)
+    expect_smallest(answer, 0, [])
+    expect totals_in(answer) == usual_totals
+    expect loads_in(answer) == "zephyr 2 [], zephyr 3 [], zephyr 5 [], comet 1 []"
+
+    budget = model.Budget { max_bytes: 0, bytes_for_all: 0, left_out: 0, serves_most: true }
+    expect search_having(all, max_bytes: 0) == model.Answer { ..answer, budget }
+  })
+}
+
+test "what the site already loads uses none of a budget" {
+  with_server(() => {
+    record_shims()
+    answer = search_having(`["promise-shim"]`, max_bytes: 900)
+    expect_smallest(answer, 900, ["fetch-shim"])
+    expect answer.budget
+      == model.Budget { max_bytes: 900, bytes_for_all: 2_400, left_out: 300, serves_most: true }
+    expect left_out_in(answer) == ["zephyr 5: unsupported dialog"]
+    expect totals_in(answer) == "1702 1000 390 305 7"
+  })
+}
+
+test "what the site already loads serves its versions under a budget of nothing" {
+  with_server(() => {
+    record_shims()
+    answer = search_having(`["dialog-shim"]`, max_bytes: 0)
+    expect_smallest(answer, 0, [])
+    expect answer.budget
+      == model.Budget { max_bytes: 0, bytes_for_all: 1_600, left_out: 390, serves_most: true }
+    expect loads_in(answer) == "zephyr 5 []"
+    expect left_out_in(answer)
+      == ["zephyr 2: unsupported fetch", "zephyr 3: unsupported fetch", "comet 1: unknown fetch"]
+    expect totals_in(answer) == "1702 1000 300 355 47"
+  })
+}
+
+test "a bundle isn't shipped if it's cheaper to add to what the site already loads" {
+  with_server(() => {
+    record_shims()
+    put("/fallbacks/all-in-one", `{"bytes":2000,"provides":["fetch","dialog"],"needs":[]}`)
+    for list in ["null", `["promise-shim"]`] {
+      expect_smallest(search_having(list), 2_000, ["all-in-one"])
+      expect totals_in(search_having(list)) == usual_totals
+    }
+
+    answer = search_having(`["dialog-shim"]`)
+    expect_smallest(answer, 1_600, ["fetch-shim", "promise-shim"])
+    expect totals_in(answer) == usual_totals
+  })
+}
+
+test "a list of nothing that bears on the question changes nothing" {
+  with_server(() => {
+    record_shims()
+    put("/features/canvas")
+    put("/fallbacks/canvas-shim", `{"bytes":400,"provides":["canvas"],"needs":[]}`)
+    longest = json.encode(List<Text>.filled(500, "canvas-shim"))
+    for list in [`["canvas-shim"]`, "[]", "null", longest] {
+      expect ask_having(list).body == ask_within(none).body
+      expect ask_having(list, max_bytes: 1_600).body == ask_within("1600").body
+    }
+  })
+}
+
+test "what's already loaded has to be a list of up to 500 recorded names" {
+  with_server(() => {
+    record_shims()
+    too_long = json.encode(List<Text>.filled(501, "dialog-shim"))
+    for (list, field) in [
+      (`["dialog-shim","no-such"]`, "already_loaded[1]"),
+      (`["dialog-shim","dialog-shim","Not a name"]`, "already_loaded[2]"),
+      (`"dialog-shim"`, "already_loaded"),
+      (too_long[..], "already_loaded"),
+    ] {
+      reply = ask_having(list)
+      expect reply.status() == 400 and reply.text_at("field") == field
+    }
+  })
+}
+
+test "a fallback that the site already loads only counts where its own needs are met" {
+  with_server(() => {
+    record_shims()
+    answer = search_having(`["fetch-shim"]`)
+    expect_smallest(answer, 2_200, ["dialog-shim", "promise-shim"])
+    expect totals_in(answer) == usual_totals
+    expect loads_in(answer)
+      == "zephyr 2 [promise-shim], zephyr 3 [], zephyr 5 [dialog-shim], comet 1 []"
+    expect left_out_in(search_having(`["fetch-shim"]`, max_bytes: 1_500))
+      == ["zephyr 2: unsupported fetch"]
+
+    expect admin().delete("/fallbacks/promise-shim").status() == 204
+    expect search_having(`["fetch-shim"]`).audience[1].blocked_by is some(["fetch"])
+  })
+}
+
 // ## Every route
 // These tests find the routes by themselves, so they cover one that's added later.
 

@@ -29,11 +29,13 @@ type Reports {}
 Reports is http.Limit { rate = rate.Rate { name: "reports", n: 120, per: 1m } }
 
 type ComponentNames = List<Name> where 1 <= it.size <= 500
+type FallbackNames = List<Name> where it.size <= 500
 
 data Question is Json {
   components: ComponentNames,
   audience: Audience,
   max_bytes: MaxBytes? = none,
+  already_loaded: FallbackNames? = none,
 }
 
 // The largest report takes seconds and hundreds of megabytes. If a crowd of those all ran at once,
@@ -70,7 +72,7 @@ fn read_catalog(edit tx: Tx, question: Question) -> Catalog {
   // It keeps enough of the fallbacks, and asks for the support of every feature in play, as
   // rules.the_rest_changes_nothing requires. What the statements return is only tested.
   claim if succeeds {
-    any read_fallbacks(_) returned recorded {
+    any read_fallbacks(_, _) returned recorded {
       catalog.are_enough(result.fallbacks, recorded, catalog.needs_of(result.components))
     }
   }
@@ -86,7 +88,8 @@ fn read_catalog(edit tx: Tx, question: Question) -> Catalog {
 
   chosen = read_components(edit tx, question.components)
   needs = catalog.needs_of(chosen)
-  relevant = catalog.relevant_fallbacks(needs, read_fallbacks(edit tx))
+  all_fallbacks = read_fallbacks(edit tx, question.already_loaded else [])
+  relevant = catalog.relevant_fallbacks(needs, all_fallbacks)
   browsers = read_browsers(edit tx, question.audience, catalog.features_in_play(needs, relevant))
   Catalog { components: chosen, fallbacks: relevant, browsers }
 }
@@ -105,8 +108,22 @@ fn read_components(edit tx: Tx, names: [Name]) -> List<Component> {
   found.sorted_by(component => component.name[..])
 }
 
-fn read_fallbacks(edit tx: Tx) -> List<Fallback> {
-  tx.all<Fallback>("select * from {fallbacks.rows()} order by name")
+// A name that isn't recorded is refused, or a misspelling would have its fallback shipped again.
+fn read_fallbacks(edit tx: Tx, already_loaded: [Name]) -> List<Fallback> {
+  var found = tx.all<Fallback>("select * from {fallbacks.rows()} order by name")
+  if already_loaded.find_where(name => not found.any(fallback => fallback.name == name))
+      is some(at) {
+    fail error.with_field(
+      error.bad_request("isn't a recorded fallback", code: "unknown_fallback"),
+      "already_loaded[{at}]",
+    )
+  }
+
+  for edit fallback in found {
+    fallback.is_already_loaded = already_loaded.any(name => name == fallback.name)
+  }
+
+  found
 }
 
 data VersionRow is Row { browser: Text, version: Version }
