@@ -45,6 +45,18 @@ fn draw(edit rng: random.Rng, script_count: Size) -> Question {
   Question { model: drawn, visits }
 }
 
+// The site already loads a few of the scripts. Most of those have a need, so they may have to wait.
+fn draw_for_site(edit rng: random.Rng, script_count: Size) -> Question {
+  var question = draw(edit rng, script_count)
+  for _ in 0..1 + rng.below(4) {
+    name = "script-{rng.below(script_count)}"
+    question.model.already_loaded.add(name)
+    question.model.scripts[name].needs += draw_features(edit rng, rng.below(2))
+  }
+
+  question
+}
+
 fn version_at(at: Int) -> Version {
   Version.parse(model.versions[at]) else panic("not a version")
 }
@@ -68,6 +80,7 @@ fn Question.records(self) -> Catalog {
       bytes: it.bytes,
       provides: it.provides,
       needs: it.needs,
+      is_already_loaded: @model.already_loaded.has(name),
     }),
     browsers,
   }
@@ -136,4 +149,37 @@ test "a search that stops short still gives a valid report, and does as well as 
   }
 
   expect stopped >= 10 and improved >= 10
+}
+
+test "reports agree with the plain model, for a site that already loads some fallbacks" {
+  var rng = random.new(each(1..10)), partly_served = 0
+  for _ in 0..20 {
+    question = draw_for_site(edit rng, Size(7 + rng.below(4)))
+    var max_bytes = 1_000
+    while max_bytes >= 0 {
+      answer = question.ask(max_bytes)
+      question.model.expect_answer(components, question.visits, answer, max_bytes)
+      if answer.budget?.left_out != 0 and answer.visitors["degraded"] > 0 { partly_served += 1 }
+      max_bytes = answer.shipment.bytes - 1
+    }
+  }
+
+  expect partly_served >= 10
+}
+
+test "a search that stops short still makes use of what's already loaded" {
+  var rng = random.new(each(1, 2, 3)), stopped = 0
+  for _ in 0..25 {
+    question = draw_for_site(edit rng, Size(17 + rng.below(8)))
+    usual = question.ask(1_000)
+    for max_bytes in 0..usual.shipment.bytes {
+      answer = question.ask(max_bytes, work_limit: 0)
+      question.model.expect_valid_answer(components, question.visits, answer, max_bytes)
+      expect answer.visitors["degraded"]
+        >= question.model.floor_within(max_bytes, components, question.visits, usual)
+      if answer.budget?.serves_most == false { stopped += 1 }
+    }
+  }
+
+  expect stopped >= 10
 }

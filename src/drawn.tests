@@ -153,11 +153,22 @@ fn Session.visit(edit self) -> Visit {
   }
 }
 
-data Question is json.Json { components: List<Text>, audience: List<Group>, max_bytes: Int? = none }
+data Question is json.Json {
+  components: List<Text>,
+  audience: List<Group>,
+  max_bytes: Int? = none,
+  already_loaded: List<Text>? = none,
+}
+
+// A few names of fallbacks, which may repeat, or not be recorded.
+pub fn Session.some_fallbacks(edit self) -> List<Text> {
+  count = 1 + @rng.below(3)
+  List.filled_by(count, _ => @fallback())
+}
 
 // Asks for a report, and then for the same within smaller and smaller budgets, and checks each.
 // Returns no answers if it was rightly refused.
-pub fn Session.ask(edit self) -> List<Answer> {
+pub fn Session.ask(edit self, already_loaded: List<Text>? = none) -> List<Answer> {
   count = 1 + @rng.below(2)
   components = List.filled_by(count, _ => @component())
   visits = List.filled_by(8, _ => @visit())
@@ -167,20 +178,23 @@ pub fn Session.ask(edit self) -> List<Answer> {
     visitors: visit.visitors,
   })
 
-  reply = anonymous().post("/reports", json.encode(Question { components, audience }))
+  reply =
+    anonymous().post("/reports", json.encode(Question { components, audience, already_loaded }))
+  asked = Model { ..@model, already_loaded: Set.of(already_loaded else []) }
   is_valid = components.all(name => @model.components.has(name))
+    and asked.already_loaded.all(name => @model.scripts.has(name))
   expect reply.status() == if is_valid { 200 } else { 400 }
   if not is_valid { return [] }
 
   usual = json.decode_strict<Answer>(reply.body)
-  @model.expect_answer(components, visits, usual)
+  asked.expect_answer(components, visits, usual)
 
   // Each budget after the first is a byte too small for the shipment before it.
   var answers: List<Answer> = [usual], max_bytes = usual.shipment.bytes + @rng.below(2)
   while max_bytes >= 0 {
-    question = json.encode(Question { components, audience, max_bytes })
+    question = json.encode(Question { components, audience, max_bytes, already_loaded })
     answer = json.decode_strict<Answer>(anonymous().post("/reports", question).body)
-    @model.expect_answer(components, visits, answer, max_bytes)
+    asked.expect_answer(components, visits, answer, max_bytes)
     if usual.shipment.bytes <= max_bytes { expect Answer { ..answer, budget: none } == usual }
     max_bytes = answer.shipment.bytes - 1
     answers.push(answer)

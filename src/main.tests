@@ -1004,6 +1004,38 @@ test "what's already loaded has to be a list of up to 500 recorded names" {
   })
 }
 
+test "reports for sites that already load some fallbacks agree with the plain model" {
+  set_time_limit(5m)
+  var lines = List<model.Line>()
+  for seed in 0..9 {
+    with_server(() => {
+      var session = drawn.Session(contributor("ann"), u32(seed))
+      for _ in 0..12 {
+        answers = session.ask(already_loaded: session.some_fallbacks())
+        lines += answers.flat_map(answer => copy answer.audience)
+        session.change()
+      }
+    })
+  }
+
+  expect lines.count(line => line.load is some([])) >= 10
+  expect lines.count(line => line.load is some([_, ..])) >= 10
+  expect lines.count(line => line.is_left_out == true) >= 10
+}
+
+test "a need that the site's own fallback meets doesn't tie widgets together" {
+  with_widgets(30, () => {
+    make_every_shim_need_promise()
+    record_support("promise", "1", "missing")
+    question = json.object()
+      .put("components", numbered("widget", 1, 30))
+      .put("audience", on_zephyr_1)
+      .put("already_loaded", ["promise-shim"])
+    answer = json.decode_strict<model.Answer>(anonymous().post("/reports", question.finish()).body)
+    expect_smallest(answer, 57_000, numbered("shim-abc", 1, 30))
+  })
+}
+
 test "a fallback that the site already loads only counts where its own needs are met" {
   with_server(() => {
     record_shims()

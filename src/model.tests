@@ -15,6 +15,7 @@ pub data Model {
   support: Map<(Text, Text, Int), Text> = Map(),  // By feature, browser and version.
   components: Map<Text, List<Text>> = Map(),
   scripts: Map<Text, Script> = Map(),
+  already_loaded: Set<Text> = Set(),  // The scripts that the adopter who is asking has anyway.
 }
 
 // `browser` and `version` are how an adopter spells `release`.
@@ -67,7 +68,13 @@ fn Model.natives(self, release: (Text, Int), guess: Bool) -> List<Text> {
   @features.keys().filter(feature => @is_native(feature, release) else guess)
 }
 
-fn Model.unmet(self, needs: [Text], natives: [Text], scripts: [Text]) -> List<Text> {
+// The needs that aren't met if these scripts are shipped.
+fn Model.unmet(self, needs: [Text], natives: [Text], shipped: [Text]) -> List<Text> {
+  working = @working(natives, @already_loaded.keys() + shipped)
+  needs.filter(need => not working.has(need))
+}
+
+fn Model.working(self, natives: [Text], scripts: [Text]) -> List<Text> {
   var working = copy natives
   for _ in scripts {
     for name in scripts {
@@ -75,7 +82,7 @@ fn Model.unmet(self, needs: [Text], natives: [Text], scripts: [Text]) -> List<Te
     }
   }
 
-  needs.filter(need => not working.has(need))
+  working
 }
 
 fn Script.is_useful(self, working: [Text]) -> Bool {
@@ -95,7 +102,7 @@ fn Model.line(self, needs: [Text], visit: Visit) -> Line {
   if not line.is_recorded { return line }
 
   at_worst = @natives(visit.release, false)
-  if @unmet(needs, at_worst, []).is_empty() { return Line { ..line, outcome: "fully_served" } }
+  if needs.all(need => at_worst.has(need)) { return Line { ..line, outcome: "fully_served" } }
 
   blocked_by = @unmet(needs, @natives(visit.release, true), @scripts.keys())
   if not blocked_by.is_empty() { return Line { ..line, outcome: "unsupported", blocked_by } }
@@ -106,7 +113,10 @@ fn Model.line(self, needs: [Text], visit: Visit) -> Line {
 
 fn Model.subsets(self) -> List<List<Text>> {
   var subsets: List<List<Text>> = [[]]
-  for name, _ in @scripts { subsets += subsets.map(subset => subset + [copy name]) }
+  for name, _ in @scripts {
+    if not @already_loaded.has(name) { subsets += subsets.map(subset => subset + [copy name]) }
+  }
+
   subsets
 }
 
@@ -138,12 +148,13 @@ fn Model.best_within(self, max_bytes: Int, needs: [Text], visits: [Visit]) -> (I
   (most, fewest)
 }
 
-// Whether the scripts, in this order, can each run and then meet every need.
+// Whether the scripts, in this order, can each run and then meet every need. Those that are already
+// loaded run as soon as they can.
 fn Model.serves(self, order: [Text], needs: [Text], natives: [Text]) -> Bool {
-  var working = copy natives
+  var working = @working(natives, @already_loaded.keys())
   for name in order {
     if not @scripts[name].needs.all(need => working.has(need)) { return false }
-    working.extend(@scripts[name].provides)
+    working = @working(working + @scripts[name].provides, @already_loaded.keys())
   }
 
   needs.all(need => working.has(need))
@@ -210,6 +221,7 @@ pub fn Model.expect_valid_answer(
 ) {
   needs = @needs(components)
   shipped = Set.of(answer.shipment.fallbacks.map(fallback => copy fallback.name)).keys().sorted()
+  expect not @already_loaded.any(name => shipped.has(name))
 
   var lines = List<Line>(), to_serve = List<List<Text>>()
   for at, visit in audience.filter(visit => visit.visitors > 0) {
@@ -280,6 +292,7 @@ pub fn Model.floor_within(
   )
 }
 
-fn Model.with_only(self, scripts: [Text]) -> Model {
+fn Model.with_only(self, shipped: [Text]) -> Model {
+  scripts = @already_loaded.keys() + shipped
   Model { ..self, scripts: Map.of(scripts, name => (copy name, copy @scripts[name])) }
 }
