@@ -180,6 +180,10 @@ fn Turns.new(count: Size) -> Turns {
   Turns { first_untried: 0, again: Deque(), is_queued: List.filled(count, true) }
 }
 
+fn Turns.with_none_due(count: Size) -> Turns {
+  Turns { first_untried: count, again: Deque(), is_queued: List.filled(count, false) }
+}
+
 fn Turns.next(edit self) -> Size? {
   claim every at: Int {
     if (old self).is_due(at) { result is some(next) and (next == at or @is_due(at)) }
@@ -300,13 +304,11 @@ pub fn Coverage.ways_to_meet(edit self, want: Want, selection: Selection) -> Lis
 // Each version that's served by all of the fallbacks drops the candidates that it can do without,
 // one at a time and in order. Returns, for each fallback, the versions that dropped it.
 pub fn Coverage.dropped_by(self, candidates: [Size]) -> List<BitSet> {
+  everything = List.filled_by(@scripts.size, at => Size(at))
   batches = @batches.map(gaps => {
     var dropped = List.filled(@scripts.size, u64(0))
-    for at in candidates {
-      dropped[at] = u64.max_value()
-      dropped[at] = ~@unserved_without(dropped, gaps)
-    }
-
+    for at in candidates { dropped[at] = u64.max_value() }
+    @decide(candidates, @after_adding(everything, gaps, dropped), edit dropped)
     dropped
   })
 
@@ -319,9 +321,29 @@ pub fn Coverage.dropped_by(self, candidates: [Size]) -> List<BitSet> {
   })
 }
 
-// Loads as `gaps_after` does, but each script is kept from the versions that have dropped it.
-fn Coverage.unserved_without(self, dropped: [u64], batch: Gaps) -> u64 {
-  var gaps = copy batch, turns = Turns(@scripts.size)
+// Settles which versions drop each candidate. `gaps` is what's left without any of them. Halving
+// them lets each trial build on the last, where starting afresh would take seconds on a long chain.
+fn Coverage.decide(self, candidates: [Size], gaps: Gaps, edit dropped: List<u64>) {
+  if candidates.size <= 1 {
+    for at in candidates {
+      for need in @needs { dropped[at] &= ~gaps[need] }
+    }
+
+    return
+  }
+
+  (first, second) = (candidates[..candidates.size / 2], candidates[candidates.size / 2..])
+  for at in second { dropped[at] = 0 }
+  @decide(first, @after_adding(second, gaps, dropped), edit dropped)
+
+  for at in second { dropped[at] = u64.max_value() }
+  @decide(second, @after_adding(first, gaps, dropped), edit dropped)
+}
+
+// Loads these scripts, and any that they let run, except in the versions that have dropped each.
+fn Coverage.after_adding(self, added: [Size], before: Gaps, dropped: [u64]) -> Gaps {
+  var gaps = copy before, turns = Turns.with_none_due(@scripts.size)
+  turns.repeat(added)
   while turns.next() is some(at) {
     cannot_run = dropped[at] | @scripts[at].cannot_run_in(gaps)
     for feature in @scripts[at].provides {
@@ -331,8 +353,5 @@ fn Coverage.unserved_without(self, dropped: [u64], batch: Gaps) -> u64 {
     }
   }
 
-  var unserved: u64 = 0
-  for need in @needs { unserved |= gaps[need] }
-
-  unserved
+  gaps
 }
