@@ -29,7 +29,7 @@
 - A budget only counts the visitors who would be degraded without it. Nothing is shipped to turn an unsupported group into an unknown one, or to shorten a `blocked_by`.
 - A group that stays degraded under a budget keeps its `load` if all of that is shipped. Otherwise it gets another from the new shipment.
 - A `max_bytes` of null is no budget. One of 0 still ships fallbacks that are recorded at 0 bytes.
-- A fallback that my site already loads doesn't count toward the ten of a small family, or the twelve that a budget always searches to the end.
+- A fallback that my site already loads doesn't count toward the ten of a small family, or the twelve that a budget always searches to the end. The second holds while at most 100 of them have to wait for a need.
 - Rule 7 goes by the family's size before the component is added, as well as after. A component has to do with a family only if it, or a fallback that bears on it, names a feature that the family's fallbacks name too. Degrading another version isn't enough.
 - Where a needed feature's support is unknown but a fallback is sure to cover it, the fallback is shipped and the visitors are degraded.
 - A version's `load` has no fallback that could be left out of that order, given those that my site already loads, though other shipped ones might serve it in fewer bytes. A fallback's `visitors` are those who load it.

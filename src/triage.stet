@@ -2,6 +2,7 @@
 // known for that either, so it's a branch-and-bound search with a limit on its work. Families can't
 // be searched apart here, since a version is only served if it gets what it needs from each.
 import bitset { BitSet }
+import ./catalog
 import ./ceiling { Ceiling }
 import ./choice { Decision, bytes_of }
 import ./coverage { Coverage, Selection, Want }
@@ -9,6 +10,10 @@ import ./loading { Fallback }
 
 // With no more fallbacks to decide on than this, the search always runs to the end.
 const most_for_a_full_search = 12
+
+// That is, if no more than this many of the site's own have to wait for a need. Every step loads
+// those again, so with several hundred the report might not be made in time.
+const most_waiting = 100
 
 // A few tenths of a second. It counts steps and not time, so a request always gets the same answer.
 pub const usual_work_limit = 100_000_000
@@ -55,16 +60,14 @@ pub fn search(
   start: Selection,
   work_limit: Int = usual_work_limit,
 ) -> Found {
-  var coverage = Coverage(needs, natives, fallbacks)
+  var (coverage, first) = starting_point(needs, natives, fallbacks)
   var best = plan_of(edit coverage, visitors, fallbacks, start)
   var branches: List<Branch> = [
-    Branch {
-      decisions: choice.first_decisions(fallbacks),
-      hopefuls: BitSet().complement(natives.size),
-    },
+    Branch { decisions: first, hopefuls: BitSet().complement(natives.size) },
   ]
 
-  is_full = choice.count_to_decide(fallbacks) <= most_for_a_full_search
+  is_full = first.count(it => it == :open) <= most_for_a_full_search
+    and first.count(it => it == :shipped) <= most_waiting
   var pricing_work = 0
   while is_full or coverage.work + pricing_work < work_limit {
     Branch { decisions, hopefuls: earlier } = branches.pop() else break
@@ -95,7 +98,34 @@ pub fn search(
     }
   }
 
+  for at, fallback in fallbacks {
+    if fallback.is_already_loaded { best.selection[at] = true }
+  }
+
   Found { plan: best, is_best: branches.is_empty() }
+}
+
+// Each version starts with what the site's own fallbacks give it. The search then only has to carry
+// those of them that might add more.
+fn starting_point(
+  needs: [Text],
+  natives: [Set<Text>],
+  fallbacks: [Fallback],
+) -> (Coverage, List<Decision>) {
+  var decisions = choice.first_decisions(fallbacks)
+  already_loaded = fallbacks.filter(fallback => fallback.is_already_loaded)
+  if already_loaded.is_empty() { return (Coverage(needs, natives, fallbacks), decisions) }
+
+  starts = natives.map(native => loading.load(native, already_loaded).features)
+  in_play = catalog.features_in_play(needs, fallbacks)
+  everywhere = Set.of(in_play.filter(feature => starts.all(start => start.has(feature))))
+  for at, fallback in fallbacks {
+    if fallback.is_already_loaded and fallback.provides.all(feature => everywhere.has(feature)) {
+      decisions[at] = :left_out
+    }
+  }
+
+  (Coverage(needs, starts, fallbacks), decisions)
 }
 
 fn plan_of(

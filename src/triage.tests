@@ -171,6 +171,23 @@ test "fallbacks that are already loaded don't count toward the twelve" {
   expect question.search(each(0, 3, 300_000_000), work_limit: 0).1
 }
 
+test "any number of those may run from the start, and a hundred may have to wait" {
+  var rng = random.new(1)
+  var question = draw(edit rng, 12, 8)
+  (waiting, is_full) = each((100, true), (101, false))
+  for at in 0..300 {
+    question.fallbacks.push(Fallback {
+      name: "own-{at}",
+      bytes: 1,
+      provides: ["extra-{at}"],
+      needs: if at < waiting { ["helper"] } else { [] },
+      is_already_loaded: true,
+    })
+  }
+
+  expect question.search(3, work_limit: 0).1 == is_full
+}
+
 test "a search that stops short keeps the selection that it started from" {
   var rng = random.new(1)
   Question { needs, natives, visitors, fallbacks } = draw(edit rng, 13, 8)
