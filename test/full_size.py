@@ -98,6 +98,18 @@ def report_with(title, links):
     return report
 
 
+def report_having(title, already_loaded, audience=AUDIENCE, **budget):
+    question = {"components": COMPONENTS, "audience": audience, "already_loaded": already_loaded}
+    began = time.monotonic()
+    status, report = call("POST", "/reports", {**question, **budget})
+    assert status == 200, (title, status, report)
+    shipped = [fallback["name"] for fallback in report["shipment"]["fallbacks"]]
+    print(f"{title}: {time.monotonic() - began:.1f} s, {len(shipped)} shipped, {report.get('budget')}")
+    check_consistent(report)
+    assert set(shipped).isdisjoint(already_loaded)
+    return report
+
+
 def check_consistent(report):
     counts, shipment = report["visitors"], report["shipment"]
     assert counts["total"] == sum(n for name, n in counts.items() if name != "total") == 10**15
