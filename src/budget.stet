@@ -45,6 +45,10 @@ pub fn make_within(
     rules.has_none_to_spare(records, result.shipment, result.audience)
   }
 
+  claim if rules.have_distinct_names(records.fallbacks) {
+    rules.ships_nothing_again(records, result.shipment)
+  }
+
   claim are_blockers_of(result.blockers, result.audience)
 
   usual = make(records, audience)
@@ -114,8 +118,11 @@ fn ration(
 ) -> Rationed {
   claim every fallback in result.chosen.fallbacks {
     records.fallbacks.has(fallback)
-      and choice.is_essential(fallback, result.chosen.fallbacks, needs, result.natives)
+      and (fallback.is_already_loaded
+        or choice.is_essential(fallback, result.chosen.fallbacks, needs, result.natives))
   }
+
+  claim choice.keeps_already_loaded(result.chosen.fallbacks, records.fallbacks)
 
   claim result.natives.size == result.served.size and every next, at in result.served {
     at < usual.size and is_degraded_with(records, needs, usual[at], result.natives[next])
@@ -178,13 +185,22 @@ fn lines_under(
   claim result.sum(line => line.visitors) == usual.sum(line => line.visitors)
 
   features = catalog.features_in_play(needs, narrowed.fallbacks)
-  shipped = Set.of(narrowed.fallbacks.map(fallback => copy fallback.name))
+  shipped =
+    Set.of(narrowed.fallbacks.filter(it => not it.is_already_loaded).map(it => copy it.name))
   stays = usual.map(line => line.load is not some(load) or load.all(name => shipped.has(name)))
   findings = List.filled_by(usual.size, at => if stays[at] {
     none
   } else {
     examine(narrowed, usual[at].group(), needs, features)
   })
+
+  prove every at, line in usual {
+    if stays[at] {
+      loads_only(line, narrowed.fallbacks)
+    } else {
+      is_right_finding(narrowed, line.group(), needs, findings[at])
+    }
+  }
 
   spares = spares_of(findings, needs, narrowed.fallbacks)
   var lines = List<Line>()

@@ -48,9 +48,15 @@ pub spec fn is_essential(
   }
 }
 
+pub spec fn keeps_already_loaded(kept: [Fallback], fallbacks: [Fallback]) -> Bool {
+  every fallback in fallbacks {
+    if fallback.is_already_loaded { kept.has(fallback) }
+  }
+}
+
 // `natives` has the features of each version to serve. All of the fallbacks together have to be
 // enough for every one of them. If `enough` is a smaller selection that's known to be, no family
-// gives more bytes than it does there. It has to have those that are already loaded.
+// gives more bytes than it does there.
 pub fn choose(
   needs: [Text],
   natives: [Set<Text>],
@@ -59,10 +65,7 @@ pub fn choose(
   enough: Selection? = none,
 ) -> Choice {
   claim every fallback in result.fallbacks { fallbacks.has(fallback) }
-  claim every fallback in fallbacks {
-    if fallback.is_already_loaded { result.fallbacks.has(fallback) }
-  }
-
+  claim keeps_already_loaded(result.fallbacks, fallbacks)
   claim every fallback in result.fallbacks {
     fallback.is_already_loaded or is_essential(fallback, result.fallbacks, needs, natives)
   }
@@ -73,7 +76,9 @@ pub fn choose(
   spec problem = Problem { needs, natives, fallbacks }
   for done, family in by_size {
     invariant selection.size == fallbacks.size and every at in 0..selection.size {
-      if selection[at] {
+      if fallbacks[at].is_already_loaded {
+        selection[at]
+      } else if selection[at] {
         is_stuck_without(problem, selection, at) or any later in by_size[done..] { later.has(at) }
       }
     }
@@ -102,6 +107,11 @@ fn leave_out_rest(edit selection: Selection, family: Family, chosen: Selection) 
   }
 
   claim follows(selection, family, chosen)
+  claim every at, is_selected in selection {
+    is_selected or not (old selection)[at] or any member, position in family.positions {
+      position == at and member < chosen.size and not chosen[member]
+    }
+  }
 
   for member, at in family.positions {
     if not chosen[member] { selection[at] = false }
@@ -202,19 +212,23 @@ fn complete(edit coverage: Coverage, fallbacks: [Fallback], decisions: [Decision
   Attempt { selection, added, lower_bound }
 }
 
-// Drops each fallback that the rest can do without. Trying the latest first keeps the result close
-// to the attempt's bound.
+// Drops each fallback that the rest can do without, given all that are already loaded. Trying the
+// latest first keeps the result close to the attempt's bound.
 fn without_spares(edit coverage: Coverage, fallbacks: [Fallback], attempt: Attempt) -> Selection {
+  proved require coverage.problem.fallbacks == fallbacks
   claim identical(coverage.problem, old coverage.problem)
   claim has_none_to_spare(coverage.problem, result)
 
-  var selection = copy attempt.selection
+  var selection =
+    List.filled_by(fallbacks.size, at => attempt.selection[at] or fallbacks[at].is_already_loaded)
   settled = positions_in(selection).filter(at => not attempt.added.has(at))
   candidates = attempt.added.reversed() + settled
   for next, at in candidates {
     // Dropping other fallbacks never makes one spare, so each only has to be tried once.
-    invariant every kept in 0..selection.size {
-      if selection[kept] {
+    invariant selection.size == fallbacks.size and every kept in 0..selection.size {
+      if fallbacks[kept].is_already_loaded {
+        selection[kept]
+      } else if selection[kept] {
         candidates[next..].has(Size(kept)) or is_stuck_without(coverage.problem, selection, kept)
       }
     }

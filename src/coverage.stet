@@ -324,6 +324,8 @@ pub fn Coverage.dropped_by(self, candidates: [Size]) -> List<BitSet> {
 // Settles which versions drop each candidate. `gaps` is what's left without any of them. Halving
 // them lets each trial build on the last, where starting afresh would take seconds on a long chain.
 fn Coverage.decide(self, candidates: [Size], gaps: Gaps, edit dropped: List<u64>) {
+  decreases candidates.size
+
   if candidates.size <= 1 {
     for at in candidates {
       for need in @needs { dropped[at] &= ~gaps[need] }

@@ -19,6 +19,7 @@ pub spec fn Family.stands_alone(self, needs: [Text], fallbacks: [Fallback]) -> B
     and @positions.size == @fallbacks.size
     and (every member, at in @positions {
       at < fallbacks.size
+        and @fallbacks[member].is_already_loaded == fallbacks[at].is_already_loaded
         and every need in @fallbacks[member].needs { fallbacks[at].needs.has(need) }
     })
     and every at, fallback in fallbacks {

@@ -78,8 +78,7 @@ pub fn make(records: Catalog, audience: Audience) -> Report {
   // Each outcome's total is the sum of its own lines.
   claim are_totals_of(result.visitors, result.audience)
 
-  // The shipment has every fallback that a line loads, each at its recorded size, and none that's
-  // already loaded.
+  // The shipment has every fallback that a line loads, each at its recorded size.
   claim every line in result.audience {
     every name in line.load else [] { result.shipment.has(name) }
   }
@@ -90,6 +89,11 @@ pub fn make(records: Catalog, audience: Audience) -> Report {
   // Nothing is shipped that the audience could do without, even if the search stopped early.
   claim if rules.have_distinct_names(records.fallbacks) {
     rules.has_none_to_spare(records, result.shipment, result.audience)
+  }
+
+  // Nothing is shipped, or charged for, that the site already loads.
+  claim if rules.have_distinct_names(records.fallbacks) {
+    rules.ships_nothing_again(records, result.shipment)
   }
 
   // The blockers are those of the lines, with their visitors, and the largest comes first.
@@ -261,6 +265,7 @@ fn load_for(
       loaded = order.map(at => usable[at])
       rules.orders_agree(release, :certain, native, needs, usable, order, loaded)
       prove rules.serves(records, release, loaded)
+      names_agree(usable, order, loaded)
     }
   }
 

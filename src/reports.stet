@@ -86,6 +86,11 @@ fn read_catalog(edit tx: Tx, question: Question) -> Catalog {
     }
   }
 
+  // A fallback counts as already loaded just if the question names it.
+  claim if succeeds {
+    are_marked(result.fallbacks, question.already_loaded else [])
+  }
+
   chosen = read_components(edit tx, question.components)
   needs = catalog.needs_of(chosen)
   all_fallbacks = read_fallbacks(edit tx, question.already_loaded else [])
@@ -108,8 +113,16 @@ fn read_components(edit tx: Tx, names: [Name]) -> List<Component> {
   found.sorted_by(component => component.name[..])
 }
 
+spec fn are_marked(found: [Fallback], already_loaded: [Name]) -> Bool {
+  every fallback in found {
+    fallback.is_already_loaded == any name in already_loaded { name == fallback.name }
+  }
+}
+
 // A name that isn't recorded is refused, or a misspelling would have its fallback shipped again.
 fn read_fallbacks(edit tx: Tx, already_loaded: [Name]) -> List<Fallback> {
+  claim if succeeds { are_marked(result, already_loaded) }
+
   var found = tx.all<Fallback>("select * from {fallbacks.rows()} order by name")
   if already_loaded.find_where(name => not found.any(fallback => fallback.name == name))
       is some(at) {

@@ -72,11 +72,16 @@ pub spec fn is_right_verdict(records: Catalog, release: Release, verdict: Verdic
   }
 }
 
+// What the page still has to load, of these fallbacks.
+pub spec fn names_to_load(order: [Fallback]) -> [Text] {
+  order.filter(fallback => not fallback.is_already_loaded).map(fallback => fallback.name)
+}
+
 // Whether these are the names of recorded fallbacks that are sure to run in this order, and to meet
-// every need.
+// every need, with some that are already loaded among them.
 pub spec fn is_right_load(records: Catalog, release: Release, names: [Text]) -> Bool {
   any order: List<Fallback> {
-    names == order.map(fallback => fallback.name) and serves(records, release, order)
+    names == names_to_load(order) and serves(records, release, order)
   }
 }
 
@@ -88,10 +93,15 @@ pub spec fn serves(records: Catalog, release: Release, order: [Fallback]) -> Boo
     }
 }
 
-// Whether the version can't be served from the shipment without the fallback that has this name.
+pub spec fn is_at_hand(shipment: Shipment, fallback: Fallback) -> Bool {
+  fallback.is_already_loaded or shipment.has(fallback.name)
+}
+
+// Whether the version can't be served from the shipment and what's already loaded, without the
+// fallback that has this name.
 pub spec fn depends_on(records: Catalog, release: Release, shipment: Shipment, name: Text) -> Bool {
   every order: List<Fallback> {
-    if every fallback in order { fallback.name != name and shipment.has(fallback.name) } {
+    if every fallback in order { fallback.name != name and is_at_hand(shipment, fallback) } {
       not serves(records, release, order)
     }
   }
@@ -113,6 +123,12 @@ pub spec fn is_depended_on(
 
 pub spec fn has_none_to_spare(records: Catalog, shipment: Shipment, lines: [Line]) -> Bool {
   every shipped in shipment.fallbacks { is_depended_on(records, shipment, lines, shipped.name) }
+}
+
+pub spec fn ships_nothing_again(records: Catalog, shipment: Shipment) -> Bool {
+  every fallback in records.fallbacks {
+    if fallback.is_already_loaded { not shipment.has(fallback.name) }
+  }
 }
 
 // The table's primary key sees to this.
@@ -141,17 +157,20 @@ pub spec fn is_right_line(records: Catalog, line: Line) -> Bool {
   }
 }
 
-// Whether these are the recorded fallbacks that are shipped.
-pub spec fn are_shipped(records: Catalog, shipment: Shipment, fallbacks: [Fallback]) -> Bool {
+// Whether these are the recorded fallbacks that are shipped or already loaded.
+pub spec fn are_at_hand(records: Catalog, shipment: Shipment, fallbacks: [Fallback]) -> Bool {
   (every fallback in fallbacks {
-    records.fallbacks.has(fallback) and shipment.has(fallback.name)
+    records.fallbacks.has(fallback) and is_at_hand(shipment, fallback)
   })
+    and (every fallback in records.fallbacks {
+      if fallback.is_already_loaded { fallbacks.has(fallback) }
+    })
     and every shipped in shipment.fallbacks {
       any fallback in fallbacks { fallback.name == shipped.name }
     }
 }
 
-// A line that's left out would be degraded, but isn't served if the shipped fallbacks are the only
+// A line that's left out would be degraded, but isn't served if the fallbacks at hand are the only
 // ones recorded, and it says what it would then.
 pub spec fn is_rightly_left_out(records: Catalog, shipment: Shipment, line: Line) -> Bool {
   line.is_left_out == true
@@ -160,7 +179,7 @@ pub spec fn is_rightly_left_out(records: Catalog, shipment: Shipment, line: Line
     and is_right_verdict(records, release, :degraded)
     and any narrowed: Catalog {
       is_narrowed(narrowed, records)
-        and are_shipped(records, shipment, narrowed.fallbacks)
+        and are_at_hand(records, shipment, narrowed.fallbacks)
         and is_right_line(narrowed, line)
     }
 }
@@ -234,7 +253,7 @@ pub proof fn nothing_relies_on_a_broken_feature(records: Catalog, line: Line, fe
   claim if is_needed(records.components, feature) { line.outcome != :fully_served }
   claim if line.load is some(names) {
     any order: List<Fallback> {
-      names == order.map(fallback => fallback.name) and stands_in_for(records, order, feature)
+      names == names_to_load(order) and stands_in_for(records, order, feature)
     }
   }
 }
@@ -268,6 +287,18 @@ pub proof fn silence_is_not_an_answer(records: Catalog, line: Line, feature: Tex
   }
 }
 
+// If I'm called fully served, my browser has a record of supporting each need. So none of that
+// hangs on a fallback, even one that the site already loads.
+pub proof fn only_the_browser_serves_fully(records: Catalog, line: Line, feature: Text) {
+  require is_right_line(records, line) and line.outcome == :fully_served
+  require is_needed(records.components, feature)
+  claim records.release(line.browser, line.version) is some(release)
+    and release.browser.histories.get(feature) is some(history)
+    and any record in history {
+      record.status == :supported and record.version.rank <= release.version.rank
+    }
+}
+
 // If anyone can name recorded fallbacks that are sure to serve my version, I'm counted as served.
 pub proof fn nobody_is_turned_away(records: Catalog, line: Line, order: List<Fallback>) {
   require is_right_line(records, line)
@@ -281,7 +312,8 @@ pub proof fn nobody_is_turned_away(records: Catalog, line: Line, order: List<Fal
   }
 }
 
-// If I'm left out, nobody can name shipped fallbacks that are sure to serve my version.
+// If I'm left out, nobody can name fallbacks that are sure to serve my version, and are shipped or
+// already loaded.
 pub proof fn nobody_is_left_out_needlessly(
   records: Catalog,
   shipment: Shipment,
@@ -289,14 +321,14 @@ pub proof fn nobody_is_left_out_needlessly(
   order: List<Fallback>,
 ) {
   require have_distinct_names(records.fallbacks) and is_rightly_left_out(records, shipment, line)
-  require every fallback in order { shipment.has(fallback.name) }
+  require every fallback in order { is_at_hand(shipment, fallback) }
   claim if records.release(line.browser, line.version) is some(release) {
     not serves(records, release, order)
   }
 
   prove every narrowed: Catalog {
     if is_narrowed(narrowed, records)
-        and are_shipped(records, shipment, narrowed.fallbacks)
+        and are_at_hand(records, shipment, narrowed.fallbacks)
         and is_right_line(narrowed, line)
         and records.release(line.browser, line.version) is some(release) {
       not serves(records, release, order)

@@ -7,9 +7,14 @@ spec fn is_stuck_without(problem: Problem, selection: [Bool], at: Int) -> Bool {
   }
 }
 
+// Whether it has every fallback that's already loaded, and needs each of its others.
 spec fn has_none_to_spare(problem: Problem, selection: [Bool]) -> Bool {
-  every at in 0..selection.size {
-    if selection[at] { is_stuck_without(problem, selection, at) }
+  selection.size == problem.fallbacks.size and every at in 0..selection.size {
+    if problem.fallbacks[at].is_already_loaded {
+      selection[at]
+    } else if selection[at] {
+      is_stuck_without(problem, selection, at)
+    }
   }
 }
 
@@ -22,7 +27,7 @@ proof fn each_is_essential(problem: Problem, selection: [Bool], shipped: [Fallba
   }
 
   claim every fallback in shipped {
-    is_essential(fallback, shipped, problem.needs, problem.natives)
+    fallback.is_already_loaded or is_essential(fallback, shipped, problem.needs, problem.natives)
   }
 }
 
@@ -47,7 +52,9 @@ proof fn spares_none_of_the_family(
     chosen,
   )
   claim every at in 0..selection.size {
-    if selection[at] and family.has(at) { is_stuck_without(problem, selection, at) }
+    if selection[at] and family.has(at) and not problem.fallbacks[at].is_already_loaded {
+      is_stuck_without(problem, selection, at)
+    }
   }
 
   own = Problem { needs: family.needs, natives: problem.natives, fallbacks: family.fallbacks }

@@ -33,9 +33,11 @@ proof fn nothing_is_spare(
   }
 
   require every fallback in chosen {
-    records.fallbacks.has(fallback) and choice.is_essential(fallback, chosen, needs, natives)
+    records.fallbacks.has(fallback)
+      and (fallback.is_already_loaded or choice.is_essential(fallback, chosen, needs, natives))
   }
 
+  require choice.keeps_already_loaded(chosen, records.fallbacks)
   require every shipped in shipment.fallbacks { is_one_of(shipped, chosen) }
   claim if rules.have_distinct_names(records.fallbacks) {
     rules.has_none_to_spare(records, shipment, lines)
@@ -43,7 +45,7 @@ proof fn nothing_is_spare(
 
   if rules.have_distinct_names(records.fallbacks) {
     prove every fallback in records.fallbacks {
-      if shipment.has(fallback.name) { chosen.has(fallback) }
+      if rules.is_at_hand(shipment, fallback) { chosen.has(fallback) }
     }
 
     prove every fallback in chosen {
@@ -68,7 +70,7 @@ spec fn holds_back_the_others(
   features: [Text],
 ) -> Bool {
   every other in records.fallbacks {
-    if other.name != name and shipment.has(other.name) { other.is_held_back_by(features) }
+    if other.name != name and rules.is_at_hand(shipment, other) { other.is_held_back_by(features) }
   }
 }
 
@@ -99,11 +101,25 @@ proof fn a_line_has_the_shortfall(
         is some(line)
       and records.release(line.browser, line.version) is some(release) {
     prove every order: List<Fallback> {
-      if every fallback in order { fallback.name != name and shipment.has(fallback.name) } {
+      if every fallback in order {
+        fallback.name != name and rules.is_at_hand(shipment, fallback)
+      } {
         not rules.serves(records, release, order)
       }
     } by {
       if rules.serves(records, release, order) { rules.shortfall_remains(release, order, features) }
     }
+  }
+}
+
+// Leaving out what's already loaded gives the same names, by positions as by fallbacks.
+proof fn names_agree(usable: [Fallback], positions: [Size], order: [Fallback]) {
+  require order.size == positions.size
+  require every step, at in positions { at < usable.size and order[step] == usable[at] }
+  claim positions.filter(at => not usable[at].is_already_loaded).map(at => usable[at].name)
+    == rules.names_to_load(order)
+
+  if order.size > 0 {
+    names_agree(usable, positions[..order.size - 1], order[..order.size - 1])
   }
 }
