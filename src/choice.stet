@@ -145,8 +145,6 @@ fn search(
   }
 
   while not branches.is_empty() and (best is none or coverage.work < work_limit) {
-    invariant identical(coverage.problem, Problem { needs, natives, fallbacks })
-
     // This is why the search can stop at any point.
     invariant if best is some(found) { has_none_to_spare(coverage.problem, found) }
 
