@@ -111,10 +111,37 @@ A group that would be degraded stays so if the shipment is sure to serve it. Oth
 
 Nothing spare is shipped, and `is_smallest` and the promise about small families apply to the visitors who are served. But all components compete for one budget, so an unrelated one may change a family's share.
 
+## Fallbacks that a site already loads
+If your pages load some of the recorded fallbacks anyway, name them in `already_loaded`. They aren't shipped, add nothing to `bytes` or `bytes_for_all`, and use none of a budget. Here the site's `promise-shim` lets `fetch-shim` serve Zephyr 3 too, within the same budget.
+
+    curl -s 127.0.0.1:8080/reports --json '{"components": ["search"], "max_bytes": 1000,
+      "already_loaded": ["promise-shim"], "audience": [
+      {"browser": "zephyr", "version": "3", "visitors": 20},
+      {"browser": "zephyr", "version": "6", "visitors": 250}]}'
+
+```json
+{
+  "visitors": {"total": 270, "fully_served": 0, "degraded": 270, "unsupported": 0, "unknown": 0},
+  "shipment": {"bytes": 900, "is_smallest": true, "fallbacks": [{"name": "fetch-shim", "bytes": 900, "visitors": 270}]},
+  "blockers": [],
+  "audience": [
+    {"browser": "zephyr", "version": "3", "visitors": 20, "outcome": "degraded", "is_recorded": true, "load": ["fetch-shim"]},
+    {"browser": "zephyr", "version": "6", "visitors": 250, "outcome": "degraded", "is_recorded": true, "load": ["fetch-shim"]}
+  ],
+  "budget": {"max_bytes": 1000, "bytes_for_all": 900, "left_out": 0, "serves_most": true}
+}
+```
+
+A version that relies on one of yours is `degraded`. Its `load` has only what the page still has to load there, and may be empty. A line that a budget leaves out is judged as if yours and the shipped fallbacks were the only ones recorded. Order and repeats in the list don't matter, and a fallback that doesn't bear on the question changes nothing. A name that isn't recorded gets 400.
+
+**One of yours only counts where its own needs are met.** With `["fetch-shim"]` as the list, `promise-shim` is shipped, and is Zephyr 3's whole `load`. Your `fetch-shim` has to *wait* there: run each of yours once its needs are met, and before anything that needs it.
+
+The promises about the shipment's size and about budgets apply to what's still lacking. A feature that yours give a version without waiting counts as native in relating fallbacks, and yours don't count toward the ten or the twelve. The one exception is that if more than 100 of yours have to wait, a budget's search may stop short.
+
 ## Routes
 | Route | Who | Body |
 |-|-|-|
-| `POST /reports` | Anyone, 120 times a minute | Up to 500 `components`, and up to 1,000 groups in `audience`, each of up to 10^12 visitors. An optional `max_bytes`, from 0 to 10^12 |
+| `POST /reports` | Anyone, 120 times a minute | Up to 500 `components`, and up to 1,000 groups in `audience`, each of up to 10^12 visitors. An optional `max_bytes`, from 0 to 10^12, and up to 500 names in `already_loaded` |
 | `GET /features`, `/browsers`, `/components`, `/fallbacks`, and each of those with `/:name` | Anyone | |
 | `GET /features/:name/support` | Anyone | |
 | `PUT`, `DELETE /features/:name` | Contributors | An optional `description`, of up to 1,000 characters |
@@ -129,17 +156,17 @@ Nothing spare is shipped, and `is_smallest` and the promise about small families
 
 A PUT replaces the whole record, so it's safe to repeat. A list has `items`, and takes a `limit` of up to 100. If it has a `next`, pass that as `after` for the following page. A feature's support is listed whole. There's room for 1,000 features, 500 fallbacks, 10,000 versions and 200 support records of each feature, and one more gets 409.
 
-Each copy of the server makes three reports at a time, and at most two for one address. Another waits for up to five seconds, and then gets 503 with the code `busy`. Behind a proxy, set STET_BEHIND_PROXY, or all adopters count as one address. With every quota full, the largest reports that were tried take up to about 6 seconds, or 9 with a budget, and the server peaked near 950 MB with three at once. Replies that are waiting to be read come on top of that, at up to 70 MB each. A report that isn't made in 30 seconds gets 504.
+Each copy of the server makes three reports at a time, and at most two for one address. Another waits for up to five seconds, and then gets 503 with the code `busy`. Behind a proxy, set STET_BEHIND_PROXY, or all adopters count as one address. With every quota full, the largest reports that were tried take up to about 6 seconds, or 9 with a budget or `already_loaded`, and the server peaked near 950 MB with three at once. Replies that are waiting to be read come on top of that, at up to 70 MB each. A report that isn't made in 30 seconds gets 504.
 
 ## What's proved
 These hold for every report that's made, given the records that were read. The claims are on `make` in src/report.stet and `make_within` in src/budget.stet, and src/rules.stet defines their terms.
 - **Totals.** Each group that has visitors gets one line, in order. Each outcome's total is the sum of its own lines. The four add up to the submitted total, and so does `total`.
 - **Support.** A feature is native exactly when that version or an earlier one is recorded as supporting it, with no record against it since. It's a gap in the records exactly when it has no record up to that version, and its first later one, if any, says "broken" or "missing". Otherwise it's absent.
-- **Outcomes.** This is for lines that aren't left out. A recorded version is fully served exactly when every need is native. It's otherwise degraded whenever some order of recorded fallbacks is sure to meet every need. It's unsupported only if no order could meet a need even if every gap turned out well, and `blocked_by` has just those needs. It's unknown only if the gaps decide it, and `in_doubt` has just the needs that aren't sure to be met. A version that isn't recorded is unknown.
-- **Loading.** In a line's `load`, each fallback is shipped, its needs are met by the browser or by one before it, and the components' needs are met by the end. So fallbacks can't vouch for each other in a circle, and nothing relies on a feature that's recorded as broken in that version unless a fallback has provided it.
-- **The shipment.** It has only recorded fallbacks, at their recorded sizes, and `bytes` is their sum. Without any one of them, the rest couldn't serve some degraded visitors. That takes fallbacks' names to be distinct, which a primary key sees to.
+- **Outcomes.** This is for lines that aren't left out. A recorded version is fully served exactly when every need is native, whatever is already loaded. It's otherwise degraded whenever some order of recorded fallbacks is sure to meet every need. It's unsupported only if no order could meet a need even if every gap turned out well, and `blocked_by` has just those needs. It's unknown only if the gaps decide it, and `in_doubt` has just the needs that aren't sure to be met. A version that isn't recorded is unknown.
+- **Loading.** In a line's `load`, each fallback is shipped, its needs are met by the browser or by one before it, and the components' needs are met by the end. Those that are already loaded may come anywhere in that order, under the same rule, and aren't listed. So fallbacks can't vouch for each other in a circle, and nothing relies on a feature that's recorded as broken in that version unless a fallback has provided it.
+- **The shipment.** It has only recorded fallbacks, at their recorded sizes, and `bytes` is their sum. None of them is named in `already_loaded`. Without any one of them, the rest and those that are already loaded couldn't serve some degraded visitors. Those two take fallbacks' names to be distinct, which a primary key sees to.
 - **Blockers.** Every feature that shuts visitors out is listed, with the sum of the lines that it blocks, and the largest comes first.
-- **Budgets.** A line is left out only if it would be degraded without a budget, and no order of shipped fallbacks is sure to serve it, given distinct names. It then has the outcome and the list that it would if those were the only ones recorded. Every other line keeps its outcome, and only a degraded one changes at all. `left_out` is the sum of its lines, and `bytes_for_all` is the bytes without a budget. If that fits, the rest of the report is the same as without one.
+- **Budgets.** A line is left out only if it would be degraded without a budget, and no order of fallbacks that are shipped or already loaded is sure to serve it, given distinct names. It then has the outcome and the list that it would if those were the only ones recorded. Every other line keeps its outcome, and only a degraded one changes at all. `left_out` is the sum of its lines, and `bytes_for_all` is the bytes without a budget. If that fits, the rest of the report is the same as without one.
 
 Two more things are proved around that:
 - A report leaves out the fallbacks and the features' support that don't bear on it, and each line that a budget hasn't left out is just as right with them put back.
@@ -149,9 +176,9 @@ Two more things are proved around that:
 
 **Checked at run time.** On every report, the chosen fallbacks have to serve each degraded visitor, or the request fails. So that part of Loading holds by this check, and not by a proof of the search. With a budget, the shipment also has to fit, and to serve each group that it was chosen for. So it's this check that keeps a shipment from ever being larger than its budget, and the proof that none of it is spare rests on it too. On every write, foreign keys keep whatever a record refers to from vanishing.
 
-**Only tested.** All that the proofs don't cover, and also that the shipment is the smallest, or a small family's share of it, that an unrelated component doesn't add to that share, that `serves_most` is right and all else in "How good the shipment is", that a `load` has nothing to spare, that no fallback or blocker is listed twice, each fallback's `visitors`, a blocker's `sole_blocker_for` and `needed_by`, the order of ties, quotas and writes that race.
-- src/drawn.tests sends drawn writes and questions through the routes, and checks every field of each report against src/model.tests, which shares no code with the program and tries every subset of the fallbacks.
+**Only tested.** All that the proofs don't cover, and also that the shipment is the smallest, or a small family's share of it, that an unrelated component doesn't add to that share, that `serves_most` is right and all else in "How good the shipment is", that a `load` has nothing to spare, that a fallback which doesn't bear on the question changes nothing when it's already loaded, that no fallback or blocker is listed twice, each fallback's `visitors`, a blocker's `sole_blocker_for` and `needed_by`, the order of ties, quotas and writes that race.
+- src/drawn.tests sends drawn writes and questions through the routes, with and without `already_loaded`, and checks every field of each report against src/model.tests, which shares no code with the program and tries every subset of the fallbacks.
 - src/choice.tests draws catalogs with many families, finds them by the definition above, and tries every cheaper subset of each. It also adds unrelated components to drawn questions.
 - src/budget.tests and src/triage.tests draw catalogs where a budget has to choose between groups, and try every subset at each budget that changes the answer. They also stop the search early. src/ceiling.tests tries every subset against the bound by which it rules shipments out.
 - src/main.tests finds the routes by itself, and has strangers and former contributors try each write, even with a token that ends while the write is on its way. It also tests that no reply tells an outsider who has a token.
-- The scripts in test/ fill every quota, and ask the built server for the slowest reports, the widest, those on long chains of fallbacks, one on fifty families of ten, some with budgets, and 60 large ones at once. One removes a contributor who is writing without a pause. slow/every_size.py asks for reports of a hundred sizes, and isn't part of `stet test --scripts`.
+- The scripts in test/ fill every quota, and ask the built server for the slowest reports, the widest, those on long chains of fallbacks, one on fifty families of ten, some with budgets or hundreds of fallbacks already loaded, and 60 large ones at once. One removes a contributor who is writing without a pause. slow/every_size.py asks for reports of a hundred sizes, and slow/waiting.py for full searches with hundreds of a site's fallbacks waiting. Those two aren't part of `stet test --scripts`.
