@@ -195,7 +195,8 @@ fn Turns.next(edit self) -> Size? {
   at
 }
 
-fn Turns.repeat(edit self, scripts: [Size]) {
+// This is in the searches' innermost loop, where a call slows a long chain by a few percent.
+inline fn Turns.repeat(edit self, scripts: [Size]) {
   claim every at: Int {
     if (old self).is_due(at) { @is_due(at) }
   }
