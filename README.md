@@ -161,22 +161,35 @@ Each copy of the server makes three reports at a time, and at most two for one a
 ## What's proved
 These hold for every report that's made, given the records that were read. The claims are on `make` in src/report.stet and `make_within` in src/budget.stet, and src/rules.stet defines their terms.
 - **Totals.** Each group that has visitors gets one line, in order. Each outcome's total is the sum of its own lines. The four add up to the submitted total, and so does `total`.
-- **Support.** A feature is native exactly when that version or an earlier one is recorded as supporting it, with no record against it since. It's a gap in the records exactly when it has no record up to that version, and its first later one, if any, says "broken" or "missing". Otherwise it's absent.
-- **Outcomes.** This is for lines that aren't left out. A recorded version is fully served exactly when every need is native, whatever is already loaded. It's otherwise degraded whenever some order of recorded fallbacks is sure to meet every need. It's unsupported only if no order could meet a need even if every gap turned out well, and `blocked_by` has just those needs. It's unknown only if the gaps decide it, and `in_doubt` has just the needs that aren't sure to be met. A version that isn't recorded is unknown.
-- **Loading.** In a line's `load`, each fallback is shipped, its needs are met by the browser or by one before it, and the components' needs are met by the end. Those that are already loaded may come anywhere in that order, under the same rule, and aren't listed. So fallbacks can't vouch for each other in a circle, and nothing relies on a feature that's recorded as broken in that version unless a fallback has provided it.
-- **The shipment.** It has only recorded fallbacks, at their recorded sizes, and `bytes` is their sum. None of them is named in `already_loaded`. Without any one of them, the rest and those that are already loaded couldn't serve some degraded visitors. Those two take fallbacks' names to be distinct, which a primary key sees to.
-- **Blockers.** Every feature that shuts visitors out is listed, with the sum of the lines that it blocks, and the largest comes first.
-- **Budgets.** A line is left out only if it would be degraded without a budget, and no order of fallbacks that are shipped or already loaded is sure to serve it, given distinct names. It then has the outcome and the list that it would if those were the only ones recorded. Every other line keeps its outcome, and only a degraded one changes at all. `left_out` is the sum of its lines, and `bytes_for_all` is the bytes without a budget. If that fits, the rest of the report is the same as without one.
+- **Support.** A version has a feature by itself exactly when it or an earlier version is recorded as supporting it, with no record against it since. The feature is a *gap* in the records exactly when it has no record up to that version, and its first later one, if any, says "broken" or "missing". Otherwise the version lacks it.
+- **Outcomes.** Unless a budget leaves its line out, a version is:
+  - fully served exactly when it has every need by itself, whatever your site already loads.
+  - otherwise degraded, if recorded fallbacks are sure to meet every need.
+  - unsupported only if some need couldn't be met even if every gap turned out well. `blocked_by` has just those needs.
+  - unknown only if it isn't recorded, or if the gaps decide it. In the second case, `in_doubt` has just the needs that aren't sure to be met.
+- **Loading.** Each fallback in a line's `load` is shipped, and its needs are met by the browser or by a fallback that runs before it. By the end, the components' needs are met. So fallbacks can't vouch for each other in a circle, and nothing relies on a feature that's broken in that version unless a fallback has provided it.
+- **The shipment.** It has only recorded fallbacks, at their recorded sizes, and `bytes` is their sum. None of them is named in `already_loaded`. None is spare: without it, some degraded visitors couldn't be served by the rest and your site's own.
+- **Blockers.** Every feature that shuts visitors out is listed, with the visitors on the lines that it blocks, and the largest comes first.
+- **Budgets.** A line is left out only if it would be degraded without a budget, and the shipped fallbacks and your site's own aren't sure to serve it. It's then judged as if those were the only ones recorded. Every other line keeps its outcome, though a degraded one's `load` may change. `left_out` counts the visitors who are left out, and `bytes_for_all` is the bytes without a budget. If that fits, the rest of the report is the same as without one. If it doesn't, how many visitors the budget serves is only tested.
 
-Two more things are proved around that:
-- A report leaves out the fallbacks and the features' support that don't bear on it, and each line that a budget hasn't left out is just as right with them put back.
+**With `already_loaded`, these count on your site running its own fallbacks at the right point.** One of yours may have to run after a shipped one that it needs. It's proved that an order that works exists, but the reply doesn't say where yours go in it. If your site always runs its own first, a version that's called degraded may not work.
+
+Two more things are proved:
+- A report ignores the fallbacks and the support records that don't bear on it. Each line is just as right with them included, unless a budget left it out, which this proof doesn't cover.
 - Every route that writes takes a token, including any that's added later. The routes in src/contributors.stet take a maintainer's role.
 
-**Where the proofs stop.** They don't cover what a SQL statement returns or changes, gathering its rows by browser, or the route's passing them on and writing the JSON. They take on trust how a version's text and a browser's name are read, whose token is whose, and whether it has ended. Nor do they say that a report is made at all, rather than refused or stopped.
+**Where the proofs stop.** They don't cover the SQL, gathering the right components and browsers from it, the route's passing those on, or writing the JSON. They take on trust how a version's text and a browser's name are read, whose token is whose, who has a maintainer's role, and whether a token has ended. They also take it that no two fallbacks have one name, which a primary key sees to. Nor do they say that a report is made at all, rather than refused or stopped.
 
-**Checked at run time.** On every report, the chosen fallbacks have to serve each degraded visitor, or the request fails. So that part of Loading holds by this check, and not by a proof of the search. With a budget, the shipment also has to fit, and to serve each group that it was chosen for. So it's this check that keeps a shipment from ever being larger than its budget, and the proof that none of it is spare rests on it too. On every write, foreign keys keep whatever a record refers to from vanishing.
+**Checked at run time.** The search for fallbacks isn't proved to find enough, or to keep to a budget. So every report checks that its shipment serves the visitors that it was chosen for, and fits any budget. If not, the request fails. Loading relies on this check, and with a budget so does the proof that nothing is spare. On every write, foreign keys keep whatever a record refers to from vanishing.
 
-**Only tested.** All that the proofs don't cover, and also that the shipment is the smallest, or a small family's share of it, that an unrelated component doesn't add to that share, that `serves_most` is right and all else in "How good the shipment is", that a `load` has nothing to spare, that a fallback which doesn't bear on the question changes nothing when it's already loaded, that no fallback or blocker is listed twice, each fallback's `visitors`, a blocker's `sole_blocker_for` and `needed_by`, the order of ties, quotas and writes that race.
+**Only tested.** All that the proofs don't cover, including:
+- That the shipment is the smallest when `is_smallest` says so, that a small family's share is the smallest, and that an unrelated component doesn't add to that share.
+- That `serves_most` is right, and all else in "How good the shipment is".
+- That a `load` has nothing to spare, and that a fallback in `already_loaded` changes nothing if it doesn't bear on the question.
+- That no fallback or blocker is listed twice, each fallback's `visitors`, a blocker's `sole_blocker_for` and `needed_by`, and the order of ties.
+- Quotas, and writes that race.
+
+The main tests are these:
 - src/drawn.tests sends drawn writes and questions through the routes, with and without `already_loaded`, and checks every field of each report against src/model.tests, which shares no code with the program and tries every subset of the fallbacks.
 - src/choice.tests draws catalogs with many families, finds them by the definition above, and tries every cheaper subset of each. It also adds unrelated components to drawn questions.
 - src/budget.tests and src/triage.tests draw catalogs where a budget has to choose between groups, and try every subset at each budget that changes the answer. They also stop the search early. src/ceiling.tests tries every subset against the bound by which it rules shipments out.
