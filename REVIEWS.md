@@ -20,3 +20,23 @@ README.md or NOTES.md names each of these gaps. They could hurt a user, and the 
 3. **Once a search stops short, more can give less.** On drawn libraries of 150 features, a larger budget served 123,436 visitors where a smaller one served 124,619. Naming one shim in `already_loaded` raised a shipment from 502,297 to 505,360 bytes. Those replies had `serves_most` or `is_smallest` false.
 4. **One `supported` record shuts out every earlier version.** With `grid` recorded only in version 5, version 4 is `unsupported`, and not `unknown`. README.md warns contributors, but an adopter can't tell that nobody tested version 4.
 5. **A stranger can hold the server's memory by not reading replies.** On a catalog where every line loads 480 fallbacks, 25 unread requests from one address took the server from 22 MB to about 1 GB in 40 seconds. A small report was still answered at once.
+
+## 2027-01-07, second review, at a1215e3
+**No bug found.** This one looked where the first didn't, also on the built server, with Postgres.
+
+- About 12,000 questions on 1,500 drawn catalogs with 13 to 19 fallbacks to choose from, up to 10 more of the site's own, and 63 to 1,000 versions. Sizes and visitors went up to their limits, and budgets were at or a byte under a size that changes the answer. Each reply matched a separate model that tries every subset, and no `load` had anything to spare.
+- 785 catalogs with 25 to 60 fallbacks to choose from, each asked again with its names shuffled and its audience reversed. Neither reply ever beat one that said `is_smallest` and `serves_most`.
+- The build from before `already_loaded` (0d65934) beside this one, on one database. 390 questions without the list got the same replies, in the same total time, and an old token still worked.
+- Reports and writes while the database dropped connections at random, went away, froze for 35 seconds, or had a table locked for as long. Callers got 503 or 504, no acknowledged write was lost, none was half saved, and the server recovered by itself.
+- Four copies starting at once with no tables, paging under an English collation, and full-size reports with no table statistics or after many small ones (2.4 seconds at most).
+- Behind a proxy, one adopter's slow reports didn't hold up another's, and a forged X-Forwarded-For didn't get around the rate limit. 1,500 wrong tokens locked nobody out.
+- Names such as `null` and `healthz`, NUL in text, misspelled fields, and 32 contributors importing at once.
+
+### For the owner to decide
+The five gaps above still stand, and here is one more.
+
+6. **A search that always runs to the end can run out of time, and then there's no report at all.** README.md says that a report may get 504, but the slowest that it tells of takes 9 seconds. I don't count this as a bug, since it took a catalog built for the purpose, which only a contributor could record. Should such a search stop short instead, and say so?
+   - Each of ten starters provides `gate`, and needs its own key, `key0` to `key9`. For *i* from 1 to 490, link *i* provides `a`(*i*−1) and `c`(*i*−48) to `c`*i*. It needs `gate`, `a`*i*, and `c`(*i*−18) to `c`(*i*−1). Numbers have three digits and stop at 0, and every fallback is 1,000 bytes. One component needs `a000` and `c490`.
+   - The audience is 200 browsers of five versions each. The browsers take the 120 sets of three keys in turn, and lack the other keys. The *n*th of the 1,000 versions, counting from 0, has every `a`, and the `c`s up to *n* mod 65, and lacks the later ones.
+   - Without `already_loaded`, the report takes 4 seconds. With the 490 links in it, which leaves a family of ten, it gets 504 after 30 seconds.
+   - With twelve starters, drawn keys, 100 links in `already_loaded` and `max_bytes` 6,000, where README.md says that the shipment is "always the best", two of three tries got 504 and the other took 27 seconds. The work stopped at the 504, and other adopters were answered meanwhile.
