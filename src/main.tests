@@ -1052,6 +1052,16 @@ test "a fallback that the site already loads only counts where its own needs are
   })
 }
 
+test "a line says when one of the site's own has to run after a shipped fallback" {
+  with_server(() => {
+    record_shims()
+    reply = ask_having(`["fetch-shim"]`, each(none, some(700)))
+    expect reply.json_at("audience.1.load") == `["promise-shim"]`
+    expect reply.body.count("run_order") == 1
+    expect reply.json_at("audience.1.run_order") == `["promise-shim","fetch-shim"]`
+  })
+}
+
 // ## Every route
 // These tests find the routes by themselves, so they cover one that's added later.
 
