@@ -152,7 +152,7 @@ test "a search that stops short still gives a valid report, and does as well as 
 }
 
 test "reports agree with the plain model, for a site that already loads some fallbacks" {
-  var rng = random.new(each(1..10)), partly_served = 0
+  var rng = random.new(each(1..10)), partly_served = 0, reordered = 0
   for _ in 0..20 {
     question = draw_for_site(edit rng, Size(7 + rng.below(4)))
     var max_bytes = 1_000
@@ -160,11 +160,12 @@ test "reports agree with the plain model, for a site that already loads some fal
       answer = question.ask(max_bytes)
       question.model.expect_answer(components, question.visits, answer, max_bytes)
       if answer.budget?.left_out != 0 and answer.visitors["degraded"] > 0 { partly_served += 1 }
+      reordered += answer.audience.count(line => line.run_order is not none)
       max_bytes = answer.shipment.bytes - 1
     }
   }
 
-  expect partly_served >= 10
+  expect partly_served >= 10 and reordered >= 10
 }
 
 test "a search that stops short still makes use of what's already loaded" {

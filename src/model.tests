@@ -44,6 +44,7 @@ pub data Line {
   outcome: Text,
   is_recorded: Bool,
   load: List<Text>? = none,
+  run_order: List<Text>? = none,
   blocked_by: List<Text>? = none,
   in_doubt: List<Text>? = none,
   is_left_out: Bool? = none,
@@ -89,7 +90,7 @@ fn Script.is_useful(self, working: [Text]) -> Bool {
   @needs.all(need => working.has(need)) and not @provides.all(feature => working.has(feature))
 }
 
-// A line, without its order of loading.
+// A line, without its orders of loading.
 fn Model.line(self, needs: [Text], visit: Visit) -> Line {
   line = Line {
     browser: visit.browser,
@@ -167,6 +168,57 @@ fn Model.expect_good_order(self, order: [Text], needs: [Text], natives: [Text], 
   }
 }
 
+// The features that work once a page has run each script once, in this order. Returns none if it
+// comes to one whose needs aren't met.
+fn Model.after_running(self, order: [Text], before: [Text]) -> List<Text>? {
+  var working = copy before
+  for name in order {
+    if not @scripts[name].needs.all(need => working.has(need)) { return none }
+    working.extend(@scripts[name].provides)
+  }
+
+  working
+}
+
+fn Model.page_works(self, order: [Text], needs: [Text], before: [Text]) -> Bool {
+  @after_running(order, before) is some(working) and needs.all(need => working.has(need))
+}
+
+// Whether it provides one of the needs, or a need of another script that bears on them.
+pub fn Model.bears_on(self, needs: [Text], name: Text) -> Bool {
+  var wanted = Set.of(needs)
+  for _ in 0..@scripts.size {
+    for _, script in @scripts {
+      if script.provides.any(feature => wanted.has(feature)) { wanted.extend(script.needs) }
+    }
+  }
+
+  @scripts[name].provides.any(feature => wanted.has(feature))
+}
+
+// A page runs `run_order` as given, or if there's none, its own scripts and then `load`.
+fn Model.expect_working_page(self, line: Line, needs: [Text], natives: [Text]) {
+  load = copy line.load else []
+  expect (line.run_order is none)
+    == @page_works(load, needs, @working(natives, @already_loaded.keys()))
+
+  order = line.run_order else return
+  expect @page_works(order, needs, natives)
+  expect order.filter(name => not @already_loaded.has(name)) == load
+
+  // Each of the site's own adds something, and none that could is put off or left out.
+  own = @already_loaded.keys().filter(name => @bears_on(needs, name))
+  for step in 0..=order.size {
+    working = @after_running(order[..step], natives) else panic("the whole order ran")
+    useful = own.filter(name => @scripts[name].is_useful(working))
+    if order.get(step) is some(name) and @already_loaded.has(name) {
+      expect useful.has(name)
+    } else {
+      expect useful == []
+    }
+  }
+}
+
 fn visitors(lines: [Line], counts: fn(Line) -> Bool) -> Int {
   lines.filter(line => counts(line)).sum(line => line.visitors)
 }
@@ -235,6 +287,8 @@ pub fn Model.expect_valid_answer(
       order = copy answer.audience[at].load else []
       @expect_good_order(order, needs, @natives(visit.release, false), shipped)
       line.load = order
+      line.run_order = answer.audience[at].run_order
+      @expect_working_page(line, needs, @natives(visit.release, false))
       to_serve.push(@natives(visit.release, false))
     }
 

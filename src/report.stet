@@ -55,6 +55,7 @@ pub data Line {
   outcome: Outcome,
   is_recorded: Bool = true,        // Whether the catalog has this version.
   load: List<Text>? = none,        // If it's degraded, the shipped fallbacks to load, in order.
+  run_order: List<Text>? = none,   // Those and the site's own, if its own can't all run first.
   blocked_by: List<Text>? = none,  // If it's unsupported, the needs that nothing could meet.
   in_doubt: List<Text>? = none,    // If it's unknown but recorded, the needs that may not be met.
   is_left_out: Bool? = none,       // True if only the budget keeps it from being degraded.
@@ -253,7 +254,7 @@ fn load_for(
   proved require records.release(group.browser, group.version) is some(release)
     and is_native_of(records, needs, release, native)
   claim records.release(group.browser, group.version) is some(release)
-    and rules.is_right_load(records, release, result)
+    and rules.is_right_load(records, release, result, none)
   claim every name in result {
     any fallback in usable { fallback.name == name and not fallback.is_already_loaded }
   }

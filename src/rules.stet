@@ -77,11 +77,28 @@ pub spec fn names_to_load(order: [Fallback]) -> [Text] {
   order.filter(fallback => not fallback.is_already_loaded).map(fallback => fallback.name)
 }
 
-// Whether these are the names of recorded fallbacks that are sure to run in this order, and to meet
-// every need, with some that are already loaded among them.
-pub spec fn is_right_load(records: Catalog, release: Release, names: [Text]) -> Bool {
+// Whether a line tells a page to run its fallbacks in this order. Without a `run_order`, the site's
+// own come first.
+pub spec fn is_told(order: [Fallback], load: [Text], run_order: List<Text>?) -> Bool {
+  load == names_to_load(order)
+    and if run_order is some(names) {
+      names == order.map(fallback => fallback.name)
+    } else {
+      every step in 1..order.size {
+        if order[step].is_already_loaded { order[step - 1].is_already_loaded }
+      }
+    }
+}
+
+// Whether a page that does as it's told runs recorded fallbacks that are sure to meet every need.
+pub spec fn is_right_load(
+  records: Catalog,
+  release: Release,
+  load: [Text],
+  run_order: List<Text>?,
+) -> Bool {
   any order: List<Fallback> {
-    names == names_to_load(order) and serves(records, release, order)
+    is_told(order, load, run_order) and serves(records, release, order)
   }
 }
 
@@ -140,16 +157,18 @@ pub spec fn have_distinct_names(fallbacks: [Fallback]) -> Bool {
   }
 }
 
-// A line has the right outcome, the list that goes with it, and no other list.
+// A line has the right outcome, the lists that go with it, and no other list.
 pub spec fn is_right_line(records: Catalog, line: Line) -> Bool {
+  if line.run_order is not none and line.outcome != :degraded { return false }
+
   details = (line.outcome, line.load, line.blocked_by, line.in_doubt)
   release = records.release(line.browser, line.version)
     else return not line.is_recorded and details is (:unknown, none, none, none)
 
   line.is_recorded and match details {
     (:fully_served, none, none, none) => is_right_verdict(records, release, :fully_served)
-    (:degraded, some(names), none, none) =>
-      is_right_verdict(records, release, :degraded) and is_right_load(records, release, names)
+    (:degraded, some(names), none, none) => is_right_verdict(records, release, :degraded)
+      and is_right_load(records, release, names, line.run_order)
     (:unsupported, none, some(needs), none) =>
       is_right_verdict(records, release, :unsupported(needs))
     (:unknown, none, none, some(needs)) => is_right_verdict(records, release, :unknown(needs))
@@ -253,7 +272,7 @@ pub proof fn nothing_relies_on_a_broken_feature(records: Catalog, line: Line, fe
   claim if is_needed(records.components, feature) { line.outcome != :fully_served }
   claim if line.load is some(names) {
     any order: List<Fallback> {
-      names == names_to_load(order) and stands_in_for(records, order, feature)
+      is_told(order, names, line.run_order) and stands_in_for(records, order, feature)
     }
   }
 }
