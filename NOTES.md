@@ -1,8 +1,5 @@
 # Notes
 
-## Open question
-**Can my site load a shipped fallback before one of its own?** The ticket on `already_loaded` says to count what those provide as present. But one may have a need that a version lacks, as `fetch-shim` needs `promise` on Zephyr 2, and then rule 2 says that it doesn't count. For now it counts there only once that need is met, so `promise-shim` is shipped, and I have to load it first. If sites can't do that, such visitors would have to be called unsupported, or be sent a second copy.
-
 ## Rules that must always hold
 1. Each of my visitors is counted once: fully served, degraded, unsupported and unknown add up to the total that I sent.
 2. A fallback counts only where its own needs are met, by the browser or by a fallback that I load before it. That goes for one that my site already loads, too.
@@ -17,6 +14,7 @@
 11. When a report says `serves_most: true`, nothing within my budget serves more visitors.
 12. I'm never charged bytes for a fallback that my site already loads.
 13. Nobody who relies on such a fallback is called fully served.
+14. On every degraded line, my page works if it runs `run_order` as given, or, where there's none, my own fallbacks first and then `load`.
 
 ## Other rules
 - A support record stands for its version and the later ones, up to the next record of that feature in that browser. So a broken feature stays broken until a later version is recorded as supporting it.
@@ -33,6 +31,7 @@
 - Rule 7 goes by the family's size before the component is added, as well as after. A component has to do with a family only if it, or a fallback that bears on it, names a feature that the family's fallbacks name too. Degrading another version isn't enough.
 - Where a needed feature's support is unknown but a fallback is sure to cover it, the fallback is shipped and the visitors are degraded.
 - A version's `load` has no fallback that could be left out of that order, given those that my site already loads, though other shipped ones might serve it in fewer bytes. A fallback's `visitors` are those who load it.
+- In a `run_order`, each of my own comes as early as it can run. One that bears on the question and adds a feature is listed even if that version could do without it.
 - A blocker is always a component's own need. A fallback's unmet need counts against the feature that it would have provided.
 - A version is one to three numbers below a million, compared as numbers. 10, 10.0 and 10.0.0 are one version.
 - A name is 1 to 64 of a-z, 0-9, "-", "_" and ".", and starts with a letter or a digit. A path with a malformed name or version gets 404.

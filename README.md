@@ -52,7 +52,7 @@ An adopter needs no token.
 | Outcome | Meaning |
 |-|-|
 | `fully_served` | The version has every feature that the components need. |
-| `degraded` | They work only with fallbacks. `load` has those to load there, in order. |
+| `degraded` | They work only with fallbacks. `load` has those to load there, in order. There may also be [a `run_order`](#fallbacks-that-a-site-already-loads). |
 | `unsupported` | Some need can't be met with any fallbacks. `blocked_by` has those needs. |
 | `unknown` | The version isn't recorded, or the answer hangs on support that isn't. In the second case, `in_doubt` has the needs that may not be met. |
 
@@ -134,7 +134,15 @@ If your pages load some of the recorded fallbacks anyway, name them in `already_
 
 A version that relies on one of yours is `degraded`. Its `load` has only what the page still has to load there, and may be empty. A line that a budget leaves out is judged as if yours and the shipped fallbacks were the only ones recorded. Order and repeats in the list don't matter, and a fallback that doesn't bear on the question changes nothing. A name that isn't recorded gets 400.
 
-**One of yours only counts where its own needs are met.** With `["fetch-shim"]` as the list, `promise-shim` is shipped, and is Zephyr 3's whole `load`. Your `fetch-shim` has to *wait* there: run each of yours once its needs are met, and before anything that needs it.
+**One of yours only counts where its own needs are met.** With `["fetch-shim"]` as the list, `promise-shim` is shipped, and is Zephyr 3's whole `load`. Your `fetch-shim` has to *wait* there, and the line says so:
+
+```json
+{"browser": "zephyr", "version": "3", "visitors": 20, "outcome": "degraded", "is_recorded": true,
+ "load": ["promise-shim"], "run_order": ["promise-shim", "fetch-shim"]}
+```
+
+- If a degraded line has no `run_order`, first run those of yours that can run, each once its needs are met, and then `load`.
+- It has a `run_order` exactly when that wouldn't work. Run that as given. It's the whole order for the version: its `load`, in the same order, with yours in their places, whether they wait or not. It leaves out any of yours that can't run there, would add no feature at that point, or doesn't bear on the question.
 
 The promises about the shipment's size and about budgets apply to what's still lacking. A feature that yours give a version without waiting counts as native in relating fallbacks, and yours don't count toward the ten or the twelve. The one exception is that if more than 100 of yours have to wait, a budget's search may stop short.
 
@@ -167,12 +175,10 @@ These hold for every report that's made, given the records that were read. The c
   - otherwise degraded, if recorded fallbacks are sure to meet every need.
   - unsupported only if some need couldn't be met even if every gap turned out well. `blocked_by` has just those needs.
   - unknown only if it isn't recorded, or if the gaps decide it. In the second case, `in_doubt` has just the needs that aren't sure to be met.
-- **Loading.** Each fallback in a line's `load` is shipped, and its needs are met by the browser or by a fallback that runs before it. By the end, the components' needs are met. So fallbacks can't vouch for each other in a circle, and nothing relies on a feature that's broken in that version unless a fallback has provided it.
+- **Loading.** Each fallback in a line's `load` is shipped. A page works if it runs the line's `run_order`, or where there's none, all of your own that can run and then `load`: each fallback's needs are met by the browser or by one that runs before it. A `run_order` has only `load`, in order, and your own. By the end, the components' needs are met. So fallbacks can't vouch for each other in a circle, and nothing relies on a feature that's broken in that version unless a fallback has provided it.
 - **The shipment.** It has only recorded fallbacks, at their recorded sizes, and `bytes` is their sum. None of them is named in `already_loaded`. None is spare: without it, some degraded visitors couldn't be served by the rest and your site's own.
 - **Blockers.** Every feature that shuts visitors out is listed, with the visitors on the lines that it blocks, and the largest comes first.
 - **Budgets.** A line is left out only if it would be degraded without a budget, and the shipped fallbacks and your site's own aren't sure to serve it. It's then judged as if those were the only ones recorded. Every other line keeps its outcome, though a degraded one's `load` may change. `left_out` counts the visitors who are left out, and `bytes_for_all` is the bytes without a budget. If that fits, the rest of the report is the same as without one. If it doesn't, how many visitors the budget serves is only tested.
-
-**With `already_loaded`, these count on your site running its own fallbacks at the right point.** One of yours may have to run after a shipped one that it needs. It's proved that an order that works exists, but the reply doesn't say where yours go in it. If your site always runs its own first, a version that's called degraded may not work.
 
 Two more things are proved:
 - A report ignores the fallbacks and the support records that don't bear on it. Each line is just as right with them included, unless a budget left it out, which this proof doesn't cover.
@@ -186,6 +192,7 @@ Two more things are proved:
 - That the shipment is the smallest when `is_smallest` says so, that a small family's share is the smallest, and that an unrelated component doesn't add to that share.
 - That `serves_most` is right, and all else in "How good the shipment is".
 - That a `load` has nothing to spare, and that a fallback in `already_loaded` changes nothing if it doesn't bear on the question.
+- That a line has a `run_order` only when it needs one, and which of your own that lists beyond those that it needs.
 - That no fallback or blocker is listed twice, each fallback's `visitors`, a blocker's `sole_blocker_for` and `needed_by`, and the order of ties.
 - Quotas, and writes that race.
 

@@ -73,15 +73,19 @@ fn Question.records(self) -> Catalog {
       .push(Record { version: version_at(at), status })
   }
 
+  fallbacks = @model.scripts.map((name, it) => Fallback {
+    name,
+    bytes: it.bytes,
+    provides: it.provides,
+    needs: it.needs,
+    is_already_loaded: @model.already_loaded.has(name),
+  })
+
+  // The route passes on only what bears on the question, which a `run_order` relies on.
+  relevant = catalog.relevant_fallbacks(@model.components["page"], fallbacks)
   Catalog {
     components: @model.components.map((name, needs) => Component { name, needs }),
-    fallbacks: @model.scripts.map((name, it) => Fallback {
-      name,
-      bytes: it.bytes,
-      provides: it.provides,
-      needs: it.needs,
-      is_already_loaded: @model.already_loaded.has(name),
-    }),
+    fallbacks: fallbacks.filter(it => relevant.has(it) or not it.is_already_loaded),
     browsers,
   }
 }

@@ -81,8 +81,37 @@ pub fn load(native: Set<Text>, fallbacks: [Fallback]) -> Loaded {
 
   claim result.tells_what_was_added(native, fallbacks)
 
+  load_from(all_positions(fallbacks), native, fallbacks, is_eager: false)
+}
+
+fn all_positions(fallbacks: [Fallback]) -> List<Size> {
+  claim every at: Size { result.has(at) == (at < fallbacks.size) }
+
+  List.filled_by(fallbacks.size, at => Size(at))
+}
+
+// Does as `load` does, with just the fallbacks at these positions, which are tried in order. If
+// `is_eager`, one that had to wait is loaded as soon as it can be, ahead of those that haven't been
+// tried.
+fn load_from(
+  positions: [Size],
+  native: Set<Text>,
+  fallbacks: [Fallback],
+  is_eager: Bool,
+) -> Loaded {
+  claim is_loadable(native, fallbacks, result.order)
+  claim every feature: Text {
+    result.features.has(feature) == works(native, fallbacks, result.order, feature)
+  }
+
+  claim every at, fallback in fallbacks {
+    if positions.has(at) { not fallback.would_add_to(result.features) }
+  }
+
+  claim result.tells_what_was_added(native, fallbacks)
+
   var order = List<Size>(), added = List<List<Text>>(), features = copy native
-  var turns = Turns(fallbacks.size), needs_met = List.filled(fallbacks.size, Size(0))
+  var turns = Turns(positions, is_eager), needs_met = List.filled(fallbacks.size, Size(0))
   loop {
     // A fallback is only added once its needs are met.
     invariant is_loadable(native, fallbacks, order)
@@ -97,7 +126,9 @@ pub fn load(native: Set<Text>, fallbacks: [Fallback]) -> Loaded {
     }
 
     // No fallback that could still add something is forgotten.
-    invariant every at, fallback in fallbacks { turns.remembers(at, fallback, features) }
+    invariant every at, fallback in fallbacks {
+      if positions.has(at) { turns.remembers(at, fallback, features) }
+    }
 
     at = turns.next() else return Loaded { order, added, features }
     fallback = fallbacks[at]
@@ -120,7 +151,7 @@ pub fn load(native: Set<Text>, fallbacks: [Fallback]) -> Loaded {
 
 // The positions of the fallbacks to try. One that can't run yet waits for one of its needs, and
 // isn't looked at until that works. So a long chain of them is quick in any order.
-type Turns { due: Deque<Size>, waiting: Map<Text, List<Size>> }
+type Turns { due: Deque<Size>, waiting: Map<Text, List<Size>>, is_eager: Bool }
 
 spec fn Turns.is_due(self, at: Int) -> Bool {
   any other in @due { other == at }
@@ -136,10 +167,10 @@ spec fn Turns.remembers(self, at: Int, fallback: Fallback, features: Set<Text>) 
     or any need in fallback.needs { not features.has(need) and @is_waiting(at, need) }
 }
 
-fn Turns.new(count: Size) -> Turns {
-  claim every at in 0..count { result.is_due(at) }
+fn Turns.new(positions: [Size], is_eager: Bool) -> Turns {
+  claim every at in positions { result.is_due(at) }
 
-  Turns { due: Deque.of(List.filled_by(count, at => Size(at))), waiting: Map() }
+  Turns { due: Deque.of(positions), waiting: Map(), is_eager }
 }
 
 fn Turns.next(edit self) -> Size? {
@@ -186,7 +217,11 @@ fn Turns.make_due(edit self, positions: [Size]) {
 
   claim every at in positions { @is_due(at) }
 
-  for at in positions { @due.push_back(at) }
+  if @is_eager {
+    for at in reverse positions { @due.push_front(at) }
+  } else {
+    for at in positions { @due.push_back(at) }
+  }
 }
 
 // Whether each step of `added` has all that its fallback provides, apart from what worked before.
@@ -239,11 +274,67 @@ fn remove_all(edit features: Set<Text>, removed: [Text]) {
   for feature in removed { features.swap_remove(feature) }
 }
 
+// Whether one of the site's own fallbacks comes after one that's shipped.
+pub fn runs_own_late(fallbacks: [Fallback], order: [Size]) -> Bool {
+  for step in 1..order.size {
+    if fallbacks[order[step]].is_already_loaded
+        and not fallbacks[order[step - 1]].is_already_loaded {
+      return true
+    }
+  }
+
+  false
+}
+
+// Keeps the shipped fallbacks in their order, and puts the site's own before them all if that
+// works. If it doesn't, each of the site's own that has something to add comes as soon as it can
+// run.
+pub fn with_own_in_place(
+  needs: [Text],
+  native: Set<Text>,
+  fallbacks: [Fallback],
+  order: [Size],
+) -> List<Size> {
+  proved require meets(needs, native, fallbacks, order)
+  claim meets(needs, native, fallbacks, result)
+
+  if not runs_own_late(fallbacks, order) { return copy order }
+
+  own = all_positions(fallbacks).filter(at => fallbacks[at].is_already_loaded)
+  shipped = order.filter(at => not fallbacks[at].is_already_loaded)
+  positions = own + shipped
+  prove every at in order { positions.has(at) }
+  eager = load_from(positions, native, fallbacks, is_eager: true)
+  proof nothing_more_loads(native, fallbacks, eager.features, order)
+
+  ready = eager.order.find_where(at => not fallbacks[at].is_already_loaded) else return eager.order
+  own_first = eager.order[..ready] + shipped
+  if is_enough(needs, native, fallbacks, own_first) { own_first } else { eager.order }
+}
+
+fn is_enough(needs: [Text], native: Set<Text>, fallbacks: [Fallback], order: [Size]) -> Bool {
+  claim result == meets(needs, native, fallbacks, order)
+
+  var added = Set<Text>()
+  for step, at in order {
+    invariant is_loadable(native, fallbacks, order[..step])
+    invariant every feature: Text {
+      (native.has(feature) or added.has(feature))
+        == works(native, fallbacks, order[..step], feature)
+    }
+
+    if not fallbacks[at].needs.all(need => native.has(need) or added.has(need)) { return false }
+    added.extend(fallbacks[at].provides)
+  }
+
+  needs.all(need => native.has(need) or added.has(need))
+}
+
 spec fn Fallback.would_add_to(self, features: Set<Text>) -> Bool {
   @provides.any(feature => not features.has(feature)) and @needs.all(need => features.has(need))
 }
 
-// If no fallback can add to `features`, then no order of loading gets beyond them.
+// If none of an order's fallbacks can add to `features`, then loading it doesn't get beyond them.
 proof fn nothing_more_loads(
   native: Set<Text>,
   fallbacks: [Fallback],
@@ -251,7 +342,10 @@ proof fn nothing_more_loads(
   order: [Size],
 ) {
   require every feature in native { features.has(feature) }
-  require every fallback in fallbacks { not fallback.would_add_to(features) }
+  require every at in order {
+    at >= fallbacks.size or not fallbacks[at].would_add_to(features)
+  }
+
   claim if is_loadable(native, fallbacks, order) {
     every feature: Text {
       if works(native, fallbacks, order, feature) { features.has(feature) }

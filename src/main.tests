@@ -1062,6 +1062,53 @@ test "a line says when one of the site's own has to run after a shipped fallback
   })
 }
 
+fn run_orders_in(answer: model.Answer) -> Text {
+  answer.audience
+    .filter_map(line => line.run_order.map(order => "{line.version} [{order.join(" ")}]"))
+    .join(", ")
+}
+
+test "no line has a run_order if the site's own can all run first, or it's left out" {
+  with_server(() => {
+    record_shims()
+    for list in ["null", `["promise-shim"]`, `["fetch-shim","promise-shim"]`] {
+      expect not ask_having(list).body.contains("run_order")
+    }
+
+    answer = search_having(`["fetch-shim"]`, max_bytes: 0)
+    expect answer.audience[1].is_left_out == true and run_orders_in(answer) == ""
+  })
+}
+
+test "a run_order has the whole load, and each of the site's own that adds to it" {
+  with_server(() => {
+    record_shims()
+    record_support("stream", "4", "supported")
+    put("/components/feed", `{"needs":["stream"]}`)
+    put("/fallbacks/stream-shim", `{"bytes":400,"provides":["stream"],"needs":["fetch"]}`)
+
+    audience = ["2", "3"].map(version => Visitors { version, visitors: 10 })
+    whole = "2 [promise-shim fetch-shim stream-shim]"
+    for (list, loads, run_orders) in [
+      ("fetch-shim", "zephyr 2 [promise-shim stream-shim], zephyr 3 [stream-shim]", "{whole}"),
+      ("stream-shim dialog-shim fetch-shim", "zephyr 2 [promise-shim], zephyr 3 []", "{whole}"),
+      (
+        "promise-shim stream-shim",
+        "zephyr 2 [fetch-shim], zephyr 3 [fetch-shim]",
+        "{whole}, 3 [fetch-shim stream-shim]",
+      ),
+    ] {
+      question = json.object()
+        .put("components", ["feed"])
+        .put("audience", audience)
+        .put("already_loaded", list.words().list())
+      reply = anonymous().post("/reports", question.finish())
+      answer = json.decode_strict<model.Answer>(reply.body)
+      expect loads_in(answer) == loads and run_orders_in(answer) == run_orders
+    }
+  })
+}
+
 // ## Every route
 // These tests find the routes by themselves, so they cover one that's added later.
 

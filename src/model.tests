@@ -185,7 +185,7 @@ fn Model.page_works(self, order: [Text], needs: [Text], before: [Text]) -> Bool 
 }
 
 // Whether it provides one of the needs, or a need of another script that bears on them.
-pub fn Model.bears_on(self, needs: [Text], name: Text) -> Bool {
+fn Model.bears_on(self, needs: [Text], name: Text) -> Bool {
   var wanted = Set.of(needs)
   for _ in 0..@scripts.size {
     for _, script in @scripts {

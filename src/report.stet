@@ -230,37 +230,39 @@ fn line_for(
     :unsupported(blockers) => Line { ..line, outcome: :unsupported, blocked_by: blockers }
     :unknown(in_doubt) => Line { ..line, in_doubt }
     :degraded => {
-      load = if spares.is_empty() {
+      (load, run_order) = if spares.is_empty() {
         load_for(records, proof_only(group), found.native, needs, chosen)
       } else {
         load_for(records, proof_only(group), found.native, needs, without(spares, chosen))
       }
 
-      Line { ..line, outcome: :degraded, load }
+      Line { ..line, outcome: :degraded, load, run_order }
     }
   }
 }
 
-// The search isn't proved to ship enough, so its answer is put through the loading rule.
+// Returns a line's `load` and `run_order`. The search isn't proved to ship enough, so its answer is
+// put through the loading rule.
 fn load_for(
   records: ProofOnly<Catalog>,
   group: ProofOnly<Group>,
   native: Set<Text>,
   needs: [Text],
   usable: [Fallback],
-) -> List<Text> {
+) -> (List<Text>, List<Text>?) {
   proved require are_needs_of(records, needs)
   proved require every fallback in usable { records.fallbacks.has(fallback) }
   proved require records.release(group.browser, group.version) is some(release)
     and is_native_of(records, needs, release, native)
   claim records.release(group.browser, group.version) is some(release)
-    and rules.is_right_load(records, release, result, none)
-  claim every name in result {
+    and rules.is_right_load(records, release, result.0, result.1)
+  claim every name in result.0 {
     any fallback in usable { fallback.name == name and not fallback.is_already_loaded }
   }
 
-  order = verdict.load_order(needs, native, usable)
+  found = verdict.load_order(needs, native, usable)
     else panic("the chosen fallbacks serve every version that can be served")
+  order = loading.with_own_in_place(needs, native, usable, found)
   proof {
     if records.release(group.browser, group.version) is some(release) {
       loaded = order.map(at => usable[at])
@@ -270,7 +272,9 @@ fn load_for(
     }
   }
 
-  order.filter(at => not usable[at].is_already_loaded).map(at => copy usable[at].name)
+  load = order.filter(at => not usable[at].is_already_loaded).map(at => copy usable[at].name)
+  if not loading.runs_own_late(usable, order) { return (load, none) }
+  (load, order.map(at => copy usable[at].name))
 }
 
 spec fn visitors_with(outcome: Outcome, lines: [Line]) -> Int {

@@ -80,14 +80,14 @@ pub spec fn names_to_load(order: [Fallback]) -> [Text] {
 // Whether a line tells a page to run its fallbacks in this order. Without a `run_order`, the site's
 // own come first.
 pub spec fn is_told(order: [Fallback], load: [Text], run_order: List<Text>?) -> Bool {
-  load == names_to_load(order)
-    and if run_order is some(names) {
-      names == order.map(fallback => fallback.name)
-    } else {
-      every step in 1..order.size {
-        if order[step].is_already_loaded { order[step - 1].is_already_loaded }
-      }
-    }
+  names = run_order else return load == names_to_load(order) and has_own_first(order)
+  load == names_to_load(order) and names == order.map(fallback => fallback.name)
+}
+
+pub spec fn has_own_first(order: [Fallback]) -> Bool {
+  every step in 1..order.size {
+    if order[step].is_already_loaded { order[step - 1].is_already_loaded }
+  }
 }
 
 // Whether a page that does as it's told runs recorded fallbacks that are sure to meet every need.
@@ -287,6 +287,48 @@ pub spec fn stands_in_for(records: Catalog, order: [Fallback], feature: Text) ->
     })
     and if is_needed(records.components, feature) {
       any fallback in order { fallback.provides.has(feature) }
+    }
+}
+
+// If a line has no `run_order`, I needn't know which of my own fallbacks it counts on. I can run
+// them in any order that works, until none has more to add, and then run `load`.
+pub proof fn my_own_can_all_run_first(records: Catalog, line: Line, mine: List<Fallback>) {
+  require is_right_line(records, line) and line.outcome == :degraded and line.run_order is none
+  require records.release(line.browser, line.version) is some(release)
+    and is_all_that_can_run(records, release, mine)
+  claim records.release(line.browser, line.version) is some(release)
+    and line.load is some(load)
+    and any rest: List<Fallback> {
+      load == rest.map(fallback => fallback.name) and serves(records, release, mine + rest)
+    }
+
+  if records.release(line.browser, line.version) is some(release) and line.load is some(load) {
+    prove every order: List<Fallback> {
+      if is_told(order, load, none) and serves(records, release, order) {
+        any rest: List<Fallback> {
+          load == rest.map(fallback => fallback.name) and serves(records, release, mine + rest)
+        }
+      }
+    } by {
+      if is_told(order, load, none) and serves(records, release, order) {
+        mine_do_as_much(records, release, mine, order)
+        prove serves(records, release, mine + shipped_in(order))
+      }
+    }
+  }
+}
+
+// Whether these are the site's own fallbacks, which run, and leave none of those anything to add.
+pub spec fn is_all_that_can_run(records: Catalog, release: Release, mine: [Fallback]) -> Bool {
+  (every fallback in mine {
+    records.fallbacks.has(fallback) and fallback.is_already_loaded
+  })
+    and runs(release, :certain, mine)
+    and every fallback in records.fallbacks {
+      if fallback.is_already_loaded
+          and every need in fallback.needs { works(release, :certain, mine, need) } {
+        every feature in fallback.provides { works(release, :certain, mine, feature) }
+      }
     }
 }
 

@@ -186,3 +186,26 @@ pub proof fn shortfall_remains(release: Release, order: [Fallback], features: [T
     shortfall_remains(release, order[..order.size - 1], features)
   }
 }
+
+spec fn shipped_in(order: [Fallback]) -> [Fallback] {
+  order.filter(fallback => not fallback.is_already_loaded)
+}
+
+// If an order begins with some of the site's own, all that can run may stand in for those.
+proof fn mine_do_as_much(records: Catalog, release: Release, mine: [Fallback], order: [Fallback]) {
+  require is_all_that_can_run(records, release, mine)
+  require every fallback in order { records.fallbacks.has(fallback) }
+  require runs(release, :certain, order) and has_own_first(order)
+  claim runs(release, :certain, mine + shipped_in(order))
+  claim every feature: Text {
+    if works(release, :certain, order, feature) {
+      works(release, :certain, mine + shipped_in(order), feature)
+    }
+  }
+
+  claim if order.last() is some(last) and last.is_already_loaded { shipped_in(order).size == 0 }
+
+  if order.size > 0 {
+    mine_do_as_much(records, release, mine, order[..order.size - 1])
+  }
+}
