@@ -56,9 +56,10 @@ pub fn make_within(
   if usual.shipment.bytes <= max_bytes { return Report { ..usual, budget } }
 
   needs = catalog.needs_of(records.components)
-  rationed = ration(records, needs, usual.audience, max_bytes, work_limit)
+  rationed = ration(records, needs, usual.audience, usual.shipment, max_bytes, work_limit)
   narrowed = Catalog { ..records, fallbacks: rationed.chosen.fallbacks }
   lines = lines_under(narrowed, proof_only(records), needs, usual.audience)
+  prove lines.sum(line => line.visitors) == usual.visitors.total
   shipment = shipment_of(rationed.chosen, lines)
 
   // The searches aren't proved to keep to the budget or to their plan, so their answer is checked.
@@ -108,11 +109,12 @@ data Rationed {
 }
 
 // Decides whom to serve, and then chooses their fallbacks as if they were the whole audience.
-// `usual` has the lines of the report without a budget.
+// `usual` and `for_all` are the lines and the shipment of the report without a budget.
 fn ration(
   records: Catalog,
   needs: [Text],
   usual: [Line],
+  for_all: Shipment,
   max_bytes: MaxBytes,
   work_limit: Int,
 ) -> Rationed {
@@ -140,13 +142,39 @@ fn ration(
   start = loads_that_fit(usual, records.fallbacks, max_bytes)
   found = triage.search(needs, natives, visitors, records.fallbacks, max_bytes, start, work_limit)
 
+  rationed = choose_for(found, needs, degraded, natives, records.fallbacks, work_limit)
+  if found.is_best { return rationed }
+
+  // What was chosen may serve more than its plan did, so that's the one to beat.
+  known = records.fallbacks.map(fallback => rationed.chosen.fallbacks.has(fallback))
+  whole = records.fallbacks.map(
+    fallback => fallback.is_already_loaded or for_all.fallbacks.any(it => it.name == fallback.name)
+  )
+
+  plan = triage.trade_up(
+    needs, natives, visitors, records.fallbacks, max_bytes, known, whole, work_limit,
+  ) else return rationed
+  better = triage.Found { plan, is_best: false }
+  choose_for(better, needs, degraded, natives, records.fallbacks, work_limit)
+}
+
+// `degraded` and `natives` have the line and the features of each version that the search was
+// given.
+fn choose_for(
+  found: triage.Found,
+  needs: [Text],
+  degraded: [Size],
+  natives: [Set<Text>],
+  fallbacks: [Fallback],
+  work_limit: Int,
+) -> Rationed {
   // With the neediest versions first, it's quick to see that a fallback can't be spared.
   served = found.plan.unserved.complement(natives.size).list().sorted_by(at => natives[at].size)
   to_serve = served.map(at => copy natives[at])
 
   // The best plan already has the fewest bytes, but may have a spare fallback of no size.
   more_work = if found.is_best { 0 } else { work_limit }
-  var chosen = choice.choose(needs, to_serve, records.fallbacks, more_work, found.plan.selection)
+  var chosen = choice.choose(needs, to_serve, fallbacks, more_work, found.plan.selection)
   if found.is_best { chosen.is_smallest = true }
   Rationed {
     chosen,

@@ -304,11 +304,12 @@ pub fn Coverage.ways_to_meet(edit self, want: Want, selection: Selection) -> Lis
 
 // Each version that's served by all of the fallbacks drops the candidates that it can do without,
 // one at a time and in order. Returns, for each fallback, the versions that dropped it.
-pub fn Coverage.dropped_by(self, candidates: [Size]) -> List<BitSet> {
+pub fn Coverage.dropped_by(edit self, candidates: [Size]) -> List<BitSet> {
   everything = List.filled_by(@scripts.size, at => Size(at))
-  batches = @batches.map(gaps => {
+  batches = List.filled_by(@batches.size, batch => {
     var dropped = List.filled(@scripts.size, u64(0))
     for at in candidates { dropped[at] = u64.max_value() }
+    gaps = copy @batches[batch]
     @decide(candidates, @after_adding(everything, gaps, dropped), edit dropped)
     dropped
   })
@@ -324,7 +325,7 @@ pub fn Coverage.dropped_by(self, candidates: [Size]) -> List<BitSet> {
 
 // Settles which versions drop each candidate. `gaps` is what's left without any of them. Halving
 // them lets each trial build on the last, where starting afresh would take seconds on a long chain.
-fn Coverage.decide(self, candidates: [Size], gaps: Gaps, edit dropped: List<u64>) {
+fn Coverage.decide(edit self, candidates: [Size], gaps: Gaps, edit dropped: List<u64>) {
   decreases candidates.size
 
   if candidates.size <= 1 {
@@ -344,14 +345,17 @@ fn Coverage.decide(self, candidates: [Size], gaps: Gaps, edit dropped: List<u64>
 }
 
 // Loads these scripts, and any that they let run, except in the versions that have dropped each.
-fn Coverage.after_adding(self, added: [Size], before: Gaps, dropped: [u64]) -> Gaps {
+fn Coverage.after_adding(edit self, added: [Size], before: Gaps, dropped: [u64]) -> Gaps {
   var gaps = copy before, turns = Turns.with_none_due(@scripts.size)
+  @work += gaps.size + @scripts.size
   turns.repeat(added)
   while turns.next() is some(at) {
+    @work += @scripts[at].needs.size + @scripts[at].provides.size
     cannot_run = dropped[at] | @scripts[at].cannot_run_in(gaps)
     for feature in @scripts[at].provides {
       if (gaps[feature] & ~cannot_run) == 0 { continue }
       gaps[feature] &= cannot_run
+      @work += @dependents[feature].size
       turns.repeat(@dependents[feature])
     }
   }

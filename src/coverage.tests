@@ -62,7 +62,8 @@ test "each version drops what it would by itself" (
   natives = List.filled(60, Set<Text>()) + versions.map(version => Set.of(names(version)))
   fallbacks = fallbacks_of(sketches)
   candidates = List.filled_by(fallbacks.size, at => Size(at)).filter(at => at % 3 != 1)
-  dropped = Coverage(names(needs), natives, fallbacks).dropped_by(candidates)
+  var coverage = Coverage(names(needs), natives, fallbacks)
+  dropped = coverage.dropped_by(candidates)
   expect dropped.all(set => set.first_from(natives.size) is none)
   for version, native in natives {
     var kept = copy fallbacks

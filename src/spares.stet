@@ -20,7 +20,8 @@ fn spares_of(findings: [Finding?], needs: [Text], chosen: [Fallback]) -> List<Bi
   if helped.is_empty() { return spares }
 
   shipped = choice.positions_in(chosen.map(fallback => not fallback.is_already_loaded))
-  for position, versions in Coverage(needs, natives, chosen).dropped_by(shipped.reversed()) {
+  var coverage = Coverage(needs, natives, chosen)
+  for position, versions in coverage.dropped_by(shipped.reversed()) {
     for version in versions.list() { spares[helped[version]].add(position) }
   }
 

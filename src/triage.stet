@@ -1,7 +1,10 @@
 // Decides whom to serve when the fallbacks for everyone don't fit in a budget. No quick method is
 // known for that either, so it's a branch-and-bound search with a limit on its work. Families can't
 // be searched apart here, since a version is only served if it gets what it needs from each.
+part trades
+
 import bitset { BitSet }
+import random
 import ./catalog
 import ./ceiling { Ceiling }
 import ./choice { Decision, bytes_of }

@@ -253,3 +253,37 @@ test "a library of ninety is searched to the end, if a site already loads a thir
   (score, is_best) = question.search(each(20_000, 60_000, 100_000), usual_work_limit)
   expect is_best and score.visitors > 0
 }
+
+// Trades up from a start that ships nothing, for the versions that can be served.
+fn Question.trade_up(self, max_bytes: Int, work_limit: Int) -> Score {
+  start = @fallbacks.map(fallback => fallback.is_already_loaded)
+  all = List.filled(@fallbacks.size, true)
+  plan = trade_up(@needs, @natives, @visitors, @fallbacks, max_bytes, start, all, work_limit)
+    else return @score(@fallbacks.filter(fallback => fallback.is_already_loaded))
+  score = @score(choice.positions_in(plan.selection).map(at => copy @fallbacks[at]))
+  expect score == Score { visitors: plan.visitors, bytes: plan.bytes } and score.bytes <= max_bytes
+  score
+}
+
+test "trading keeps to the budget, and mostly finds the best on small catalogs" {
+  var rng = random.new(each(1, 2, 3)), tried = 0, matched = 0
+  for round in 0..20 {
+    var question = draw(edit rng, 8, if round % 10 == 0 { 70 } else { 8 })
+    if round % 2 == 1 {
+      question.fallbacks = with_already_loaded(question.fallbacks, u32(round))
+    }
+
+    servable = List.filled_by(question.natives.size, at => question.serves(at, question.fallbacks))
+    question.natives = choice.positions_in(servable).map(at => copy question.natives[at])
+    question.visitors = choice.positions_in(servable).map(at => question.visitors[at])
+
+    scores = question.score_of_every_subset()
+    for max_bytes in telling_budgets(scores) {
+      tried += 1
+      score = question.trade_up(max_bytes, 200_000)
+      if score.visitors == best_within(scores, max_bytes).visitors { matched += 1 }
+    }
+  }
+
+  expect tried >= 50 and matched * 100 >= tried * 95
+}
