@@ -3,7 +3,7 @@
 import itertools
 import time
 
-from full_size import call, fill, run
+from full_size import call, fill, rng, run
 
 BROWSERS = [f"browser-{n}" for n in range(200)]
 AUDIENCE = [
@@ -86,4 +86,57 @@ def check_short_chain():
     assert budget["left_out"] == 180 or (budget["left_out"] > 180 and not budget["serves_most"])
 
 
-run(check_short_chain, check_long_chain)
+def check_drawn(family_count, starters, length):
+    """Each family is a chain like those, with drawn keys, which some of the browsers need. With 20
+    waiting in each or fewer, the promises on small families and on twelve fallbacks have to hold."""
+    families, step = range(family_count), max(1, 45 // (family_count * length))
+    fallbacks = {
+        f"starter{f}-{k}": ([f"gate{f}"], [f"key{k}"]) for f in families for k in range(starters)
+    }
+    links = {
+        f"link{f}-{i}": (
+            [f"a{f}-{i - 1:03}"] + numbered(f"c{f}-", step * i - 48, step * i),
+            [f"gate{f}", f"a{f}-{i:03}"] + numbered(f"c{f}-", step * (i - 1) - 17, step * (i - 1)),
+        )
+        for f in families
+        for i in range(1, length + 1)
+    }
+    keys_of = [rng.sample(range(starters), min(starters, 3)) for _ in BROWSERS]
+    needed_by = [rng.sample(families, min(family_count, 3) if starters == 1 else family_count) for _ in BROWSERS]
+
+    def native(n):
+        features = [f"key{k}" for k in keys_of[n // 5]]
+        for f in families:
+            features += numbered(f"a{f}-", 0, length)
+            features += numbered(f"c{f}-", 0, step * (n % min(length, 65) if f in needed_by[n // 5] else length))
+        return features
+
+    needs = [need for f in families for need in [f"a{f}-000", f"c{f}-{step * length:03}"]]
+    record(fallbacks | links, needs, map(native, range(1000)))
+
+    def served_by(shipped):
+        return 5 * sum(
+            all(any(f"starter{f}-{k}" in shipped for k in keys) for f in needed)
+            for keys, needed in zip(keys_of, needed_by)
+        )
+
+    title = f"{family_count} of {starters} starters and {length} links"
+    report = ask(title, list(links))
+    assert report["visitors"]["degraded"] == 1000
+    assert report["shipment"]["is_smallest"] or starters > 10 or length > 20
+
+    count = report["shipment"]["bytes"] // 1500
+    report = ask("and a budget", list(links), max_bytes=1000 * count)
+    served, is_best = report["visitors"]["degraded"], report["budget"]["serves_most"]
+    assert served == served_by({fallback["name"] for fallback in report["shipment"]["fallbacks"]})
+    if len(fallbacks) <= 12:
+        assert is_best or length > 20
+        assert not is_best or served == max(map(served_by, itertools.combinations(fallbacks, count)))
+
+
+def check_shapes():
+    for shape in [(1, 12, 20), (12, 1, 20), (16, 10, 20), (15, 10, 21), (4, 10, 100), (2, 6, 240)]:
+        check_drawn(*shape)
+
+
+run(check_short_chain, check_long_chain, check_shapes)
