@@ -7,7 +7,7 @@
 4. Where nobody has recorded enough to tell, my visitors are unknown, and not served or shut out by a guess.
 5. Unless I set a budget, nobody is shut out whom the recorded fallbacks could serve. With or without one, I ship no fallback that I could do without.
 6. Only contributors and maintainers change the records, and nothing that a record refers to can vanish from under it.
-7. Unless I set a budget, adding a component to my question never makes me ship more bytes from a family of ten or fewer that it has nothing to do with.
+7. Unless I set a budget, adding a component to my question never makes me ship more bytes from a family that it has nothing to do with, if that has ten or fewer, and at most 20 of my own have to wait in it.
 8. When a report says `is_smallest: true`, no shipment serves the same visitors in fewer bytes.
 9. My shipment is never larger than my budget.
 10. A visitor is left out only if what I ship isn't sure to serve them, and a budget never changes the outcome of anyone who isn't left out.
@@ -23,11 +23,11 @@
 - A version that isn't recorded is unknown, even between two that are, and even if the components need nothing.
 - An outcome is for the whole list of components. If one of them can't work in a version, it's unsupported, and no fallback is shipped for it. Nor is one shipped for unknown visitors.
 - A fallback may stand in for a broken feature, as it does for a missing one.
-- Without a budget, the fallbacks that an audience requires are those that serve every visitor who can be served, in the fewest bytes. One visitor is enough to ship a fallback. Nearly the fewest is good enough only from a family of more than ten, as README.md defines it.
+- Without a budget, the fallbacks that an audience requires are those that serve every visitor who can be served, in the fewest bytes. One visitor is enough to ship a fallback. Nearly the fewest is good enough only from a large family, as README.md defines it.
 - A budget only counts the visitors who would be degraded without it. Nothing is shipped to turn an unsupported group into an unknown one, or to shorten a `blocked_by`.
 - A group that stays degraded under a budget keeps its `load` if all of that is shipped. Otherwise it gets another from the new shipment.
 - A `max_bytes` of null is no budget. One of 0 still ships fallbacks that are recorded at 0 bytes.
-- A fallback that my site already loads doesn't count toward the ten of a small family, or the twelve that a budget always searches to the end. The second holds while at most 100 of them have to wait for a need.
+- A fallback that my site already loads doesn't count toward the ten of a small family, or the twelve that a budget always searches to the end. Both hold while at most 20 of them have to wait in any one family. One that can never run in some degraded version counts as waiting too.
 - Rule 7 goes by the family's size before the component is added, as well as after. A component has to do with a family only if it, or a fallback that bears on it, names a feature that the family's fallbacks name too. Degrading another version isn't enough.
 - Where a needed feature's support is unknown but a fallback is sure to cover it, the fallback is shipped and the visitors are degraded.
 - A version's `load` has no fallback that could be left out of that order, given those that my site already loads, though other shipped ones might serve it in fewer bytes. A fallback's `visitors` are those who load it.

@@ -144,7 +144,7 @@ A version that relies on one of yours is `degraded`. Its `load` has only what th
 - If a degraded line has no `run_order`, first run those of yours that can run, each once its needs are met, and then `load`.
 - It has a `run_order` exactly when that wouldn't work. Run that as given. It's the whole order for the version: its `load`, in the same order, with yours in their places, whether they wait or not. It leaves out any of yours that can't run there, would add no feature at that point, or doesn't bear on the question.
 
-The promises about the shipment's size and about budgets apply to what's still lacking. A feature that yours give a version without waiting counts as native in relating fallbacks, and yours don't count toward the ten or the twelve. The one exception is that if more than 100 of yours have to wait, a budget's search may stop short.
+The promises about the shipment's size and about budgets apply to what's still lacking. A feature that yours give a version without waiting counts as native in relating fallbacks, and yours don't count toward the ten or the twelve. The one exception is a family in which **more than 20 of yours have to wait**, each in some degraded version. That counts as a large family, however few others it has, so `is_smallest` may be false and an unrelated component may add to its share. A budget's search may then stop short too, even among twelve.
 
 ## Routes
 | Route | Who | Body |

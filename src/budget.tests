@@ -113,12 +113,13 @@ test "a line keeps its load for as long as all of that is shipped" {
 }
 
 test "reports agree with the plain model, under each budget that changes the shipment" {
+  work_limit = each(0, 100_000_000)
   var rng = random.new(each(1, 2, 3)), partly_served = 0
   for _ in 0..12 {
     question = draw(edit rng, Size(6 + rng.below(4)))
     var max_bytes = 1_000
     while max_bytes >= 0 {
-      answer = question.ask(max_bytes)
+      answer = question.ask(max_bytes, work_limit)
       question.model.expect_answer(components, question.visits, answer, max_bytes)
       if answer.budget?.left_out != 0 and answer.shipment.bytes > 0 { partly_served += 1 }
       max_bytes = answer.shipment.bytes - 1
@@ -156,12 +157,13 @@ test "a search that stops short still gives a valid report, and does as well as 
 }
 
 test "reports agree with the plain model, for a site that already loads some fallbacks" {
+  work_limit = each(0, 100_000_000)
   var rng = random.new(each(1..10)), partly_served = 0, reordered = 0
   for _ in 0..20 {
     question = draw_for_site(edit rng, Size(7 + rng.below(4)))
     var max_bytes = 1_000
     while max_bytes >= 0 {
-      answer = question.ask(max_bytes)
+      answer = question.ask(max_bytes, work_limit)
       question.model.expect_answer(components, question.visits, answer, max_bytes)
       if answer.budget?.left_out != 0 and answer.visitors["degraded"] > 0 { partly_served += 1 }
       reordered += answer.audience.count(line => line.run_order is not none)

@@ -9,7 +9,7 @@ import ./coverage { Coverage, Problem, Selection, Shortfall }
 import ./families { Family }
 import ./loading { Fallback }
 
-// A family with no more fallbacks to decide on than this is always searched to the end.
+// A family with no more fallbacks to decide on than this is searched to the end, unless many wait.
 const largest_small_family = 10
 
 // What the larger families have between them, which is a few tenths of a second. It counts steps
@@ -31,6 +31,15 @@ pub fn first_decisions(fallbacks: [Fallback]) -> List<Decision> {
 
 pub fn count_to_decide(fallbacks: [Fallback]) -> Size {
   fallbacks.count(fallback => not fallback.is_already_loaded)
+}
+
+// Families are searched in this order. A crowded one counts as large, and comes last because even
+// its first attempt may use up all of the work.
+type Kind = small | large | crowded
+
+fn kind_of(family: Family) -> Kind {
+  if count_to_decide(family.fallbacks) > largest_small_family { return :large }
+  if family.has_many_waiting() { :crowded } else { :small }
 }
 
 // Whether some version has a shortfall that only this one of the shipped fallbacks can make a start
@@ -71,8 +80,8 @@ pub fn choose(
   }
 
   var selection = List.filled(fallbacks.size, true), is_smallest = true, work_left = work_limit
-  by_size =
-    families.split(needs, natives, fallbacks).sorted_by(family => count_to_decide(family.fallbacks))
+  by_size = families.split(needs, natives, fallbacks)
+    .sorted_by(family => (Int(kind_of(family)), count_to_decide(family.fallbacks)))
   spec problem = Problem { needs, natives, fallbacks }
   for done, family in by_size {
     invariant selection.size == fallbacks.size and every at in 0..selection.size {
@@ -84,7 +93,7 @@ pub fn choose(
     }
 
     // The large families come last. Each gets an equal share of the work that's left.
-    is_large = count_to_decide(family.fallbacks) > largest_small_family
+    is_large = kind_of(family) != :small
     share = if is_large { work_left / (by_size.size - done) } else { Int.max_value() }
     known = enough.map(given => family.positions.map(at => given[at]))
     found = search(family.needs, natives, family.fallbacks, known, share)

@@ -250,6 +250,33 @@ test "what's already loaded neither ties families together nor makes one large" 
   expect over_ten >= 3
 }
 
+test "a family is small with twenty waiting and large with more, and the others keep their share" {
+  var rng = random.new(each(1, 2, 3))
+  others = draw_clusters(edit rng, [4, 5, 10, 20], 3)
+  alone = choose(others.needs, others.natives, others.fallbacks, work_limit: 0)
+
+  // Any two of three starters are enough, which the first attempt can't show to be the fewest.
+  var question = copy others
+  for at, edit native in question.natives {
+    native.extend(["key-{at}", "key-{(at + 1) % 3}"])
+    question.fallbacks.push(script("starter-{at}", 1, ["gate"], needs: ["key-{at}"]))
+  }
+
+  waiting = each(20, 21)
+  for at in 0..waiting {
+    question.needs.push("link-{at}")
+    question.fallbacks.push(already_loaded(script("link-{at}", 1, ["link-{at}"], needs: ["gate"])))
+  }
+
+  choice = choose(question.needs, question.natives, question.fallbacks, work_limit: 0)
+  expect_none_to_spare(question.needs, question.natives, choice)
+  expect share_of(others.fallbacks, choice) == total_bytes(alone.fallbacks)
+
+  links = question.needs.filter(need => not others.needs.has(need))
+  own_family = question.fallbacks[others.fallbacks.size..]
+  expect choose(links, question.natives, own_family, work_limit: 0).is_smallest == (waiting == 20)
+}
+
 test "a search that stops short does no worse than a selection that it was given" {
   var rng = random.new(each(1, 2, 3)), helped = 0
   for _ in 0..20 {

@@ -12,6 +12,15 @@ pub data Family {
   needs: List<Text>,          // The needs that they provide.
 }
 
+// Every step of a search loads the site's waiting fallbacks again, and a chain of them may take
+// many passes. So with more than this in a family, no search of it has to run to the end.
+const most_waiting = 20
+
+// One of the site's own only provides something that's missed if it has to wait in some version.
+pub fn Family.has_many_waiting(self) -> Bool {
+  @fallbacks.count(it => it.is_already_loaded and not it.provides.is_empty()) > most_waiting
+}
+
 // Whether the family is a part of these needs and fallbacks, and has every provider of the features
 // that its own needs and fallbacks call for.
 pub spec fn Family.stands_alone(self, needs: [Text], fallbacks: [Fallback]) -> Bool {

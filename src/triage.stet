@@ -1,7 +1,7 @@
 // Decides whom to serve when the fallbacks for everyone don't fit in a budget. No quick method is
 // known for that either, so it's a branch-and-bound search with a limit on its work. Families can't
 // be searched apart here, since a version is only served if it gets what it needs from each.
-part trades
+part subsets, trades
 
 import bitset { BitSet }
 import random
@@ -9,14 +9,11 @@ import ./catalog
 import ./ceiling { Ceiling }
 import ./choice { Decision, bytes_of }
 import ./coverage { Coverage, Selection, Want }
+import ./families { Family }
 import ./loading { Fallback }
 
-// With no more fallbacks to decide on than this, the search always runs to the end.
+// With no more fallbacks to decide on than this, the best plan is found, unless many have to wait.
 const most_for_a_full_search = 12
-
-// That is, if no more than this many of the site's own have to wait for a need. Every step loads
-// those again, so with several hundred the report might not be made in time.
-const most_waiting = 100
 
 // A few tenths of a second. It counts steps and not time, so a request always gets the same answer.
 pub const usual_work_limit = 100_000_000
@@ -69,10 +66,8 @@ pub fn search(
     Branch { decisions: first, hopefuls: BitSet().complement(natives.size) },
   ]
 
-  is_full = first.count(it => it == :open) <= most_for_a_full_search
-    and first.count(it => it == :shipped) <= most_waiting
   var pricing_work = 0
-  while is_full or coverage.work + pricing_work < work_limit {
+  while coverage.work + pricing_work < work_limit {
     Branch { decisions, hopefuls: earlier } = branches.pop() else break
     plan = plan_of(edit coverage, visitors, fallbacks, decisions.map(it => it == :shipped))
     if plan.is_better_than(best) { best = plan }
@@ -101,11 +96,24 @@ pub fn search(
     }
   }
 
+  var is_best = branches.is_empty()
+  if not is_best and choice.count_to_decide(fallbacks) <= most_for_a_full_search {
+    all = families.split(needs, natives, fallbacks)
+    if not all.any(family => family.has_many_waiting()) {
+      hopeless = coverage.unserved_by(List.filled(fallbacks.size, true))
+      shipped = best_subset(all, natives, hopeless, visitors, max_bytes)
+      selection =
+        List.filled_by(fallbacks.size, at => shipped.has(at) or fallbacks[at].is_already_loaded)
+      best = plan_of(edit coverage, visitors, fallbacks, selection)
+      is_best = true
+    }
+  }
+
   for at, fallback in fallbacks {
     if fallback.is_already_loaded { best.selection[at] = true }
   }
 
-  Found { plan: best, is_best: branches.is_empty() }
+  Found { plan: best, is_best }
 }
 
 // Each version starts with what the site's own fallbacks give it. The search then only has to carry

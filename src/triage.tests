@@ -51,6 +51,13 @@ fn Question.search(self, max_bytes: Int, work_limit: Int) -> (Score, Bool) {
   (score, is_best)
 }
 
+// With no work allowed, the search gives way to trying every subset. Both have to find the best.
+fn Question.expect_best(self, max_bytes: Int, scores: [Score]) {
+  for work_limit in [0, usual_work_limit] {
+    expect @search(max_bytes, work_limit) == (best_within(scores, max_bytes), true)
+  }
+}
+
 test "matches trying every subset" (
   needs: Few,
   versions: List<(List<Feature>, u8)>,
@@ -64,8 +71,7 @@ test "matches trying every subset" (
     fallbacks: fallbacks_of(sketches),
   }
 
-  expect question.search(max_bytes, 0)
-    == (best_within(question.score_of_every_subset(), max_bytes), true)
+  question.expect_best(max_bytes, question.score_of_every_subset())
 }
 
 fn draw_features(edit rng: random.Rng, count: Int) -> List<Text> {
@@ -107,7 +113,7 @@ test "matches trying every subset at each budget that matters, on overlapping fa
     question = draw(edit rng, 8, if round % 12 == 0 { 70 } else { 8 })
     scores = question.score_of_every_subset()
     for max_bytes in telling_budgets(scores) {
-      expect question.search(max_bytes, 0) == (best_within(scores, max_bytes), true)
+      question.expect_best(max_bytes, scores)
       tried += 1
     }
   }
@@ -122,7 +128,7 @@ test "matches trying every subset, when some of the fallbacks are already loaded
     question.fallbacks = with_already_loaded(question.fallbacks, u32(round))
     scores = question.score_of_every_subset()
     for max_bytes in telling_budgets(scores) {
-      expect question.search(max_bytes, 0) == (best_within(scores, max_bytes), true)
+      question.expect_best(max_bytes, scores)
       tried += 1
     }
   }
@@ -143,7 +149,7 @@ test "a fallback that lists a feature twice is only priced once" {
 
   var coverage = Coverage(question.needs, question.natives, question.fallbacks)
   expect coverage.wants_after([false, false])[0].providers == [0]
-  expect question.search(3, 0) == (Score { visitors: 8, bytes: 3 }, true)
+  expect question.search(3, usual_work_limit) == (Score { visitors: 8, bytes: 3 }, true)
 }
 
 test "twelve fallbacks are searched to the end, and more only as far as the limit" {
@@ -171,18 +177,23 @@ test "fallbacks that are already loaded don't count toward the twelve" {
   expect question.search(each(0, 3, 300_000_000), work_limit: 0).1
 }
 
-test "any number of those may run from the start, and a hundred may have to wait" {
-  var rng = random.new(1)
-  var question = draw(edit rng, 12, 8)
-  (waiting, is_full) = each((100, true), (101, false))
-  for at in 0..300 {
-    question.fallbacks.push(Fallback {
-      name: "own-{at}",
-      bytes: 1,
-      provides: ["extra-{at}"],
-      needs: if at < waiting { ["helper"] } else { [] },
-      is_already_loaded: true,
-    })
+test "any number of those may run from the start, and twenty in each family may have to wait" {
+  (waiting, is_full) = each((20, true), (21, false))
+  var question = Question { needs: [], natives: [Set<Text>()], visitors: [1], fallbacks: [] }
+  for family in 0..12 {
+    helper = "helper-{family}"
+    question.fallbacks.push(Fallback { name: helper, bytes: 1, provides: [helper], needs: [] })
+    for at in 0..40 {
+      name = "own-{family}-{at}"
+      question.needs.push(name)
+      question.fallbacks.push(Fallback {
+        name,
+        bytes: 1,
+        provides: [name],
+        needs: if at < 20 or (at < waiting and family == 7) { [helper] } else { [] },
+        is_already_loaded: true,
+      })
+    }
   }
 
   expect question.search(3, work_limit: 0).1 == is_full
