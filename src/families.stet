@@ -16,9 +16,9 @@ pub data Family {
 // many passes. So with more than this in a family, no search of it has to run to the end.
 const most_waiting = 20
 
-// One of the site's own only provides something that's missed if it has to wait in some version.
+// Those of the site's own that needn't wait have nothing to add, so each is a family by itself.
 pub fn Family.has_many_waiting(self) -> Bool {
-  @fallbacks.count(it => it.is_already_loaded and not it.provides.is_empty()) > most_waiting
+  @fallbacks.count(fallback => fallback.is_already_loaded) > most_waiting
 }
 
 // Whether the family is a part of these needs and fallbacks, and has every provider of the features
@@ -112,11 +112,14 @@ fn missed_by(
 fn with_only(features: Set<Text>, fallback: Fallback) -> Fallback {
   claim is_trimmed(result, fallback, features)
 
+  // One of the site's own with nothing to add joins no family, where every step would try it again.
+  provides = fallback.provides.filter(feature => features.has(feature))
+  is_idle = fallback.is_already_loaded and provides.is_empty()
   Fallback {
     name: fallback.name,
     bytes: fallback.bytes,
-    provides: fallback.provides.filter(feature => features.has(feature)),
-    needs: fallback.needs.filter(feature => features.has(feature)),
+    provides,
+    needs: fallback.needs.filter(feature => features.has(feature) and not is_idle),
     is_already_loaded: fallback.is_already_loaded,
   }
 }

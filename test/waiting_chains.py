@@ -16,7 +16,7 @@ AUDIENCE = [
 def record(fallbacks, needs, natives):
     """`fallbacks` has what each one provides and needs, by name, and each is 1,000 bytes. `natives`
     has the features of each group in the audience. A version has all that an earlier one has."""
-    features = {feature for provides, wanted in fallbacks.values() for feature in provides + wanted}
+    features = {feature for provides, wanted in fallbacks.values() for feature in provides + wanted + needs}
     first = {}
     for group, native in zip(AUDIENCE, natives):
         for feature in features.intersection(native):
@@ -86,9 +86,10 @@ def check_short_chain():
     assert budget["left_out"] == 180 or (budget["left_out"] > 180 and not budget["serves_most"])
 
 
-def check_drawn(family_count, starters, length):
+def check_drawn(family_count, starters, length, idle=0):
     """Each family is a chain like those, with drawn keys, which some of the browsers need. With 20
-    waiting in each or fewer, the promises on small families and on twelve fallbacks have to hold."""
+    waiting in each or fewer, the promises on small families and on twelve fallbacks have to hold.
+    The site also has `idle` fallbacks that need the first chain, for what every version has."""
     families, step = range(family_count), max(1, 45 // (family_count * length))
     fallbacks = {
         f"starter{f}-{k}": ([f"gate{f}"], [f"key{k}"]) for f in families for k in range(starters)
@@ -101,18 +102,20 @@ def check_drawn(family_count, starters, length):
         for f in families
         for i in range(1, length + 1)
     }
+    for n in range(idle):
+        links[f"idle{n}"] = (["common"], [f"c0-{step * i:03}" for i in range(1, 21)])
     keys_of = [rng.sample(range(starters), min(starters, 3)) for _ in BROWSERS]
     needed_by = [rng.sample(families, min(family_count, 3) if starters == 1 else family_count) for _ in BROWSERS]
 
     def native(n):
-        features = [f"key{k}" for k in keys_of[n // 5]]
+        features = ["common"] + [f"key{k}" for k in keys_of[n // 5]]
         for f in families:
             features += numbered(f"a{f}-", 0, length)
             features += numbered(f"c{f}-", 0, step * (n % min(length, 65) if f in needed_by[n // 5] else length))
         return features
 
     needs = [need for f in families for need in [f"a{f}-000", f"c{f}-{step * length:03}"]]
-    record(fallbacks | links, needs, map(native, range(1000)))
+    record(fallbacks | links, needs + ["common"], map(native, range(1000)))
 
     def served_by(shipped):
         return 5 * sum(
@@ -120,7 +123,7 @@ def check_drawn(family_count, starters, length):
             for keys, needed in zip(keys_of, needed_by)
         )
 
-    title = f"{family_count} of {starters} starters and {length} links"
+    title = f"{family_count} of {starters} starters, {length} links and {idle} idle"
     report = ask(title, list(links))
     assert report["visitors"]["degraded"] == 1000
     assert report["shipment"]["is_smallest"] or starters > 10 or length > 20
@@ -135,7 +138,9 @@ def check_drawn(family_count, starters, length):
 
 
 def check_shapes():
-    for shape in [(1, 12, 20), (12, 1, 20), (16, 10, 20), (15, 10, 21), (4, 10, 100), (2, 6, 240)]:
+    for shape in [
+        (1, 12, 20), (1, 12, 20, 468), (12, 1, 20), (16, 10, 20), (15, 10, 21), (4, 10, 100), (2, 6, 240)
+    ]:
         check_drawn(*shape)
 
 

@@ -35,7 +35,7 @@ spec fn is_joined_by_all(
 spec fn is_trimmed(trimmed: Fallback, fallback: Fallback, features: Set<Text>) -> Bool {
   trimmed.is_already_loaded == fallback.is_already_loaded and every feature: Text {
     trimmed.provides.has(feature) == (fallback.provides.has(feature) and features.has(feature))
-      and trimmed.needs.has(feature) == (fallback.needs.has(feature) and features.has(feature))
+      and if trimmed.needs.has(feature) { fallback.needs.has(feature) and features.has(feature) }
   }
 }
 
