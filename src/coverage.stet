@@ -45,7 +45,7 @@ pub type Coverage {
   version_count: Size,
   pub readonly work: Int = 0,  // Roughly how many steps have been taken so far.
   pub readonly problem: ProofOnly<Problem>,
-  names: ProofOnly<List<Text>>,  // The feature that each number stands for.
+  names: List<Text>,  // The feature that each number stands for.
 }
   claim are_numbers_of(@needs, @problem.needs, @names)
   claim are_scripts_of(@scripts, @problem.fallbacks, @names)
@@ -75,7 +75,7 @@ pub fn Coverage.new(needs: [Text], natives: [Set<Text>], fallbacks: [Fallback]) 
     batches: batches_of(natives, names),
     version_count: natives.size,
     problem: proof_only(Problem { needs, natives, fallbacks }),
-    names: proof_only(names.keys()),
+    names: names.keys(),
   }
 }
 
@@ -235,6 +235,45 @@ pub fn Coverage.is_served_by(edit self, selection: Selection) -> Bool {
   }
 
   true
+}
+
+// From now on, each version starts with what the selection gives it. That isn't counted as work.
+pub fn Coverage.start_with(edit self, selection: Selection) {
+  work = @work
+  for batch in 0..@batches.size { @batches[batch] = @gaps_after(batch, selection) }
+  @work = work
+}
+
+// Whether some version starts without a feature that this fallback provides.
+pub fn Coverage.might_add(self, at: Size) -> Bool {
+  @batches.any(gaps => @scripts[at].provides.any(feature => gaps[feature] != 0))
+}
+
+// What some version starts without, of the needs, and of the needs of each fallback that provides
+// any of that.
+pub fn Coverage.missed_features(self) -> Set<Text> {
+  var missed = Set<Text>()
+  for gaps in @batches {
+    // These have the versions that miss each feature, and that have a use for each script.
+    var missing = List.filled(gaps.size, u64(0)), users = List.filled(@scripts.size, u64(0))
+    var due = Deque.of(@needs.map(need => (need, u64.max_value())))
+    while due.pop_front() is some((feature, wanting)) {
+      new = wanting & gaps[feature] & ~missing[feature]
+      if new == 0 { continue }
+
+      if missing[feature] == 0 { missed.add(@names[feature]) }
+      missing[feature] |= new
+      for at in @providers[feature] {
+        more = new & ~users[at]
+        if more == 0 { continue }
+
+        users[at] |= more
+        for need in @scripts[at].needs { due.push_back((need, more)) }
+      }
+    }
+  }
+
+  missed
 }
 
 // Some fallbacks outside the selection, such that nothing serves the batch without one of them.

@@ -1,5 +1,5 @@
 import random
-import ./examples { Feature, Few, Sketches, fallbacks_of, names }
+import ./examples { Feature, Few, Sketches, fallbacks_of, names, with_already_loaded }
 import ./verdict
 
 test "agrees with loading each version by itself" (
@@ -74,4 +74,32 @@ test "each version drops what it would by itself" (
 
     for at, fallback in fallbacks { expect dropped[at].has(version) != kept.has(fallback) }
   }
+}
+
+test "the missed features are those that each version would miss by itself" (
+  needs: Few,
+  versions: List<List<Feature>>,
+  sketches: Sketches,
+  seed: u32,
+) {
+  natives = List.filled(60, Set.of(names(needs))) + versions.map(version => Set.of(names(version)))
+  fallbacks = with_already_loaded(fallbacks_of(sketches), seed)
+  var expected = Set<Text>()
+  for native in natives {
+    start = loading.load(native, fallbacks.filter(fallback => fallback.is_already_loaded)).features
+    var missed = Set.of(names(needs)).difference(start)
+    for _ in fallbacks {
+      for fallback in fallbacks {
+        if fallback.provides.any(feature => missed.has(feature)) {
+          missed.add_all(Set.of(fallback.needs).difference(start))
+        }
+      }
+    }
+
+    expected.add_all(missed)
+  }
+
+  var coverage = Coverage(names(needs), natives, fallbacks)
+  coverage.start_with(fallbacks.map(fallback => fallback.is_already_loaded))
+  expect coverage.missed_features() == expected
 }

@@ -4,6 +4,7 @@ part proofs/families
 
 import graph { UnionFind }
 import ./catalog { Providers, is_wanted }
+import ./coverage { Coverage }
 import ./loading { Fallback }
 
 pub data Family {
@@ -68,45 +69,9 @@ pub fn split(needs: [Text], natives: [Set<Text>], fallbacks: [Fallback]) -> List
 // that are already loaded. No other gap may join two families, or a version that's degraded by one
 // component could make the search for another's fallbacks too large.
 fn missed_features(needs: [Text], natives: [Set<Text>], fallbacks: [Fallback]) -> Set<Text> {
-  providers = catalog.providers_of(fallbacks)
-  in_play = catalog.features_in_play(needs, fallbacks)
-  already_loaded = fallbacks.filter(fallback => fallback.is_already_loaded)
-  var missed = Set<Text>()
-  for native in natives {
-    // In a large audience, most versions lack nothing new.
-    if in_play.all(feature => missed.has(feature) or native.has(feature)) { continue }
-    missed.add_all(
-      if already_loaded.is_empty() {
-        missed_by(native, needs, fallbacks, providers)
-      } else {
-        missed_by(loading.load(native, already_loaded).features, needs, fallbacks, providers)
-      }
-    )
-  }
-
-  missed
-}
-
-// What a version lacks of the needs, and of the needs of each fallback that provides any of that.
-fn missed_by(
-  native: Set<Text>,
-  needs: [Text],
-  fallbacks: [Fallback],
-  providers: Providers,
-) -> Set<Text> {
-  var missed = Set.of(needs.filter(need => not native.has(need))), next = 0
-  var is_seen = List.filled(fallbacks.size, false)
-  while next < missed.size {
-    next += 1
-    for at in providers.get(missed.key_at(next - 1)) else continue {
-      if replace(edit is_seen[at], true) { continue }
-      for need in fallbacks[at].needs {
-        if not native.has(need) { missed.add(need) }
-      }
-    }
-  }
-
-  missed
+  var coverage = Coverage(needs, natives, fallbacks)
+  coverage.start_with(fallbacks.map(fallback => fallback.is_already_loaded))
+  coverage.missed_features()
 }
 
 fn with_only(features: Set<Text>, fallback: Fallback) -> Fallback {

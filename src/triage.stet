@@ -5,7 +5,6 @@ part subsets, trades
 
 import bitset { BitSet }
 import random
-import ./catalog
 import ./ceiling { Ceiling }
 import ./choice { Decision, bytes_of }
 import ./coverage { Coverage, Selection, Want }
@@ -123,20 +122,13 @@ fn starting_point(
   natives: [Set<Text>],
   fallbacks: [Fallback],
 ) -> (Coverage, List<Decision>) {
-  var decisions = choice.first_decisions(fallbacks)
-  already_loaded = fallbacks.filter(fallback => fallback.is_already_loaded)
-  if already_loaded.is_empty() { return (Coverage(needs, natives, fallbacks), decisions) }
-
-  starts = natives.map(native => loading.load(native, already_loaded).features)
-  in_play = catalog.features_in_play(needs, fallbacks)
-  everywhere = Set.of(in_play.filter(feature => starts.all(start => start.has(feature))))
+  var coverage = Coverage(needs, natives, fallbacks), decisions = choice.first_decisions(fallbacks)
+  coverage.start_with(fallbacks.map(fallback => fallback.is_already_loaded))
   for at, fallback in fallbacks {
-    if fallback.is_already_loaded and fallback.provides.all(feature => everywhere.has(feature)) {
-      decisions[at] = :left_out
-    }
+    if fallback.is_already_loaded and not coverage.might_add(at) { decisions[at] = :left_out }
   }
 
-  (Coverage(needs, starts, fallbacks), decisions)
+  (coverage, decisions)
 }
 
 fn plan_of(
