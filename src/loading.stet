@@ -81,7 +81,7 @@ pub fn load(native: Set<Text>, fallbacks: [Fallback]) -> Loaded {
 
   claim result.tells_what_was_added(native, fallbacks)
 
-  load_from(all_positions(fallbacks), native, fallbacks, is_eager: false)
+  load_from(all_positions(fallbacks), native, fallbacks)
 }
 
 fn all_positions(fallbacks: [Fallback]) -> List<Size> {
@@ -93,11 +93,11 @@ fn all_positions(fallbacks: [Fallback]) -> List<Size> {
 // Does as `load` does, with just the fallbacks at these positions, which are tried in order. If
 // `is_eager`, one that had to wait is loaded as soon as it can be, ahead of those that haven't been
 // tried.
-fn load_from(
+pub fn load_from(
   positions: [Size],
   native: Set<Text>,
   fallbacks: [Fallback],
-  is_eager: Bool,
+  is_eager: Bool = false,
 ) -> Loaded {
   claim is_loadable(native, fallbacks, result.order)
   claim every feature: Text {

@@ -230,12 +230,7 @@ fn line_for(
     :unsupported(blockers) => Line { ..line, outcome: :unsupported, blocked_by: blockers }
     :unknown(in_doubt) => Line { ..line, in_doubt }
     :degraded => {
-      (load, run_order) = if spares.is_empty() {
-        load_for(records, proof_only(group), found.native, needs, chosen)
-      } else {
-        load_for(records, proof_only(group), found.native, needs, without(spares, chosen))
-      }
-
+      (load, run_order) = load_for(records, proof_only(group), found.native, needs, chosen, spares)
       Line { ..line, outcome: :degraded, load, run_order }
     }
   }
@@ -249,6 +244,7 @@ fn load_for(
   native: Set<Text>,
   needs: [Text],
   usable: [Fallback],
+  spares: BitSet,
 ) -> (List<Text>, List<Text>?) {
   proved require are_needs_of(records, needs)
   proved require every fallback in usable { records.fallbacks.has(fallback) }
@@ -260,7 +256,7 @@ fn load_for(
     any fallback in usable { fallback.name == name and not fallback.is_already_loaded }
   }
 
-  found = verdict.load_order(needs, native, usable)
+  found = verdict.load_order(needs, native, usable, spares)
     else panic("the chosen fallbacks serve every version that can be served")
   order = loading.with_own_in_place(needs, native, usable, found)
   proof {
@@ -269,6 +265,7 @@ fn load_for(
       rules.orders_agree(release, :certain, native, needs, usable, order, loaded)
       prove rules.serves(records, release, loaded)
       names_agree(usable, order, loaded)
+      prove loading.runs_own_late(usable, order) or rules.has_own_first(loaded)
     }
   }
 

@@ -27,9 +27,3 @@ fn spares_of(findings: [Finding?], needs: [Text], chosen: [Fallback]) -> List<Bi
 
   spares
 }
-
-fn without(spares: BitSet, chosen: [Fallback]) -> List<Fallback> {
-  claim every fallback in result { chosen.has(fallback) }
-
-  spares.complement(chosen.size).list().map(at => copy chosen[at])
-}

@@ -1,4 +1,5 @@
 // How one version of a browser fares with a set of needs, if any of the fallbacks may be shipped.
+import bitset { BitSet }
 import ./loading { Fallback, is_out_of_reach }
 
 // What a version provides by itself.
@@ -75,12 +76,23 @@ fn out_of_reach(needs: [Text], native: Set<Text>, fallbacks: [Fallback]) -> List
   needs.filter(need => not loaded.features.has(need))
 }
 
-// An order to load the fallbacks in that meets every need, if there is one. It has none to spare.
-pub fn load_order(needs: [Text], native: Set<Text>, fallbacks: [Fallback]) -> List<Size>? {
+// An order to load the fallbacks in that meets every need, if there is one. It has none to spare,
+// and none whose position is in `skipped`.
+pub fn load_order(
+  needs: [Text],
+  native: Set<Text>,
+  fallbacks: [Fallback],
+  skipped: BitSet = BitSet(),
+) -> List<Size>? {
   claim if result is some(order) { loading.meets(needs, native, fallbacks, order) }
-  claim if result is none { needs_more(needs, native, fallbacks) }
+  claim if result is none and skipped.is_empty() { needs_more(needs, native, fallbacks) }
 
-  loaded = loading.load(native, fallbacks)
+  loaded = if skipped.is_empty() {
+    loading.load(native, fallbacks)
+  } else {
+    loading.load_from(skipped.complement(fallbacks.size).list(), native, fallbacks)
+  }
+
   if not needs.all(need => loaded.features.has(need)) { return none }
   loaded.order_for(needs, proof_only(native), fallbacks)
 }
