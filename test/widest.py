@@ -1,7 +1,8 @@
 #!/usr/bin/env python3
 """Asks for the reports that take the most memory, where each line has to hold every feature."""
 from full_size import (
-    COMPONENTS, FALLBACKS, FEATURES, bundles, call, fill, fill_fallbacks, report_with, rng, run,
+    COMPONENTS, FALLBACKS, FEATURES, bundles, call, fill, fill_fallbacks, report_having, report_with,
+    rng, run,
 )
 
 BROWSERS = [f"browser-{n:056}" for n in range(200)]
@@ -62,4 +63,25 @@ def check_many_browsers():
     ask_about_every_browser(1000, bundles(), "unsupported")
 
 
-run(check_nothing_native, check_nearly_all_native, check_many_browsers)
+def check_run_orders():
+    """Every line has nearly every fallback twice, in its load and in its run_order. A budget
+    that leaves out one browser keeps two copies of those."""
+    needed = FEATURES[:499]
+    fill("support", (
+        (feature, browser, 1, "broken" if at < 500 and (at > 0 or browser == BROWSERS[0]) else "supported")
+        for at, feature in enumerate(FEATURES)
+        for browser in BROWSERS
+    ))
+    native = FEATURES[500:]
+    links = [([name] + rng.sample(native, 49), rng.sample(native, 20)) for name in needed]
+    sizes = fill_fallbacks(links + [([FEATURES[499]], needed[:20])])
+    audience = [
+        {"browser": browser, "version": str(version), "visitors": 10**12}
+        for browser in BROWSERS
+        for version in range(1, 6)
+    ]
+    report = report_having("the longest run_orders", FALLBACKS[-1:], audience, max_bytes=sum(sizes[:-1]) - 1)
+    assert all(len(line["run_order"]) == len(FALLBACKS) - 1 for line in report["audience"][5:])
+
+
+run(check_nothing_native, check_nearly_all_native, check_many_browsers, check_run_orders)
