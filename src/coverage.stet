@@ -342,16 +342,23 @@ pub fn Coverage.ways_to_meet(edit self, want: Want, selection: Selection) -> Lis
 }
 
 // Each version that's served by all of the fallbacks drops the candidates that it can do without,
-// one at a time and in order. Returns, for each fallback, the versions that dropped it.
-pub fn Coverage.dropped_by(edit self, candidates: [Size]) -> List<BitSet> {
+// one at a time and in order. Returns, for each fallback, the versions that dropped it, or none if
+// `work` reaches the limit first.
+pub fn Coverage.dropped_by(
+  edit self,
+  candidates: [Size],
+  work_limit: Int = Int.max_value(),
+) -> List<BitSet>? {
   everything = List.filled_by(@scripts.size, at => Size(at))
-  batches = List.filled_by(@batches.size, batch => {
+  var batches = List<List<u64>>()
+  for gaps in copy @batches {
+    if @work >= work_limit { return none }
+
     var dropped = List.filled(@scripts.size, u64(0))
     for at in candidates { dropped[at] = u64.max_value() }
-    gaps = copy @batches[batch]
     @decide(candidates, @after_adding(everything, gaps, dropped), edit dropped)
-    dropped
-  })
+    batches.push(dropped)
+  }
 
   // The last batch may have bits that stand for no version.
   all = BitSet().complement(@version_count)

@@ -63,7 +63,8 @@ test "each version drops what it would by itself" (
   fallbacks = fallbacks_of(sketches)
   candidates = List.filled_by(fallbacks.size, at => Size(at)).filter(at => at % 3 != 1)
   var coverage = Coverage(names(needs), natives, fallbacks)
-  dropped = coverage.dropped_by(candidates)
+  dropped = coverage.dropped_by(candidates) else panic("there's no limit on the work")
+  expect coverage.dropped_by(candidates, work_limit: coverage.work) is none
   expect dropped.all(set => set.first_from(natives.size) is none)
   for version, native in natives {
     var kept = copy fallbacks

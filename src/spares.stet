@@ -21,7 +21,8 @@ fn spares_of(findings: [Finding?], needs: [Text], chosen: [Fallback]) -> List<Bi
 
   shipped = choice.positions_in(chosen.map(fallback => not fallback.is_already_loaded))
   var coverage = Coverage(needs, natives, chosen)
-  for position, versions in coverage.dropped_by(shipped.reversed()) {
+  dropped = coverage.dropped_by(shipped.reversed()) else panic("there's no limit on the work")
+  for position, versions in dropped {
     for version in versions.list() { spares[helped[version]].add(position) }
   }
 

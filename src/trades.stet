@@ -23,6 +23,8 @@ pub fn trade_up(
   for_all: Selection,
   work_limit: Int,
 ) -> Plan? {
+  if natives.is_empty() { return none }
+
   var coverage = Coverage(needs, natives, fallbacks)
   to_beat = plan_of(edit coverage, visitors, fallbacks, known)
   var trader = Trader { coverage, fallbacks, visitors, max_bytes, best: to_beat }
@@ -57,8 +59,7 @@ fn Trader.wander(edit self, start: Selection, until: Int) {
 
   var held = plan_of(edit @coverage, @visitors, @fallbacks, start), held_order = copy order
   var in_use: Selection? = none
-  while @coverage.work + @work < until {
-    loads = @loads_for(order, prices)
+  while @loads_for(order, prices, until) is some(loads) {
     selection = @trade(loads, held.unserved.complement(@visitors.size).list())
     plan = plan_of(edit @coverage, @visitors, @fallbacks, selection)
     if plan.is_better_than(@best) { @best = plan }
@@ -84,8 +85,9 @@ data Loads {
   visitors: List<Int>,
 }
 
-fn Trader.loads_for(edit self, order: [Size], prices: [Int]) -> Loads {
-  dropped = @coverage.dropped_by(order)
+// Returns none if the work runs out. On the largest catalogs, even the first order may be too much.
+fn Trader.loads_for(edit self, order: [Size], prices: [Int], until: Int) -> Loads? {
+  dropped = try @coverage.dropped_by(order, work_limit: until - @work)
   var of_version = List.filled(@visitors.size, List<Size>())
   var users = List.filled(prices.size, List<Size>())
   for at in order {
