@@ -117,7 +117,15 @@ def check_consistent(report):
     assert loaded == {fallback["name"] for fallback in shipment["fallbacks"]}
 
 
+def server_seconds():
+    """The server's CPU time so far. Unlike the clock, it isn't thrown off by the other scripts."""
+    with open(f"/proc/{server.pid}/stat") as stat:
+        fields = stat.read().rpartition(")")[2].split()
+    return (int(fields[11]) + int(fields[12])) / os.sysconf("SC_CLK_TCK")
+
+
 def run(*checks):
+    global server
     server = subprocess.Popen([os.environ["PROGRAM"]], env={**os.environ, "ADMIN_TOKEN": TOKEN})
     try:
         wait_until_up()

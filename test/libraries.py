@@ -3,9 +3,8 @@
 The search can't rule out every shipment there, but it has to serve 95% as many as the best."""
 import statistics
 import sys
-import time
 
-from full_size import COMPONENTS, FEATURES, call, fill, fill_fallbacks, rng, run
+from full_size import COMPONENTS, FEATURES, call, fill, fill_fallbacks, rng, run, server_seconds
 
 BROWSERS, VERSIONS = range(8), range(1, 41)
 
@@ -34,9 +33,9 @@ def ask(visitors, max_bytes, best, times):
         for version, count in zip(VERSIONS, visitors[browser])
     ]
     question = {"components": COMPONENTS[:1], "audience": audience, "max_bytes": max_bytes}
-    began = time.monotonic()
+    began = server_seconds()
     status, report = call("POST", "/reports", question)
-    times.append(time.monotonic() - began)
+    times.append(server_seconds() - began)
     assert status == 200, (status, report)
 
     served = report["visitors"]["degraded"]
@@ -47,9 +46,9 @@ def ask(visitors, max_bytes, best, times):
 
 
 def check_times(title, times):
-    # The other scripts run beside this one, and could hold up any single request.
+    # It should take about a second at most, and this allows for a slower machine.
     print(f"{title}: {statistics.median(times):.2f} s, and at most {max(times):.2f} s")
-    assert statistics.median(times) < 3
+    assert max(times) < 3
 
 
 def check_known_library():

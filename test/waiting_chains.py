@@ -1,9 +1,8 @@
 #!/usr/bin/env python3
 """Asks for reports where the site's own fallbacks wait in chains, behind a few to choose from."""
 import itertools
-import time
 
-from full_size import call, fill, rng, run
+from full_size import call, fill, rng, run, server_seconds
 
 BROWSERS = [f"browser-{n}" for n in range(200)]
 AUDIENCE = [
@@ -38,14 +37,14 @@ def record(fallbacks, needs, natives):
 
 def ask(title, already_loaded, **budget):
     question = {"components": ["page"], "audience": AUDIENCE, "already_loaded": already_loaded, **budget}
-    began = time.monotonic()
+    began = server_seconds()
     status, report = call("POST", "/reports", question)
-    seconds = time.monotonic() - began
+    seconds = server_seconds() - began
     assert status == 200, (title, status, report)
     print(f"{title}: {seconds:.1f} s, {report['shipment']['bytes']} bytes, {report.get('budget')}")
 
-    # It should take about 10 seconds at most, but the other scripts run beside this one.
-    assert seconds < 25
+    # It should take about 10 seconds at most, and this allows for a slower machine.
+    assert seconds < 18
     assert report["shipment"]["bytes"] <= budget.get("max_bytes", 10**12)
     return report
 
