@@ -26,6 +26,7 @@
 - Without a budget, the fallbacks that an audience requires are those that serve every visitor who can be served, in the fewest bytes. One visitor is enough to ship a fallback. Nearly the fewest is good enough only from a large family, as README.md defines it.
 - A budget only counts the visitors who would be degraded without it. Nothing is shipped to turn an unsupported group into an unknown one, or to shorten a `blocked_by`.
 - A group that stays degraded under a budget keeps its `load` if all of that is shipped. Otherwise it gets another from the new shipment.
+- On the largest catalogs, a budget's search that stops short may have no time to trade versions, and can then serve far fewer than the best shipment.
 - A `max_bytes` of null is no budget. One of 0 still ships fallbacks that are recorded at 0 bytes.
 - A fallback that my site already loads doesn't count toward the ten of a small family, or the twelve that a budget always searches to the end. Both hold while at most 20 of them have to wait in any one family. One that can never run in some degraded version counts as waiting too.
 - Rule 7 goes by the family's size before the component is added, as well as after. A component has to do with a family only if it, or a fallback that bears on it, names a feature that the family's fallbacks name too. Degrading another version isn't enough.

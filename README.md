@@ -61,7 +61,7 @@ An adopter needs no token.
 ### How small the shipment is
 Among the fallbacks that bear on a report, two are *related* if one provides a feature that the other provides or needs, and some degraded version in the audience doesn't have that feature natively. Fallbacks that are related, directly or through others, make one *family*.
 
-From each family of ten fallbacks or fewer, the shipment takes the fewest bytes possible, whatever else is in the report. If no family is larger than that, `is_smallest` is true.
+From each family of ten fallbacks or fewer, the shipment takes the fewest bytes possible, whatever else is in the report. If no family is larger than that, `is_smallest` is true. There's [one exception](#fallbacks-that-a-site-already-loads), where more than 20 of a site's own fallbacks have to wait.
 
 The larger families share a search of a few tenths of a second. If that runs out for any of them, `is_smallest` is false, as it may be with a few dozen overlapping fallbacks in a family. No bound is promised then. These are the excesses that were measured, with one family in the report:
 
@@ -104,10 +104,20 @@ A group that would be degraded stays so if the shipment is sure to serve it. Oth
 | `serves_most` | If it's true, no shipment within the budget serves more visitors. |
 
 ### How good the shipment is
-- If twelve fallbacks or fewer bear on the report and `bytes_for_all` doesn't fit, it's always the best, and `serves_most` and `is_smallest` are true.
-- An ordinary library gets the best too. One with 48 features, a shim for each, six bundles and 200 versions takes about 0.03 seconds. Drawn ones with 80 features and 320 versions were also searched to the end.
-- Beyond that, the search stops after a few tenths of a second, as it may with 30 components that have six overlapping fallbacks each. If anyone is left out then, `serves_most` is false. Some other shipment may serve more, or as many in fewer bytes.
+- If twelve fallbacks or fewer bear on the report and `bytes_for_all` doesn't fit, it's the best, and `serves_most` and `is_smallest` are true. That has the same exception for more than 20 waiting.
+- With more, the search for the best has a few tenths of a second. That's often enough: one library with 48 features, a shim for each, six bundles and 200 versions takes about 0.03 seconds.
+- Otherwise it stops short, and spends about as long again trading some versions for others. If anyone is left out then, `serves_most` is false. Some other shipment may serve more, or as many in fewer bytes.
+- On a library with a shim for each of 80 features, a few bundles and 320 versions, expect at least 95% as many visitors as the best shipment serves, in about a second at most. That's measured, as below, and isn't promised of every catalog.
+- **Once a search stops short, a larger budget or a longer `already_loaded` may give a worse answer.** That goes for a shipment's size too, when `is_smallest` is false.
 - It never serves fewer visitors than this method would: take the degraded lines of the report without a budget, most visitors first and ties in order, and keep each line's `load` if all that's kept still fits. On the largest questions, expect little more than that.
+
+These were measured against an exact method, on libraries of 80 shims, six bundles and eight browsers of 40 versions. The slowest report took 1.0 seconds.
+
+| Libraries | Questions | Served as many as the best |
+|-|-|-|
+| The fixed one in test/libraries.py, with three audiences, at every 5,000 bytes from 60,000 to 305,000 | 150 | All |
+| 30 that test/libraries.py draws | 90 | All |
+| 50 drawn in other ways, some with bundles that overlap or shims that need others | 350 | All |
 
 Nothing spare is shipped, and `is_smallest` and the promise about small families apply to the visitors who are served. But all components compete for one budget, so an unrelated one may change a family's share.
 
@@ -164,7 +174,7 @@ The promises about the shipment's size and about budgets apply to what's still l
 
 A PUT replaces the whole record, so it's safe to repeat. A list has `items`, and takes a `limit` of up to 100. If it has a `next`, pass that as `after` for the following page. A feature's support is listed whole. There's room for 1,000 features, 500 fallbacks, 10,000 versions and 200 support records of each feature, and one more gets 409.
 
-Each copy of the server makes three reports at a time, and at most two for one address. Another waits for up to five seconds, and then gets 503 with the code `busy`. Behind a proxy, set STET_BEHIND_PROXY, or all adopters count as one address. With every quota full, the largest reports that were tried take up to about 6 seconds, or 9 with a budget or `already_loaded`, and the server peaked near 950 MB with three at once. Replies that are waiting to be read come on top of that, at up to 70 MB each. A report that isn't made in 30 seconds gets 504.
+Each copy of the server makes three reports at a time, and at most two for one address. Another waits for up to five seconds, and then gets 503 with the code `busy`. Behind a proxy, set STET_BEHIND_PROXY, or all adopters count as one address. With every quota full, the largest reports that were tried take up to about 6 seconds, or 10 with a budget or `already_loaded`. The server peaked near 950 MB with three at once, and at 380 MB for one with a budget and the longest `run_order`s. Replies that are waiting to be read come on top of that, at up to 70 MB each. A report that isn't made in 30 seconds gets 504.
 
 ## What's proved
 These hold for every report that's made, given the records that were read. The claims are on `make` in src/report.stet and `make_within` in src/budget.stet, and src/rules.stet defines their terms.
@@ -199,6 +209,6 @@ Two more things are proved:
 The main tests are these:
 - src/drawn.tests sends drawn writes and questions through the routes, with and without `already_loaded`, and checks every field of each report against src/model.tests, which shares no code with the program and tries every subset of the fallbacks.
 - src/choice.tests draws catalogs with many families, finds them by the definition above, and tries every cheaper subset of each. It also adds unrelated components to drawn questions.
-- src/budget.tests and src/triage.tests draw catalogs where a budget has to choose between groups, and try every subset at each budget that changes the answer. They also stop the search early. src/ceiling.tests tries every subset against the bound by which it rules shipments out.
+- src/budget.tests and src/triage.tests draw catalogs where a budget has to choose between groups, and try every subset at each budget that changes the answer. They also stop the search early, and try the trading by itself. src/ceiling.tests tries every subset against the bound by which it rules shipments out.
 - src/main.tests finds the routes by itself, and has strangers and former contributors try each write, even with a token that ends while the write is on its way. It also tests that no reply tells an outsider who has a token.
-- The scripts in test/ fill every quota, and ask the built server for the slowest reports, the widest, those on long chains of fallbacks, one on fifty families of ten, some with budgets or hundreds of fallbacks already loaded, and 60 large ones at once. One removes a contributor who is writing without a pause. slow/every_size.py asks for reports of a hundred sizes, and slow/waiting.py for full searches with hundreds of a site's fallbacks waiting. Those two aren't part of `stet test --scripts`.
+- The scripts in test/ fill every quota, and ask the built server for the slowest reports, the widest, those on long chains of fallbacks, one on fifty families of ten, some with budgets or hundreds of fallbacks already loaded, and 60 large ones at once. test/libraries.py compares budgets on libraries of 80 shims with the best shipment, and test/waiting_chains.py times reports with 20 to 490 of a site's fallbacks waiting in a family. One removes a contributor who is writing without a pause. slow/every_size.py asks for reports of a hundred sizes, and slow/waiting.py for full-size ones with hundreds of a site's fallbacks waiting. Those two aren't part of `stet test --scripts`.

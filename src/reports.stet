@@ -20,7 +20,7 @@ import ./version { Version }
 pub fn add_routes(edit router: http.Router<access.Identity>) {
   // The quotas bound a report's work, and the limit on reports at once protects other requests. So
   // `cpu` is above the time limit of 30 s, and never stops one. The most memory that one takes is
-  // about 300 MB, when the audience has 200 browsers.
+  // about 380 MB, when the audience has 200 browsers.
   options = http.Options { max_body: 1 << 20, memory: 512 << 20, cpu: 60s }
   router.with(options, group => group.read("POST /reports", make_report))
 }
