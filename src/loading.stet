@@ -302,9 +302,7 @@ pub fn with_own_in_place(
 
   own = all_positions(fallbacks).filter(at => fallbacks[at].is_already_loaded)
   shipped = order.filter(at => not fallbacks[at].is_already_loaded)
-  positions = own + shipped
-  prove every at in order { positions.has(at) }
-  eager = load_from(positions, native, fallbacks, is_eager: true)
+  eager = load_from(own + shipped, native, fallbacks, is_eager: true)
   proof nothing_more_loads(native, fallbacks, eager.features, order)
 
   ready = eager.order.find_where(at => not fallbacks[at].is_already_loaded) else return eager.order

@@ -265,6 +265,8 @@ fn load_for(
       rules.orders_agree(release, :certain, native, needs, usable, order, loaded)
       prove rules.serves(records, release, loaded)
       names_agree(usable, order, loaded)
+
+      // This is why a line can do without a `run_order`.
       prove loading.runs_own_late(usable, order) or rules.has_own_first(loaded)
     }
   }

@@ -233,7 +233,6 @@ pub proof fn the_rest_changes_nothing(excerpt: Catalog, whole: Catalog, needs: [
       and excerpt.release(line.browser, line.version) is some(partial) {
     same_needs_are_unmet(excerpt, partial, whole, full, needs, :certain)
     same_needs_are_unmet(excerpt, partial, whole, full, needs, :possible)
-    prove needs_no_fallback(excerpt, partial) == needs_no_fallback(whole, full)
     prove every order: List<Fallback> {
       if serves(excerpt, partial, order) { serves(whole, full, order) }
     } by {
@@ -312,7 +311,6 @@ pub proof fn my_own_can_all_run_first(records: Catalog, line: Line, mine: List<F
     } by {
       if is_told(order, load, none) and serves(records, release, order) {
         mine_do_as_much(records, release, mine, order)
-        prove serves(records, release, mine + shipped_in(order))
       }
     }
   }
