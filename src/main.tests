@@ -12,6 +12,7 @@ import server/scenarios {
 }
 import server/test_db
 import server/two_worlds
+import ./asking { Group, Question }
 import ./drawn
 import ./model
 
@@ -1106,6 +1107,152 @@ test "a run_order has the whole load, and each of the site's own that adds to it
       answer = json.decode_strict<model.Answer>(reply.body)
       expect loads_in(answer) == loads and run_orders_in(answer) == run_orders
     }
+  })
+}
+
+// ## Edges and limits
+
+// Zephyr has promises and dialogs from 2, and fetch from 3.
+fn record_three_shims() {
+  for (feature, version) in [("promise", "2"), ("dialog", "2"), ("fetch", "3")] {
+    record_support(feature, version, "supported")
+  }
+
+  put("/browsers/zephyr/versions/1")
+  put("/components/search", `{"needs":["dialog","fetch"]}`)
+  put("/fallbacks/promise-shim", `{"bytes":700,"provides":["promise"],"needs":[]}`)
+  put("/fallbacks/fetch-shim", fetch_shim)
+  put("/fallbacks/dialog-shim", `{"bytes":1500,"provides":["dialog"],"needs":[]}`)
+}
+
+const two_versions = Question {
+  components: ["search"],
+  audience: [Group { version: "1", visitors: 10 }, Group { version: "2", visitors: 100 }],
+}
+
+fn expect_refused(reply: Reply, field: Str) {
+  expect reply.status() == 400 and reply.text_at("field") == field
+}
+
+test "a budget of nothing still ships a fallback of no size" {
+  with_server(() => {
+    record_three_shims()
+    put("/fallbacks/fetch-shim", `{"bytes":0,"provides":["fetch"],"needs":["promise"]}`)
+    answer = two_versions.within(0).report()
+    expect_smallest(answer, 0, ["fetch-shim"])
+    expect answer.audience[1].outcome == "degraded" and loads_in(answer) == "zephyr 2 [fetch-shim]"
+    expect left_out_in(answer) == ["zephyr 1: unsupported dialog fetch"]
+    expect answer.audience[0].blocked_by is some(["dialog", "fetch"])
+    expect answer.budget
+      == model.Budget { max_bytes: 0, bytes_for_all: 2_200, left_out: 10, serves_most: true }
+  })
+}
+
+test "a run_order lists an already loaded fallback that the version could do without" {
+  with_server(() => {
+    record_three_shims()
+    put("/fallbacks/late-fetch", `{"bytes":400,"provides":["fetch"],"needs":["dialog"]}`)
+    answer = two_versions.having(["promise-shim", "late-fetch"]).report()
+    expect_smallest(answer, 1_500, ["dialog-shim"])
+    expect loads_in(answer) == "zephyr 1 [dialog-shim], zephyr 2 []"
+    expect run_orders_in(answer) == "1 [promise-shim dialog-shim late-fetch]"
+  })
+}
+
+test "a group's browser and version may each have 100 characters" {
+  with_server(() => {
+    record_three_shims()
+    (longest, too_long) = ("é".repeat(100), "é".repeat(101))
+    group = Group { version: "1", visitors: 10 }
+    for (field, allowed, refused) in [
+      ("browser", Group { ..group, browser: longest }, Group { ..group, browser: too_long }),
+      ("version", Group { ..group, version: longest }, Group { ..group, version: too_long }),
+    ] {
+      expect totals_in(Question { ..two_versions, audience: [allowed] }.report()) == "10 0 0 0 10"
+      expect_refused(Question { ..two_versions, audience: [refused] }.ask(), "audience[0].{field}")
+    }
+  })
+}
+
+test "a question may list 500 components, counting repeats" {
+  with_server(() => {
+    record_three_shims()
+    answer = Question { ..two_versions, components: List.filled(500, "search") }.report()
+    expect totals_in(answer) == "110 0 110 0 0" and answer.shipment.bytes == 3_100
+
+    too_many = Question { ..two_versions, components: List.filled(501, "search") }
+    expect_refused(too_many.ask(), "components")
+  })
+}
+
+test "a description may have 1,000 characters, and is emptied if it's left out" {
+  with_server(() => {
+    record_three_shims()
+    longest = "é".repeat(1_000)
+    put("/features/fetch", json.object().put("description", longest).finish())
+
+    too_long = json.object().put("description", longest + "é").finish()
+    expect_refused(admin().put("/features/fetch", too_long), "description")
+    expect anonymous().get("/features/fetch").text_at("description") == longest
+
+    put("/features/fetch", `{}`)
+    expect anonymous().get("/features/fetch").text_at("description") == ""
+  })
+}
+
+test "a component or a fallback that's over a limit stays as it was" {
+  with_server(() => {
+    record_three_shims()
+    more = numbered("more", 1, 201)
+    for feature in more { put("/features/{feature}") }
+
+    too_needy = json.object().put("needs", more).finish()
+    expect_refused(admin().put("/components/search", too_needy), "needs")
+    expect anonymous().get("/components/search").json_at("needs") == `["dialog","fetch"]`
+
+    script = json.decode<model.Script>(fetch_shim)
+    for (field, refused) in [
+      ("provides", model.Script { ..script, provides: more[..51] }),
+      ("needs", model.Script { ..script, needs: more[..21] }),
+      ("bytes", model.Script { ..script, bytes: 1_000_000_001 }),
+    ] {
+      expect_refused(admin().put("/fallbacks/fetch-shim", json.encode(refused)), field)
+      expect json.decode<model.Script>(anonymous().get("/fallbacks/fetch-shim").body) == script
+    }
+  })
+}
+
+data Named { name: Text }
+data Listing is json.Json { items: List<Named>, next: Text? = none }
+
+fn listing(path: Str) -> Listing { json.decode<Listing>(anonymous().get(path).body) }
+
+fn Listing.names(self) -> Text { @items.map(item => copy item.name).join(" ") }
+
+test "a list's last page has no next, and a page's limit is from 1 to 100" {
+  with_server(() => {
+    record_three_shims()
+    first = listing("/fallbacks?limit=2")
+    expect first.names() == "dialog-shim fetch-shim"
+
+    last = listing("/fallbacks?limit=2&after={first.next else panic("there's another page")}")
+    expect last.names() == "promise-shim" and last.next is none
+
+    for limit in [0, 101] {
+      expect_refused(anonymous().get("/features?limit={limit}"), "limit")
+    }
+  })
+}
+
+test "a browser is gone once its last version is" {
+  with_server(() => {
+    record_three_shims()
+    put("/browsers/comet/versions/1")
+    expect listing("/browsers?limit=1").names() == "comet"
+
+    expect admin().delete("/browsers/comet/versions/1").status() == 204
+    expect anonymous().get("/browsers/comet").status() == 404
+    expect listing("/browsers").names() == "zephyr"
   })
 }
 
