@@ -56,7 +56,7 @@ pub fn make_within(
   if usual.shipment.bytes <= max_bytes { return Report { ..usual, budget } }
 
   needs = catalog.needs_of(records.components)
-  rationed = ration(records, needs, usual.audience, usual.shipment, max_bytes, work_limit)
+  rationed = ration(records, needs, usual, max_bytes, work_limit)
   narrowed = Catalog { ..records, fallbacks: rationed.chosen.fallbacks }
   lines = lines_under(narrowed, proof_only(records), needs, usual.audience)
   prove lines.sum(line => line.visitors) == usual.visitors.total
@@ -108,13 +108,11 @@ data Rationed {
   is_best: Bool,
 }
 
-// Decides whom to serve, and then chooses their fallbacks as if they were the whole audience.
-// `usual` and `for_all` are the lines and the shipment of the report without a budget.
+// Puts the degraded lines of the report without a budget to the search, and reads its answer back.
 fn ration(
   records: Catalog,
   needs: [Text],
-  usual: [Line],
-  for_all: Shipment,
+  usual: Report,
   max_bytes: MaxBytes,
   work_limit: Int,
 ) -> Rationed {
@@ -127,59 +125,31 @@ fn ration(
   claim choice.keeps_already_loaded(result.chosen.fallbacks, records.fallbacks)
 
   claim result.natives.size == result.served.size and every next, at in result.served {
-    at < usual.size and is_degraded_with(records, needs, usual[at], result.natives[next])
+    at < usual.audience.size
+      and is_degraded_with(records, needs, usual.audience[at], result.natives[next])
   }
 
+  lines = usual.audience
   features = catalog.features_in_play(needs, records.fallbacks)
-  degraded = choice.positions_in(usual.map(line => line.outcome == :degraded))
+  degraded = choice.positions_in(lines.map(line => line.outcome == :degraded))
   natives = degraded.map(at => {
-    abilities = records.abilities(usual[at].browser, usual[at].version, features)
+    abilities = records.abilities(lines[at].browser, lines[at].version, features)
       else panic("a degraded version is recorded")
     abilities.certain
   })
 
-  visitors = degraded.map(at => Int(usual[at].visitors))
-  start = loads_that_fit(usual, records.fallbacks, max_bytes)
-  found = triage.search(needs, natives, visitors, records.fallbacks, max_bytes, start, work_limit)
-
-  rationed = choose_for(found, needs, degraded, natives, records.fallbacks, work_limit)
-  if found.is_best { return rationed }
-
-  // What was chosen may serve more than its plan did, so that's the one to beat.
-  known = records.fallbacks.map(fallback => rationed.chosen.fallbacks.has(fallback))
-  whole = records.fallbacks.map(
-    fallback => fallback.is_already_loaded or for_all.fallbacks.any(it => it.name == fallback.name)
+  visitors = degraded.map(at => Int(lines[at].visitors))
+  shipped = Set.of(usual.shipment.fallbacks.map(fallback => copy fallback.name))
+  found = triage.search(
+    Rationing { needs, natives, visitors, fallbacks: records.fallbacks, max_bytes, work_limit },
+    start: loads_that_fit(lines, records.fallbacks, max_bytes),
+    serving_all: records.fallbacks.map(it => it.is_already_loaded or shipped.has(it.name)),
   )
 
-  plan = triage.trade_up(
-    needs, natives, visitors, records.fallbacks, max_bytes, known, whole, work_limit,
-  ) else return rationed
-  better = triage.Found { plan, is_best: false }
-  choose_for(better, needs, degraded, natives, records.fallbacks, work_limit)
-}
-
-// `degraded` and `natives` have the line and the features of each version that the search was
-// given.
-fn choose_for(
-  found: triage.Found,
-  needs: [Text],
-  degraded: [Size],
-  natives: [Set<Text>],
-  fallbacks: [Fallback],
-  work_limit: Int,
-) -> Rationed {
-  // With the neediest versions first, it's quick to see that a fallback can't be spared.
-  served = found.plan.unserved.complement(natives.size).list().sorted_by(at => natives[at].size)
-  to_serve = served.map(at => copy natives[at])
-
-  // The best plan already has the fewest bytes, but may have a spare fallback of no size.
-  more_work = if found.is_best { 0 } else { work_limit }
-  var chosen = choice.choose(needs, to_serve, fallbacks, more_work, found.plan.selection)
-  if found.is_best { chosen.is_smallest = true }
   Rationed {
-    chosen,
-    served: served.map(at => degraded[at]),
-    natives: proof_only(to_serve),
+    chosen: found.chosen,
+    served: found.served.map(at => degraded[at]),
+    natives: proof_only(found.served.map(at => natives[at])),
     is_best: found.is_best,
   }
 }

@@ -1,4 +1,4 @@
-// Puts a ceiling on how many visitors some more bytes could serve, for the search in triage.stet.
+// Puts a ceiling on how many visitors some more bytes could serve, for the search in branches.stet.
 // One that's too high only slows that down. One that's too low would make `serves_most` a lie.
 //
 // Each need gets a price, such that no fallbacks meet a set of needs for less than their prices.

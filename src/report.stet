@@ -8,7 +8,7 @@ import ./choice
 import ./coverage { Coverage, Selection, Shortfall }
 import ./loading { Fallback }
 import ./rules { are_needs_of }
-import ./triage
+import ./triage { Rationing }
 import ./verdict { Abilities, Verdict, has_no_repeats }
 
 // An audience's total stays below 2^53, so that any JSON reader gets it exactly.

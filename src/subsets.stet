@@ -1,7 +1,10 @@
-// Tries every subset of a few fallbacks, when the search in triage.stet has run out of work. Each
+// Tries every subset of a few fallbacks, when branch and bound has run out of work. Each
 // family's subsets are loaded apart and then combined, so no step has to load more than one
 // family's waiting fallbacks.
 part of triage
+
+// With no more fallbacks to decide on than this, the best plan is found, unless many have to wait.
+const most_for_a_full_search = 12
 
 data Subset {
   shipped: BitSet,  // Positions among all of the fallbacks.
@@ -9,27 +12,29 @@ data Subset {
   unserved: BitSet,
 }
 
-// The positions of the fallbacks that serve the most visitors, in the fewest bytes. `hopeless` has
-// the versions that nothing could serve.
-fn best_subset(
-  all: [Family],
-  natives: [Set<Text>],
-  hopeless: BitSet,
-  visitors: [Int],
-  max_bytes: Int,
-) -> BitSet {
+// Returns the best plan, or none if trying every subset could take too long.
+fn best_subset(rationing: Rationing, edit coverage: Coverage) -> Plan? {
+  fallbacks = rationing.fallbacks
+  if choice.count_to_decide(fallbacks) > most_for_a_full_search { return none }
+
+  all = families.split(rationing.needs, rationing.natives, fallbacks)
+  if all.any(family => family.has_many_waiting()) { return none }
+
+  hopeless = coverage.unserved_by(List.filled(fallbacks.size, true))
   var subsets: List<Subset> = [Subset { shipped: BitSet(), bytes: 0, unserved: hopeless }]
   for family in all {
     if family.needs.is_empty() { continue }
 
-    shares = subsets_of(family, natives, max_bytes)
+    shares = subsets_of(family, rationing)
     subsets = subsets.flat_map(subset => shares.map(share => subset.joined_with(share)))
-    subsets.retain(subset => subset.bytes <= max_bytes)
+    subsets.retain(subset => subset.bytes <= rationing.max_bytes)
   }
 
-  best = subsets.min_by(subset => (subset.unserved.list().sum(at => visitors[at]), subset.bytes))
+  best = subsets.min_by(subset => (rationing.visitors_on(subset.unserved), subset.bytes))
     else panic("the empty subset fits")
-  best.shipped
+  selection =
+    List.filled_by(fallbacks.size, at => best.shipped.has(at) or fallbacks[at].is_already_loaded)
+  Plan { ..rationing.plan_of(selection, edit coverage), is_best: true }
 }
 
 fn Subset.joined_with(take self, other: Subset) -> Subset {
@@ -40,17 +45,19 @@ fn Subset.joined_with(take self, other: Subset) -> Subset {
 }
 
 // Those that fit, each with the versions in which it leaves one of the family's needs unmet.
-fn subsets_of(family: Family, natives: [Set<Text>], max_bytes: Int) -> List<Subset> {
+fn subsets_of(family: Family, rationing: Rationing) -> List<Subset> {
   var selections: List<Selection> = [family.fallbacks.map(member => member.is_already_loaded)]
   for at, member in family.fallbacks {
     if member.is_already_loaded { continue }
 
     var more = copy selections
     for edit selection in more { selection[at] = true }
-    selections += more.filter(selection => bytes_of(family.fallbacks, selection) <= max_bytes)
+    selections += more.filter(
+      selection => bytes_of(family.fallbacks, selection) <= rationing.max_bytes
+    )
   }
 
-  var coverage = Coverage(family.needs, natives, family.fallbacks)
+  var coverage = Coverage(family.needs, rationing.natives, family.fallbacks)
   selections.map(selection => Subset {
     shipped: BitSet.of(choice.positions_in(selection).map(member => family.positions[member])),
     bytes: bytes_of(family.fallbacks, selection),

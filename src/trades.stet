@@ -1,5 +1,5 @@
-// Looks for a better plan when the search has stopped short. That goes depth first, so it may never
-// get back to its earliest decisions. This wanders instead: it keeps taking on a version, and
+// Looks for a better plan when branch and bound has stopped short. That goes depth first, so it may
+// never get back to its earliest decisions. This wanders instead: it keeps taking on a version, and
 // giving up whichever fallbacks cost the fewest visitors. It can't tell when it has found the best.
 part of triage
 
@@ -11,35 +11,28 @@ const most_candidates = 10
 const slack_for_a_trade = 0.3
 const slack_for_an_order = 0.05
 
-// Returns a plan that serves more visitors than `known`, if it finds one. `for_all` serves every
-// version, and needn't fit. The other parameters are as for `search`.
-pub fn trade_up(
-  needs: [Text],
-  natives: [Set<Text>],
-  visitors: [Int],
-  fallbacks: [Fallback],
-  max_bytes: Int,
-  known: Selection,
-  for_all: Selection,
-  work_limit: Int,
-) -> Plan? {
-  if natives.is_empty() { return none }
+// Returns a plan that serves more visitors than `to_beat`, if it finds one.
+fn trade_up(rationing: Rationing, to_beat: Selection, serving_all: Selection) -> Plan? {
+  if rationing.natives.is_empty() { return none }
 
-  var coverage = Coverage(needs, natives, fallbacks)
-  to_beat = plan_of(edit coverage, visitors, fallbacks, known)
-  var trader = Trader { coverage, fallbacks, visitors, max_bytes, best: to_beat }
+  var coverage = rationing.coverage()
+  before = rationing.plan_of(to_beat, edit coverage)
+  var trader = Trader { rationing, coverage, best: before }
 
   // Old versions may take several bundles at once, which is easiest to find by starting from all.
-  trader.wander(for_all, until: work_limit)
-  trader.wander(known, until: work_limit * 3 / 2)
-  if trader.best.visitors > to_beat.visitors { trader.best } else { none }
+  first_limit = rationing.work_limit
+  trader.wander(serving_all, until: first_limit)
+
+  // The count of work carries on, so the second walk gets half as much as the first. It starts from
+  // a selection that's already good. More work can serve more on the densest catalogs, but holds
+  // their reports up for seconds, and the owner would rather have them in time.
+  trader.wander(to_beat, until: first_limit + first_limit / 2)
+  if trader.best.visitors > before.visitors { trader.best } else { none }
 }
 
 type Trader {
+  rationing: Rationing,
   coverage: Coverage,
-  fallbacks: [Fallback],
-  visitors: [Int],
-  max_bytes: Int,
   best: Plan,
   rng: random.Rng = random.new(1),  // The seed is fixed, so a request always gets the same answer.
   work: Int = 0,                    // Apart from the coverage's.
@@ -53,15 +46,15 @@ fn Trader.accepts(edit self, visitors: Int, before: Int, slack: F64) -> Bool {
 // fallback that it can do without, in some order. So moving a bundle to the end of the order puts
 // it to use, and moving it to the front brings its shims back.
 fn Trader.wander(edit self, start: Selection, until: Int) {
-  prices = @fallbacks.map(it => if it.is_already_loaded { 0 } else { Int(it.bytes) })
+  prices = @rationing.fallbacks.map(it => if it.is_already_loaded { 0 } else { Int(it.bytes) })
   var order = choice.positions_in(prices.map(price => price > 0))
   order.sort_by(at => (start[at], -prices[at]))
 
-  var held = plan_of(edit @coverage, @visitors, @fallbacks, start), held_order = copy order
+  var held = @rationing.plan_of(start, edit @coverage), held_order = copy order
   var in_use: Selection? = none
   while @loads_for(order, prices, until) is some(loads) {
-    selection = @trade(loads, held.unserved.complement(@visitors.size).list())
-    plan = plan_of(edit @coverage, @visitors, @fallbacks, selection)
+    selection = @trade(loads, held.unserved.complement(@rationing.visitors.size).list())
+    plan = @rationing.plan_of(selection, edit @coverage)
     if plan.is_better_than(@best) { @best = plan }
     if in_use is none or @accepts(plan.visitors, held.visitors, slack_for_an_order) {
       held = plan
@@ -71,7 +64,7 @@ fn Trader.wander(edit self, start: Selection, until: Int) {
 
     // The place of a fallback that provides a lot matters most.
     order = held_order
-    weights = order.map(at => F64(@fallbacks[at].provides.size.pow(2)))
+    weights = order.map(at => F64(@rationing.fallbacks[at].provides.size.pow(2)))
     moved = order.remove(@rng.weighted(weights) else return)
     if in_use is some(used) and used[moved] { order.insert(0, moved) } else { order.push(moved) }
   }
@@ -88,23 +81,23 @@ data Loads {
 // Returns none if the work runs out. On the largest catalogs, even the first order may be too much.
 fn Trader.loads_for(edit self, order: [Size], prices: [Int], until: Int) -> Loads? {
   dropped = try @coverage.dropped_by(order, work_limit: until - @work)
-  var of_version = List.filled(@visitors.size, List<Size>())
+  var of_version = List.filled(@rationing.visitors.size, List<Size>())
   var users = List.filled(prices.size, List<Size>())
   for at in order {
-    users[at] = dropped[at].complement(@visitors.size).list()
+    users[at] = dropped[at].complement(@rationing.visitors.size).list()
     for version in users[at] { of_version[version].push(at) }
     @work += 20 + 4 * users[at].size
   }
 
-  Loads { of_version, users, prices, visitors: @visitors }
+  Loads { of_version, users, prices, visitors: @rationing.visitors }
 }
 
 // Starts with the loads of the versions in `served`, and returns the best selection that it meets.
 fn Trader.trade(edit self, loads: Loads, served: [Size]) -> Selection {
   var cart = Cart(loads)
-  affordable = choice.positions_in(cart.lacking.map(bytes => bytes <= @max_bytes))
+  affordable = choice.positions_in(cart.lacking.map(bytes => bytes <= @rationing.max_bytes))
   for version in served { cart.take_on(version, loads) }
-  cart.shed(@max_bytes, kept: [], loads)
+  cart.shed(@rationing.max_bytes, kept: [], loads)
   @work += cart.work
 
   var best = copy cart
@@ -118,7 +111,7 @@ fn Trader.trade(edit self, loads: Loads, served: [Size]) -> Selection {
 
     var next = Cart { ..cart, work: 2 * loads.visitors.size + loads.prices.size }
     next.take_on(version, loads)
-    next.shed(@max_bytes, kept: loads.of_version[version], loads)
+    next.shed(@rationing.max_bytes, kept: loads.of_version[version], loads)
     @work += next.work
     if next.visitors > best.visitors { best = next }
     if @accepts(next.visitors, cart.visitors, slack_for_a_trade) { cart = next }

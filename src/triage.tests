@@ -36,11 +36,21 @@ fn best_within(scores: [Score], max_bytes: Int) -> Score {
     else panic("the empty subset fits")
 }
 
-// Searches from a start that ships nothing, and checks what the plan says of its own selection.
-fn Question.search(self, max_bytes: Int, work_limit: Int) -> (Score, Bool) {
-  start = @fallbacks.map(fallback => fallback.is_already_loaded)
-  Found { plan, is_best } =
-    search(@needs, @natives, @visitors, @fallbacks, max_bytes, start, work_limit)
+fn Question.within(self, max_bytes: Int, work_limit: Int) -> Rationing {
+  Rationing {
+    needs: @needs,
+    natives: @natives,
+    visitors: @visitors,
+    fallbacks: @fallbacks,
+    max_bytes,
+    work_limit,
+  }
+}
+
+fn Question.start(self) -> Selection { @fallbacks.map(fallback => fallback.is_already_loaded) }
+
+// Also checks what the plan says of its own selection.
+fn Question.score_of_plan(self, plan: Plan, max_bytes: Int) -> Score {
   shipped = choice.positions_in(plan.selection).map(at => copy @fallbacks[at])
   score = @score(shipped)
   expect score == Score { visitors: plan.visitors, bytes: plan.bytes } and score.bytes <= max_bytes
@@ -48,10 +58,30 @@ fn Question.search(self, max_bytes: Int, work_limit: Int) -> (Score, Bool) {
     expect plan.unserved.has(version) != @serves(version, shipped)
   }
 
-  (score, is_best)
+  score
 }
 
-// With no work allowed, the search gives way to trying every subset. Both have to find the best.
+// Searches from a start that ships nothing. Choosing a plan's fallbacks could hide a fault in the
+// plan, so each exact step is also run by itself, and has to agree if it says that it has the best.
+fn Question.search(self, max_bytes: Int, work_limit: Int) -> (Score, Bool) {
+  rationing = @within(max_bytes, work_limit)
+  found = search(rationing, @start(), serving_all: List.filled(@fallbacks.size, true))
+  score = @score(found.chosen.fallbacks)
+  expect score.bytes <= max_bytes
+
+  var coverage = rationing.coverage()
+  var plans: List<Plan> = [branch_and_bound(rationing, edit coverage, @start())]
+  if best_subset(rationing, edit coverage) is some(plan) { plans.push(plan) }
+  expect found.is_best == plans.any(plan => plan.is_best)
+  for plan in plans {
+    planned = @score_of_plan(plan, max_bytes)
+    expect if plan.is_best { planned == score } else { planned.visitors <= score.visitors }
+  }
+
+  (score, found.is_best)
+}
+
+// With no work allowed, branch and bound gives way to trying every subset. Both find the best.
 fn Question.expect_best(self, max_bytes: Int, scores: [Score]) {
   for work_limit in [0, usual_work_limit] {
     expect @search(max_bytes, work_limit) == (best_within(scores, max_bytes), true)
@@ -201,11 +231,13 @@ test "any number of those may run from the start, and twenty in each family may 
 
 test "a search that stops short keeps the selection that it started from" {
   var rng = random.new(1)
-  Question { needs, natives, visitors, fallbacks } = draw(edit rng, 13, 8)
+  question = draw(edit rng, 13, 8)
   start = List.filled(13, true)
-  found =
-    search(needs, natives, visitors, fallbacks, bytes_of(fallbacks, start), start, work_limit: 0)
-  expect found.plan.selection == start and not found.is_best
+  rationing = question.within(bytes_of(question.fallbacks, start), work_limit: 0)
+  var coverage = rationing.coverage()
+  plan = branch_and_bound(rationing, edit coverage, start)
+  expect plan.selection == start and not plan.is_best
+  expect not search(rationing, start, serving_all: start).is_best
 }
 
 // Eight browsers gain 80 features in roughly the same order, and now and then break one. Each
@@ -267,13 +299,10 @@ test "a library of ninety is searched to the end, if a site already loads a thir
 
 // Trades up from a start that ships nothing, for the versions that can be served.
 fn Question.trade_up(self, max_bytes: Int, work_limit: Int) -> Score {
-  start = @fallbacks.map(fallback => fallback.is_already_loaded)
-  all = List.filled(@fallbacks.size, true)
-  plan = trade_up(@needs, @natives, @visitors, @fallbacks, max_bytes, start, all, work_limit)
+  serving_all = List.filled(@fallbacks.size, true)
+  plan = trade_up(@within(max_bytes, work_limit), @start(), serving_all)
     else return @score(@fallbacks.filter(fallback => fallback.is_already_loaded))
-  score = @score(choice.positions_in(plan.selection).map(at => copy @fallbacks[at]))
-  expect score == Score { visitors: plan.visitors, bytes: plan.bytes } and score.bytes <= max_bytes
-  score
+  @score_of_plan(plan, max_bytes)
 }
 
 test "trading keeps to the budget, and mostly finds the best on small catalogs" {
