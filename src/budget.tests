@@ -3,7 +3,7 @@
 import json
 import random
 import ./catalog { Browser, Catalog, Component }
-import ./loading { Fallback }
+import ./fallback { Fallback }
 import ./model { Answer, Model, Script, Visit }
 import ./report { Group }
 import ./support { Record, Status }

@@ -1,7 +1,7 @@
 // The part of the records that one report draws on.
 import json { Json }
 import sql { Row }
-import ./loading { Fallback }
+import ./fallback { Fallback }
 import ./name { Name }
 import ./support { Record }
 import ./verdict { Abilities }

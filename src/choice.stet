@@ -6,8 +6,8 @@ part proofs/choice
 
 import ./catalog
 import ./coverage { Coverage, Problem, Selection, Shortfall }
+import ./fallback { Fallback }
 import ./families { Family }
-import ./loading { Fallback }
 
 // A family with no more fallbacks to decide on than this is searched to the end, unless many wait.
 const largest_small_family = 10

@@ -4,7 +4,7 @@
 part proofs/coverage
 
 import bitset { BitSet }
-import ./loading { Fallback }
+import ./fallback { Fallback }
 
 // For each feature's number, a bit for each of up to 64 versions, which is set if that one lacks
 // it.

@@ -1,5 +1,6 @@
 import random
 import ./examples { Feature, Few, Sketches, fallbacks_of, names, with_already_loaded }
+import ./loading
 import ./verdict
 
 test "agrees with loading each version by itself" (

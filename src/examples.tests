@@ -1,6 +1,6 @@
 // Small generated catalogs, with few enough features that their needs often overlap.
 import random
-import ./loading { Fallback }
+import ./fallback { Fallback }
 
 pub type Feature = a | b | c | d | e | f
 pub type Few = List<Feature> where it.size <= 3

@@ -8,8 +8,8 @@ import server/owned
 import server/row
 import server/verbs { Verbs }
 import ./access { Contributor }
+import ./fallback { Fallback, ScriptSize }
 import ./features
-import ./loading { Fallback, ScriptSize }
 import ./name { Name }
 import ./quota
 

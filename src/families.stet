@@ -5,7 +5,7 @@ part proofs/families
 import graph { UnionFind }
 import ./catalog { Providers, is_wanted }
 import ./coverage { Coverage }
-import ./loading { Fallback }
+import ./fallback { Fallback }
 
 pub data Family {
   positions: List<Size>,      // Where its fallbacks are among all of them.

@@ -1,23 +1,6 @@
 // What fallbacks add to a browser. A fallback runs only once its own needs are met, by the browser
 // or by fallbacks that were loaded before it. So two that need each other never run.
-import json { Json }
-import sql { Row }
-
-pub type ScriptSize = Int where 0 <= it <= 1_000_000_000
-
-pub data Fallback {
-  name: Text,
-  bytes: ScriptSize,
-  provides: List<Text>,
-  needs: List<Text>,
-
-  // Whether the adopter's site loads it anyway. That comes from a question, and isn't recorded.
-  // Such a fallback is free and always at hand, but it only runs once its needs are met, like any.
-  is_already_loaded: Bool = false,
-}
-
-pub Fallback is Json { skip is_already_loaded }
-pub Fallback is Row { skip is_already_loaded }
+import ./fallback { Fallback }
 
 pub data Loaded {
   order: List<Size>,        // Positions in the list of fallbacks, in the order to load them.
@@ -50,13 +33,6 @@ pub spec fn meets(needs: [Text], native: Set<Text>, fallbacks: [Fallback], order
 pub spec fn is_out_of_reach(native: Set<Text>, fallbacks: [Fallback], feature: Text) -> Bool {
   every order: List<Size> {
     if is_loadable(native, fallbacks, order) { not works(native, fallbacks, order, feature) }
-  }
-}
-
-// Whether the fallback can't provide any of these features without needing one of them first.
-pub spec fn Fallback.is_held_back_by(self, features: [Text]) -> Bool {
-  if any feature in @provides { features.has(feature) } {
-    any need in @needs { features.has(need) }
   }
 }
 
@@ -326,10 +302,6 @@ fn is_enough(needs: [Text], native: Set<Text>, fallbacks: [Fallback], order: [Si
   }
 
   needs.all(need => native.has(need) or added.has(need))
-}
-
-spec fn Fallback.would_add_to(self, features: Set<Text>) -> Bool {
-  @provides.any(feature => not features.has(feature)) and @needs.all(need => features.has(need))
 }
 
 // If none of an order's fallbacks can add to `features`, then loading it doesn't get beyond them.

@@ -6,7 +6,8 @@ import json { Json }
 import ./catalog { Catalog, Component, Release, is_in_play }
 import ./choice
 import ./coverage { Coverage, Selection, Shortfall }
-import ./loading { Fallback }
+import ./fallback { Fallback }
+import ./loading
 import ./rules { are_needs_of }
 import ./triage { Rationing }
 import ./verdict { Abilities, Verdict, has_no_repeats }

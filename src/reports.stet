@@ -10,8 +10,8 @@ import server/verbs { Verbs }
 import ./access
 import ./catalog { Browser, Catalog, Component }
 import ./components
+import ./fallback { Fallback }
 import ./fallbacks
-import ./loading { Fallback }
 import ./name { Name }
 import ./report { Audience, MaxBytes, Report }
 import ./support { Record }

@@ -3,7 +3,8 @@
 part proofs/rules
 
 import ./catalog { Catalog, Outlook, Release, is_in_play, is_needed, is_wanted }
-import ./loading { Fallback }
+import ./fallback { Fallback }
+import ./loading
 import ./report { Line, Shipment }
 import ./verdict { Verdict }
 

@@ -8,8 +8,8 @@ import random
 import ./ceiling { Ceiling }
 import ./choice { Choice, Decision, bytes_of }
 import ./coverage { Coverage, Selection, Want }
+import ./fallback { Fallback }
 import ./families { Family }
-import ./loading { Fallback }
 
 // A few tenths of a second. It counts steps and not time, so a request always gets the same answer.
 pub const usual_work_limit = 100_000_000

@@ -1,6 +1,7 @@
 // How one version of a browser fares with a set of needs, if any of the fallbacks may be shipped.
 import bitset { BitSet }
-import ./loading { Fallback, is_out_of_reach }
+import ./fallback { Fallback }
+import ./loading { is_out_of_reach }
 
 // What a version provides by itself.
 pub data Abilities {
