@@ -20,7 +20,7 @@ fn branch_and_bound(rationing: Rationing, edit coverage: Coverage, start: Select
   var pricing_work = 0
   while coverage.work + pricing_work < rationing.work_limit {
     Branch { decisions, hopefuls: earlier } = branches.pop() else break
-    plan = rationing.plan_of(decisions.map(it => it == :shipped), edit coverage)
+    plan = rationing.plan_of(selections.selected_by(decisions), edit coverage)
     if plan.is_better_than(best) { best = plan }
 
     room = rationing.max_bytes - plan.bytes
@@ -40,7 +40,7 @@ fn branch_and_bound(rationing: Rationing, edit coverage: Coverage, start: Select
     ways = coverage.ways_to_meet(wants[0], plan.selection).filter(at => costs[at] is not none)
     largest = ways.max_by(at => fallbacks[at].bytes)
       else panic("the fallbacks that can be had serve every hopeful version between them")
-    for decision in [Decision.left_out, Decision.shipped] {
+    for decision in [Decision.left_out, Decision.selected] {
       var branch = Branch { decisions, hopefuls }
       branch.decisions[largest] = decision
       branches.push(branch)
@@ -58,8 +58,8 @@ fn branch_and_bound(rationing: Rationing, edit coverage: Coverage, start: Select
 // Each version starts with what the site's own fallbacks give it. The search then only has to carry
 // those of them that might add more.
 fn starting_point(edit coverage: Coverage, fallbacks: [Fallback]) -> List<Decision> {
-  var decisions = choice.first_decisions(fallbacks)
-  coverage.start_with(fallbacks.map(fallback => fallback.is_already_loaded))
+  var decisions = selections.first_decisions(fallbacks)
+  coverage.start_with(selections.shipping_nothing(fallbacks))
   for at, fallback in fallbacks {
     if fallback.is_already_loaded and not coverage.might_add(at) { decisions[at] = :left_out }
   }
@@ -78,7 +78,7 @@ fn Plan.might_grow_to_beat(self, best: Plan, limit: Ceiling, room: Int) -> Bool 
 // What a fallback would add to a branch's bytes, or none if the branch can't have it.
 fn cost_of(fallback: Fallback, decision: Decision, room: Int) -> Int? {
   match decision {
-    :shipped => 0
+    :selected => 0
     :open if fallback.bytes <= room => Int(fallback.bytes)
     :open | :left_out => none
   }

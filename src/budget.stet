@@ -129,9 +129,9 @@ fn ration(
       and is_degraded_with(records, needs, usual.audience[at], result.natives[next])
   }
 
-  lines = usual.audience
-  features = catalog.features_in_play(needs, records.fallbacks)
-  degraded = choice.positions_in(lines.map(line => line.outcome == :degraded))
+  (lines, fallbacks) = (usual.audience, records.fallbacks)
+  features = catalog.features_in_play(needs, fallbacks)
+  degraded = positions_in(lines.map(line => line.outcome == :degraded))
   natives = degraded.map(at => {
     abilities = records.abilities(lines[at].browser, lines[at].version, features)
       else panic("a degraded version is recorded")
@@ -141,9 +141,9 @@ fn ration(
   visitors = degraded.map(at => Int(lines[at].visitors))
   shipped = Set.of(usual.shipment.fallbacks.map(fallback => copy fallback.name))
   found = triage.search(
-    Rationing { needs, natives, visitors, fallbacks: records.fallbacks, max_bytes, work_limit },
-    start: loads_that_fit(lines, records.fallbacks, max_bytes),
-    serving_all: records.fallbacks.map(it => it.is_already_loaded or shipped.has(it.name)),
+    Rationing { needs, natives, visitors, fallbacks, max_bytes, work_limit },
+    start: loads_that_fit(lines, fallbacks, max_bytes),
+    serving_all: selections.shipping(fallbacks, at => shipped.has(fallbacks[at].name)),
   )
 
   Rationed {
@@ -156,11 +156,11 @@ fn ration(
 
 // Takes the lines with the most visitors first, and keeps each one's load if all that's kept fits.
 fn loads_that_fit(lines: [Line], fallbacks: [Fallback], max_bytes: MaxBytes) -> Selection {
-  var kept = fallbacks.map(fallback => fallback.is_already_loaded)
+  var kept = selections.shipping_nothing(fallbacks)
   for line in lines.sorted_by(line => -line.visitors) {
     load = Set.of(line.load else continue)
     more = List.filled_by(fallbacks.size, at => kept[at] or load.has(fallbacks[at].name))
-    if choice.bytes_of(fallbacks, more) <= max_bytes { kept = more }
+    if bytes_of(fallbacks, more) <= max_bytes { kept = more }
   }
 
   kept

@@ -5,9 +5,10 @@
 part proofs/choice
 
 import ./catalog
-import ./coverage { Coverage, Problem, Selection, Shortfall }
+import ./coverage { Coverage, Problem, Shortfall }
 import ./fallback { Fallback }
 import ./families { Family }
+import ./selections { Decision, Selection, bytes_of, positions_in }
 
 // A family with no more fallbacks to decide on than this is searched to the end, unless many wait.
 const largest_small_family = 10
@@ -21,24 +22,12 @@ pub data Choice {
   is_smallest: Bool,  // False if a search stopped before it had ruled out a smaller selection.
 }
 
-// What a branch of the search has settled about a fallback.
-pub type Decision = open | shipped | left_out
-
-// A fallback that's already loaded is in every selection, so a search has nothing to settle there.
-pub fn first_decisions(fallbacks: [Fallback]) -> List<Decision> {
-  fallbacks.map(fallback => if fallback.is_already_loaded { Decision.shipped } else { :open })
-}
-
-pub fn count_to_decide(fallbacks: [Fallback]) -> Size {
-  fallbacks.count(fallback => not fallback.is_already_loaded)
-}
-
 // Families are searched in this order. A crowded one counts as large, and comes last because even
 // its first attempt may use up all of the work.
 type Kind = small | large | crowded
 
 fn kind_of(family: Family) -> Kind {
-  if count_to_decide(family.fallbacks) > largest_small_family { return :large }
+  if selections.to_decide(family.fallbacks).size > largest_small_family { return :large }
   if family.has_many_waiting() { :crowded } else { :small }
 }
 
@@ -81,7 +70,7 @@ pub fn choose(
 
   var selection = List.filled(fallbacks.size, true), is_smallest = true, work_left = work_limit
   by_size = families.split(needs, natives, fallbacks)
-    .sorted_by(family => (Int(kind_of(family)), count_to_decide(family.fallbacks)))
+    .sorted_by(family => (Int(kind_of(family)), selections.to_decide(family.fallbacks).size))
   spec problem = Problem { needs, natives, fallbacks }
   for done, family in by_size {
     invariant selection.size == fallbacks.size and every at in 0..selection.size {
@@ -140,7 +129,7 @@ fn search(
   claim has_none_to_spare(Problem { needs, natives, fallbacks }, result.selection)
 
   var coverage = Coverage(needs, natives, fallbacks)
-  var branches: List<List<Decision>> = [first_decisions(fallbacks)]
+  var branches: List<List<Decision>> = [selections.first_decisions(fallbacks)]
   var best: Selection? = none, best_bytes = Int.max_value()
   if known is some(start) {
     trimmed = without_spares(edit coverage, fallbacks, Attempt {
@@ -173,7 +162,7 @@ fn search(
     // The largest fallback that was added is the likeliest to be a mistake.
     largest = attempt.added.max_by(at => fallbacks[at].bytes)
       else panic("with nothing added, the bound is the selection's own size")
-    for decision in [Decision.shipped, Decision.left_out] {
+    for decision in [Decision.selected, Decision.left_out] {
       var branch = copy decisions
       branch[largest] = decision
       branches.push(branch)
@@ -190,12 +179,12 @@ data Attempt {
   lower_bound: Int,      // No selection that follows the same decisions has fewer bytes.
 }
 
-// Adds open fallbacks to the shipped ones until everyone is served. Returns none if that can't be
+// Adds open fallbacks to the selected ones until everyone is served. Returns none if that can't be
 // done without one that's left out.
 fn complete(edit coverage: Coverage, fallbacks: [Fallback], decisions: [Decision]) -> Attempt? {
   claim identical(coverage.problem, old coverage.problem)
 
-  var selection = decisions.map(decision => decision == :shipped), added = List<Size>()
+  var selection = selections.selected_by(decisions), added = List<Size>()
   var lower_bound = bytes_of(fallbacks, selection)
   var uncounted = fallbacks.map(fallback => Int(fallback.bytes))
 
@@ -226,8 +215,7 @@ fn without_spares(edit coverage: Coverage, fallbacks: [Fallback], attempt: Attem
   claim identical(coverage.problem, old coverage.problem)
   claim has_none_to_spare(coverage.problem, result)
 
-  var selection =
-    List.filled_by(fallbacks.size, at => attempt.selection[at] or fallbacks[at].is_already_loaded)
+  var selection = selections.shipping(fallbacks, at => attempt.selection[at])
   settled = positions_in(selection).filter(at => not attempt.added.has(at))
   candidates = attempt.added.reversed() + settled
   for next, at in candidates {
@@ -247,16 +235,4 @@ fn without_spares(edit coverage: Coverage, fallbacks: [Fallback], attempt: Attem
   }
 
   selection
-}
-
-pub fn positions_in(selection: Selection) -> List<Size> {
-  claim every at: Size { result.has(at) == (at < selection.size and selection[at]) }
-
-  List.filled_by(selection.size, at => Size(at)).filter(at => selection[at])
-}
-
-// What has to be shipped for a selection.
-pub fn bytes_of(fallbacks: [Fallback], selection: Selection) -> Int {
-  positions_in(selection)
-    .sum(at => if fallbacks[at].is_already_loaded { 0 } else { Int(fallbacks[at].bytes) })
 }

@@ -5,13 +5,11 @@ part proofs/coverage
 
 import bitset { BitSet }
 import ./fallback { Fallback }
+import ./selections { Selection }
 
 // For each feature's number, a bit for each of up to 64 versions, which is set if that one lacks
 // it.
 pub type Gaps = List<u64>
-
-// For each fallback, whether it's selected.
-pub type Selection = List<Bool>
 
 // A fallback, with its features as numbers.
 data Script { provides: List<Size>, needs: List<Size> }

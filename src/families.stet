@@ -6,6 +6,7 @@ import graph { UnionFind }
 import ./catalog { Providers, is_wanted }
 import ./coverage { Coverage }
 import ./fallback { Fallback }
+import ./selections
 
 pub data Family {
   positions: List<Size>,      // Where its fallbacks are among all of them.
@@ -70,7 +71,7 @@ pub fn split(needs: [Text], natives: [Set<Text>], fallbacks: [Fallback]) -> List
 // component could make the search for another's fallbacks too large.
 fn missed_features(needs: [Text], natives: [Set<Text>], fallbacks: [Fallback]) -> Set<Text> {
   var coverage = Coverage(needs, natives, fallbacks)
-  coverage.start_with(fallbacks.map(fallback => fallback.is_already_loaded))
+  coverage.start_with(selections.shipping_nothing(fallbacks))
   coverage.missed_features()
 }
 

@@ -5,10 +5,11 @@ import bitset { BitSet }
 import json { Json }
 import ./catalog { Catalog, Component, Release, is_in_play }
 import ./choice
-import ./coverage { Coverage, Selection, Shortfall }
+import ./coverage { Coverage, Shortfall }
 import ./fallback { Fallback }
 import ./loading
 import ./rules { are_needs_of }
+import ./selections { Selection, bytes_of, positions_in }
 import ./triage { Rationing }
 import ./verdict { Abilities, Verdict, has_no_repeats }
 

@@ -19,7 +19,7 @@ fn spares_of(findings: [Finding?], needs: [Text], chosen: [Fallback]) -> List<Bi
 
   if helped.is_empty() { return spares }
 
-  shipped = choice.positions_in(chosen.map(fallback => not fallback.is_already_loaded))
+  shipped = selections.to_decide(chosen)
   var coverage = Coverage(needs, natives, chosen)
   dropped = coverage.dropped_by(shipped.reversed()) else panic("there's no limit on the work")
   for position, versions in dropped {

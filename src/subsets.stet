@@ -7,7 +7,7 @@ part of triage
 const most_for_a_full_search = 12
 
 data Subset {
-  shipped: BitSet,  // Positions among all of the fallbacks.
+  selected: BitSet,  // Positions among all of the fallbacks.
   bytes: Int,
   unserved: BitSet,
 }
@@ -15,13 +15,13 @@ data Subset {
 // Returns the best plan, or none if trying every subset could take too long.
 fn best_subset(rationing: Rationing, edit coverage: Coverage) -> Plan? {
   fallbacks = rationing.fallbacks
-  if choice.count_to_decide(fallbacks) > most_for_a_full_search { return none }
+  if selections.to_decide(fallbacks).size > most_for_a_full_search { return none }
 
   all = families.split(rationing.needs, rationing.natives, fallbacks)
   if all.any(family => family.has_many_waiting()) { return none }
 
   hopeless = coverage.unserved_by(List.filled(fallbacks.size, true))
-  var subsets: List<Subset> = [Subset { shipped: BitSet(), bytes: 0, unserved: hopeless }]
+  var subsets: List<Subset> = [Subset { selected: BitSet(), bytes: 0, unserved: hopeless }]
   for family in all {
     if family.needs.is_empty() { continue }
 
@@ -32,13 +32,12 @@ fn best_subset(rationing: Rationing, edit coverage: Coverage) -> Plan? {
 
   best = subsets.min_by(subset => (rationing.visitors_on(subset.unserved), subset.bytes))
     else panic("the empty subset fits")
-  selection =
-    List.filled_by(fallbacks.size, at => best.shipped.has(at) or fallbacks[at].is_already_loaded)
+  selection = selections.shipping(fallbacks, at => best.selected.has(at))
   Plan { ..rationing.plan_of(selection, edit coverage), is_best: true }
 }
 
 fn Subset.joined_with(take self, other: Subset) -> Subset {
-  @shipped.add_all(other.shipped)
+  @selected.add_all(other.selected)
   @bytes += other.bytes
   @unserved.add_all(other.unserved)
   self
@@ -46,20 +45,18 @@ fn Subset.joined_with(take self, other: Subset) -> Subset {
 
 // Those that fit, each with the versions in which it leaves one of the family's needs unmet.
 fn subsets_of(family: Family, rationing: Rationing) -> List<Subset> {
-  var selections: List<Selection> = [family.fallbacks.map(member => member.is_already_loaded)]
-  for at, member in family.fallbacks {
-    if member.is_already_loaded { continue }
-
-    var more = copy selections
+  var fitting: List<Selection> = [selections.shipping_nothing(family.fallbacks)]
+  for at in selections.to_decide(family.fallbacks) {
+    var more = copy fitting
     for edit selection in more { selection[at] = true }
-    selections += more.filter(
+    fitting += more.filter(
       selection => bytes_of(family.fallbacks, selection) <= rationing.max_bytes
     )
   }
 
   var coverage = Coverage(family.needs, rationing.natives, family.fallbacks)
-  selections.map(selection => Subset {
-    shipped: BitSet.of(choice.positions_in(selection).map(member => family.positions[member])),
+  fitting.map(selection => Subset {
+    selected: BitSet.of(positions_in(selection).map(member => family.positions[member])),
     bytes: bytes_of(family.fallbacks, selection),
     unserved: coverage.unserved_by(selection),
   })

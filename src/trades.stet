@@ -46,8 +46,8 @@ fn Trader.accepts(edit self, visitors: Int, before: Int, slack: F64) -> Bool {
 // fallback that it can do without, in some order. So moving a bundle to the end of the order puts
 // it to use, and moving it to the front brings its shims back.
 fn Trader.wander(edit self, start: Selection, until: Int) {
-  prices = @rationing.fallbacks.map(it => if it.is_already_loaded { 0 } else { Int(it.bytes) })
-  var order = choice.positions_in(prices.map(price => price > 0))
+  prices = @rationing.fallbacks.map(selections.price_of)
+  var order = positions_in(prices.map(price => price > 0))
   order.sort_by(at => (start[at], -prices[at]))
 
   var held = @rationing.plan_of(start, edit @coverage), held_order = copy order
@@ -95,7 +95,7 @@ fn Trader.loads_for(edit self, order: [Size], prices: [Int], until: Int) -> Load
 // Starts with the loads of the versions in `served`, and returns the best selection that it meets.
 fn Trader.trade(edit self, loads: Loads, served: [Size]) -> Selection {
   var cart = Cart(loads)
-  affordable = choice.positions_in(cart.lacking.map(bytes => bytes <= @rationing.max_bytes))
+  affordable = positions_in(cart.lacking.map(bytes => bytes <= @rationing.max_bytes))
   for version in served { cart.take_on(version, loads) }
   cart.shed(@rationing.max_bytes, kept: [], loads)
   @work += cart.work
@@ -149,7 +149,7 @@ fn Cart.shed(edit self, max_bytes: Int, kept: [Size], loads: Loads) {
   var may_go = List.filled_by(@selection.size, at => @selection[at] and loads.prices[at] > 0)
   for at in kept { may_go[at] = false }
 
-  var candidates = choice.positions_in(may_go)
+  var candidates = positions_in(may_go)
   while @bytes > max_bytes {
     next = candidates.find_min_by(at => F64(@at_stake[at]) / F64(loads.prices[at]))
       else panic("what's kept fits")

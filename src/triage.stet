@@ -6,10 +6,11 @@ part branches, subsets, trades
 import bitset { BitSet }
 import random
 import ./ceiling { Ceiling }
-import ./choice { Choice, Decision, bytes_of }
-import ./coverage { Coverage, Selection, Want }
+import ./choice { Choice }
+import ./coverage { Coverage, Want }
 import ./fallback { Fallback }
 import ./families { Family }
+import ./selections { Decision, Selection, bytes_of, positions_in }
 
 // A few tenths of a second. It counts steps and not time, so a request always gets the same answer.
 pub const usual_work_limit = 100_000_000
@@ -48,7 +49,7 @@ pub spec fn Rationing.is_answered_by(self, found: Found) -> Bool {
 }
 
 // The answer is no worse than `start`, which has to fit. `serving_all` serves every version, and
-// needn't fit. Both have the fallbacks that are already loaded.
+// needn't fit.
 pub fn search(rationing: Rationing, start: Selection, serving_all: Selection) -> Found {
   claim rationing.is_answered_by(result)
 

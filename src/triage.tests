@@ -51,7 +51,7 @@ fn Question.start(self) -> Selection { @fallbacks.map(fallback => fallback.is_al
 
 // Also checks what the plan says of its own selection.
 fn Question.score_of_plan(self, plan: Plan, max_bytes: Int) -> Score {
-  shipped = choice.positions_in(plan.selection).map(at => copy @fallbacks[at])
+  shipped = positions_in(plan.selection).map(at => copy @fallbacks[at])
   score = @score(shipped)
   expect score == Score { visitors: plan.visitors, bytes: plan.bytes } and score.bytes <= max_bytes
   for version, _ in @natives {
@@ -314,8 +314,8 @@ test "trading keeps to the budget, and mostly finds the best on small catalogs" 
     }
 
     servable = List.filled_by(question.natives.size, at => question.serves(at, question.fallbacks))
-    question.natives = choice.positions_in(servable).map(at => copy question.natives[at])
-    question.visitors = choice.positions_in(servable).map(at => question.visitors[at])
+    question.natives = positions_in(servable).map(at => copy question.natives[at])
+    question.visitors = positions_in(servable).map(at => question.visitors[at])
 
     scores = question.score_of_every_subset()
     for max_bytes in telling_budgets(scores) {
