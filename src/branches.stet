@@ -10,11 +10,14 @@ data Branch {
 
 // Returns the best plan that it meets before the work runs out, which is no worse than `start`.
 fn branch_and_bound(rationing: Rationing, edit coverage: Coverage, start: Selection) -> Plan {
-  fallbacks = rationing.fallbacks
-  first = starting_point(edit coverage, fallbacks)
+  coverage.start_with_already_loaded()
   var best = rationing.plan_of(start, edit coverage)
+  coverage.skip_idle()
+
+  fallbacks = rationing.fallbacks
+  everyone = BitSet().complement(rationing.natives.size)
   var branches: List<Branch> = [
-    Branch { decisions: first, hopefuls: BitSet().complement(rationing.natives.size) },
+    Branch { decisions: selections.first_decisions(fallbacks), hopefuls: everyone },
   ]
 
   var pricing_work = 0
@@ -47,24 +50,8 @@ fn branch_and_bound(rationing: Rationing, edit coverage: Coverage, start: Select
     }
   }
 
-  for at, fallback in fallbacks {
-    if fallback.is_already_loaded { best.selection[at] = true }
-  }
-
   best.is_best = branches.is_empty()
   best
-}
-
-// Each version starts with what the site's own fallbacks give it. The search then only has to carry
-// those of them that might add more.
-fn starting_point(edit coverage: Coverage, fallbacks: [Fallback]) -> List<Decision> {
-  var decisions = selections.first_decisions(fallbacks)
-  coverage.start_with(selections.shipping_nothing(fallbacks))
-  for at, fallback in fallbacks {
-    if fallback.is_already_loaded and not coverage.might_add(at) { decisions[at] = :left_out }
-  }
-
-  decisions
 }
 
 // Whether adding up to `room` bytes might serve more visitors than `best`, or as many in fewer

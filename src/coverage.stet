@@ -12,7 +12,11 @@ import ./selections { Selection }
 pub type Gaps = List<u64>
 
 // A fallback, with its features as numbers.
-data Script { provides: List<Size>, needs: List<Size> }
+data Script {
+  provides: List<Size>,
+  needs: List<Size>,
+  is_skipped: Bool = false,  // If so, no version lacks anything that it provides.
+}
 
 // What a Coverage was made from.
 pub data Problem { needs: List<Text>, natives: List<Set<Text>>, fallbacks: List<Fallback> }
@@ -39,6 +43,7 @@ pub type Coverage {
   scripts: List<Script>,
   providers: List<List<Size>>,   // For each feature, the scripts that provide it, each once.
   dependents: List<List<Size>>,  // For each feature, the scripts that need it.
+  already_loaded: Selection,
   batches: List<Gaps>,
   version_count: Size,
   pub readonly work: Int = 0,  // Roughly how many steps have been taken so far.
@@ -49,6 +54,11 @@ pub type Coverage {
   claim are_scripts_of(@scripts, @problem.fallbacks, @names)
   claim are_dependents_of(@dependents, @scripts)
   claim every gaps in @batches { is_batch_of(gaps, @problem.natives, @names) }
+  claim every script in @scripts {
+    if script.is_skipped {
+      every gaps in @batches { script.adds_nothing_to(gaps) }
+    }
+  }
 
 // `natives` has the features of each version.
 pub fn Coverage.new(needs: [Text], natives: [Set<Text>], fallbacks: [Fallback]) -> Coverage {
@@ -70,6 +80,7 @@ pub fn Coverage.new(needs: [Text], natives: [Set<Text>], fallbacks: [Fallback]) 
     scripts,
     providers,
     dependents: dependents_of(scripts, names.size),
+    already_loaded: selections.shipping_nothing(fallbacks),
     batches: batches_of(natives, names),
     version_count: natives.size,
     problem: proof_only(Problem { needs, natives, fallbacks }),
@@ -129,12 +140,17 @@ pub fn Coverage.gaps_after(edit self, batch: Size, selection: Selection) -> Gaps
   var gaps = copy @batches[batch], turns = Turns(@scripts.size)
   @work += gaps.size + @scripts.size
   loop {
-    invariant turns.covers(gaps, @scripts, selection)
+    invariant turns.covers(gaps, @scripts, selection) and is_within(gaps, @batches[batch])
 
     at = turns.next() else return gaps
     if not selection[at] { continue }
 
     script = @scripts[at]
+    if script.is_skipped {
+      prove script.adds_nothing_to(@batches[batch]) and script.adds_nothing_to(gaps)
+      continue
+    }
+
     @work += script.needs.size + script.provides.size
     cannot_run = script.cannot_run_in(gaps)
     for next, feature in script.provides {
@@ -235,16 +251,22 @@ pub fn Coverage.is_served_by(edit self, selection: Selection) -> Bool {
   true
 }
 
-// From now on, each version starts with what the selection gives it. That isn't counted as work.
-pub fn Coverage.start_with(edit self, selection: Selection) {
-  work = @work
+// From now on, each version starts with what the already loaded fallbacks give it. That isn't
+// counted as work.
+pub fn Coverage.start_with_already_loaded(edit self) {
+  (work, selection) = (@work, copy @already_loaded)
   for batch in 0..@batches.size { @batches[batch] = @gaps_after(batch, selection) }
   @work = work
 }
 
-// Whether some version starts without a feature that this fallback provides.
-pub fn Coverage.might_add(self, at: Size) -> Bool {
-  @batches.any(gaps => @scripts[at].provides.any(feature => gaps[feature] != 0))
+// From now on, no work is spent on an already loaded fallback that's idle, because every version
+// starts with all that it provides. That doesn't change whom any selection serves.
+pub fn Coverage.skip_idle(edit self) {
+  for at in selections.positions_in(@already_loaded) {
+    if @batches.all(gaps => @scripts[at].provides.all(feature => gaps[feature] == 0)) {
+      @scripts[at].is_skipped = true
+    }
+  }
 }
 
 // What some version starts without, of the needs, and of the needs of each fallback that provides

@@ -102,6 +102,23 @@ test "the missed features are those that each version would miss by itself" (
   }
 
   var coverage = Coverage(names(needs), natives, fallbacks)
-  coverage.start_with(fallbacks.map(fallback => fallback.is_already_loaded))
+  coverage.start_with_already_loaded()
   expect coverage.missed_features() == expected
+}
+
+test "starting with what's already loaded, and skipping the idle ones, serves the same versions" (
+  needs: Few,
+  versions: List<List<Feature>>,
+  sketches: Sketches,
+  seed: u32,
+  shipped: u8,
+) {
+  natives = versions.map(version => Set.of(names(version)))
+  fallbacks = with_already_loaded(fallbacks_of(sketches), seed)
+  selection = selections.shipping(fallbacks, at => ((shipped >> at) & 1) == 1)
+  var coverage = Coverage(names(needs), natives, fallbacks)
+  before = coverage.unserved_by(selection)
+  coverage.start_with_already_loaded()
+  coverage.skip_idle()
+  expect coverage.unserved_by(selection).list() == before.list()
 }

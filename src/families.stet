@@ -6,7 +6,6 @@ import graph { UnionFind }
 import ./catalog { Providers, is_wanted }
 import ./coverage { Coverage }
 import ./fallback { Fallback }
-import ./selections
 
 pub data Family {
   positions: List<Size>,      // Where its fallbacks are among all of them.
@@ -14,13 +13,16 @@ pub data Family {
   needs: List<Text>,          // The needs that they provide.
 }
 
-// Every step of a search loads the site's waiting fallbacks again, and a chain of them may take
-// many passes. So with more than this in a family, no search of it has to run to the end.
+// Every step of a search loads the waiting fallbacks again, and a chain of them may take many
+// passes. So with more than this in a family, no search of it has to run to the end.
 const most_waiting = 20
 
-// Those of the site's own that needn't wait have nothing to add, so each is a family by itself.
-pub fn Family.has_many_waiting(self) -> Bool {
-  @fallbacks.count(fallback => fallback.is_already_loaded) > most_waiting
+pub fn Family.has_many_waiting(self) -> Bool { @fallbacks.count(is_waiting) > most_waiting }
+
+// Of a fallback that has only the features that some version misses. If one that's already loaded
+// still provides any, it couldn't run from the start in that version.
+fn is_waiting(trimmed: Fallback) -> Bool {
+  trimmed.is_already_loaded and not trimmed.provides.is_empty()
 }
 
 // Whether the family is a part of these needs and fallbacks, and has every provider of the features
@@ -56,7 +58,7 @@ pub fn split(needs: [Text], natives: [Set<Text>], fallbacks: [Fallback]) -> List
   }
 
   missed = missed_features(needs, natives, fallbacks)
-  trimmed = fallbacks.map(fallback => with_only(missed, fallback))
+  trimmed = fallbacks.map(fallback => detached_if_idle(with_only(missed, fallback)))
   labels = labels_of(trimmed)
   found = Set.of(labels).keys().map(label => family_of(label, labels, needs, trimmed))
   prove every family in found { family.stands_alone(needs, fallbacks) } by {
@@ -71,23 +73,27 @@ pub fn split(needs: [Text], natives: [Set<Text>], fallbacks: [Fallback]) -> List
 // component could make the search for another's fallbacks too large.
 fn missed_features(needs: [Text], natives: [Set<Text>], fallbacks: [Fallback]) -> Set<Text> {
   var coverage = Coverage(needs, natives, fallbacks)
-  coverage.start_with(selections.shipping_nothing(fallbacks))
+  coverage.start_with_already_loaded()
   coverage.missed_features()
 }
 
 fn with_only(features: Set<Text>, fallback: Fallback) -> Fallback {
   claim is_trimmed(result, fallback, features)
 
-  // One of the site's own with nothing to add joins no family, where every step would try it again.
-  provides = fallback.provides.filter(feature => features.has(feature))
-  is_idle = fallback.is_already_loaded and provides.is_empty()
   Fallback {
     name: fallback.name,
     bytes: fallback.bytes,
-    provides,
-    needs: fallback.needs.filter(feature => features.has(feature) and not is_idle),
+    provides: fallback.provides.filter(feature => features.has(feature)),
+    needs: fallback.needs.filter(feature => features.has(feature)),
     is_already_loaded: fallback.is_already_loaded,
   }
+}
+
+// An already loaded fallback that isn't waiting has nothing left to add. Without its needs, it
+// joins no family, where every step of a search would try it again.
+fn detached_if_idle(take trimmed: Fallback) -> Fallback {
+  if trimmed.is_already_loaded and not is_waiting(trimmed) { trimmed.needs.clear() }
+  trimmed
 }
 
 // A number for each fallback, which it shares with the rest of its family.

@@ -58,6 +58,10 @@ spec fn Script.cannot_fill(self, gaps: [u64]) -> Bool {
   }
 }
 
+spec fn Script.adds_nothing_to(self, gaps: [u64]) -> Bool {
+  every feature in @provides { feature < gaps.size and gaps[feature] == 0 }
+}
+
 spec fn is_settled(gaps: [u64], scripts: [Script], selection: [Bool]) -> Bool {
   every at, script in scripts {
     if at < selection.size and selection[at] { script.cannot_fill(gaps) }
