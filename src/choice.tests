@@ -33,15 +33,16 @@ fn already_loaded(fallback: Fallback) -> Fallback {
 
 test "a fallback that's already loaded costs nothing, but its helpers still do" {
   ways: List<Fallback> = [
-    already_loaded(script("own", 99, ["a"], needs: ["b"])),
+    already_loaded(script("loaded", 99, ["a"], needs: ["b"])),
     script("other", 5, ["a"]),
   ]
-  expect chosen(["a"], ways + [script("helper", 3, ["b"])]) == "own helper"
-  expect chosen(["a"], ways + [script("helper", 9, ["b"])]) == "own other"
+  expect chosen(["a"], ways + [script("helper", 3, ["b"])]) == "loaded helper"
+  expect chosen(["a"], ways + [script("helper", 9, ["b"])]) == "loaded other"
 }
 
 test "even a fallback of no size isn't chosen for what's already loaded" {
-  expect chosen(["a"], [script("free", 0, ["a"]), already_loaded(script("own", 9, ["a"]))]) == "own"
+  expect chosen(["a"], [script("free", 0, ["a"]), already_loaded(script("loaded", 9, ["a"]))])
+    == "loaded"
 }
 
 fn serves(needs: [Text], natives: [Set<Text>], fallbacks: [Fallback]) -> Bool {
@@ -133,16 +134,16 @@ fn draw_clusters(edit rng: random.Rng, sizes: [Size], version_count: Size) -> Qu
   })
 
   for cluster, size in sizes {
-    own = List.filled_by(7, at => "{cluster}-{at}")
-    needs.extend(own[..6])
-    for edit native in natives { native.add(own[rng.below(7)]) }
+    features = List.filled_by(7, at => "{cluster}-{at}")
+    needs.extend(features[..6])
+    for edit native in natives { native.add(features[rng.below(7)]) }
 
     // This one is dear, but with it every version can be served.
-    fallbacks.push(script("{cluster}-whole", 60, own))
+    fallbacks.push(script("{cluster}-whole", 60, features))
     shared: List<Text> = if cluster < 2 { ["common", "help"] } else { ["common", "rare"] }
     for at in 1..size {
-      provides = List.filled_by(3, _ => copy (own + ["common"])[rng.below(8)])
-      wanted = List.filled_by(Size(rng.below(2)), _ => copy (own[5..] + shared)[rng.below(4)])
+      provides = List.filled_by(3, _ => copy (features + ["common"])[rng.below(8)])
+      wanted = List.filled_by(Size(rng.below(2)), _ => copy (features[5..] + shared)[rng.below(4)])
       fallbacks.push(script("{cluster}-{at}", u16(10 + rng.below(10)), provides, wanted))
     }
   }
@@ -273,8 +274,9 @@ test "a family is small with twenty waiting and large with more, and the others 
   expect share_of(others.fallbacks, choice) == total_bytes(alone.fallbacks)
 
   links = question.needs.filter(need => not others.needs.has(need))
-  own_family = question.fallbacks[others.fallbacks.size..]
-  expect choose(links, question.natives, own_family, work_limit: 0).is_smallest == (waiting == 20)
+  waiting_family = question.fallbacks[others.fallbacks.size..]
+  expect choose(links, question.natives, waiting_family, work_limit: 0).is_smallest
+    == (waiting == 20)
 }
 
 test "a search that stops short does no worse than a selection that it was given" {

@@ -250,8 +250,8 @@ fn remove_all(edit features: Set<Text>, removed: [Text]) {
   for feature in removed { features.swap_remove(feature) }
 }
 
-// Whether one of the site's own fallbacks comes after one that's shipped.
-pub fn runs_own_late(fallbacks: [Fallback], order: [Size]) -> Bool {
+// Whether an already loaded fallback comes after one that's shipped.
+pub fn runs_already_loaded_late(fallbacks: [Fallback], order: [Size]) -> Bool {
   for step in 1..order.size {
     if fallbacks[order[step]].is_already_loaded
         and not fallbacks[order[step - 1]].is_already_loaded {
@@ -262,10 +262,9 @@ pub fn runs_own_late(fallbacks: [Fallback], order: [Size]) -> Bool {
   false
 }
 
-// Keeps the shipped fallbacks in their order, and puts the site's own before them all if that
-// works. If it doesn't, each of the site's own that has something to add comes as soon as it can
-// run.
-pub fn with_own_in_place(
+// Keeps the shipped fallbacks in their order, and puts the already loaded before them all if that
+// works. If it doesn't, each of those that has something to add comes as soon as it can run.
+pub fn with_already_loaded_in_place(
   needs: [Text],
   native: Set<Text>,
   fallbacks: [Fallback],
@@ -274,16 +273,16 @@ pub fn with_own_in_place(
   proved require meets(needs, native, fallbacks, order)
   claim meets(needs, native, fallbacks, result)
 
-  if not runs_own_late(fallbacks, order) { return copy order }
+  if not runs_already_loaded_late(fallbacks, order) { return copy order }
 
-  own = all_positions(fallbacks).filter(at => fallbacks[at].is_already_loaded)
+  already_loaded = all_positions(fallbacks).filter(at => fallbacks[at].is_already_loaded)
   shipped = order.filter(at => not fallbacks[at].is_already_loaded)
-  eager = load_from(own + shipped, native, fallbacks, is_eager: true)
+  eager = load_from(already_loaded + shipped, native, fallbacks, is_eager: true)
   proof nothing_more_loads(native, fallbacks, eager.features, order)
 
   ready = eager.order.find_where(at => not fallbacks[at].is_already_loaded) else return eager.order
-  own_first = eager.order[..ready] + shipped
-  if is_enough(needs, native, fallbacks, own_first) { own_first } else { eager.order }
+  shipped_last = eager.order[..ready] + shipped
+  if is_enough(needs, native, fallbacks, shipped_last) { shipped_last } else { eager.order }
 }
 
 fn is_enough(needs: [Text], native: Set<Text>, fallbacks: [Fallback], order: [Size]) -> Bool {

@@ -196,7 +196,7 @@ fn Model.bears_on(self, needs: [Text], name: Text) -> Bool {
   @scripts[name].provides.any(feature => wanted.has(feature))
 }
 
-// A page runs `run_order` as given, or if there's none, its own scripts and then `load`.
+// A page runs `run_order` as given, or if there's none, the already loaded scripts and then `load`.
 fn Model.expect_working_page(self, line: Line, needs: [Text], natives: [Text]) {
   load = copy line.load else []
   expect (line.run_order is none)
@@ -206,11 +206,11 @@ fn Model.expect_working_page(self, line: Line, needs: [Text], natives: [Text]) {
   expect @page_works(order, needs, natives)
   expect order.filter(name => not @already_loaded.has(name)) == load
 
-  // Each of the site's own adds something, and none that could is put off or left out.
-  own = @already_loaded.keys().filter(name => @bears_on(needs, name))
+  // Each already loaded one adds something, and none that could is put off or left out.
+  relevant = @already_loaded.keys().filter(name => @bears_on(needs, name))
   for step in 0..=order.size {
     working = @after_running(order[..step], natives) else panic("the whole order ran")
-    useful = own.filter(name => @scripts[name].is_useful(working))
+    useful = relevant.filter(name => @scripts[name].is_useful(working))
     if order.get(step) is some(name) and @already_loaded.has(name) {
       expect useful.has(name)
     } else {

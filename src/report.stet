@@ -57,7 +57,7 @@ pub data Line {
   outcome: Outcome,
   is_recorded: Bool = true,        // Whether the catalog has this version.
   load: List<Text>? = none,        // If it's degraded, the shipped fallbacks to load, in order.
-  run_order: List<Text>? = none,   // Those and the site's own, if its own can't all run first.
+  run_order: List<Text>? = none,   // Those and the already loaded, if those can't all run first.
   blocked_by: List<Text>? = none,  // If it's unsupported, the needs that nothing could meet.
   in_doubt: List<Text>? = none,    // If it's unknown but recorded, the needs that may not be met.
   is_left_out: Bool? = none,       // True if only the budget keeps it from being degraded.
@@ -260,7 +260,7 @@ fn load_for(
 
   found = verdict.load_order(needs, native, usable, spares)
     else panic("the chosen fallbacks serve every version that can be served")
-  order = loading.with_own_in_place(needs, native, usable, found)
+  order = loading.with_already_loaded_in_place(needs, native, usable, found)
   proof {
     if records.release(group.browser, group.version) is some(release) {
       loaded = order.map(at => usable[at])
@@ -269,12 +269,13 @@ fn load_for(
       names_agree(usable, order, loaded)
 
       // This is why a line can do without a `run_order`.
-      prove loading.runs_own_late(usable, order) or rules.has_own_first(loaded)
+      prove loading.runs_already_loaded_late(usable, order)
+        or rules.has_already_loaded_first(loaded)
     }
   }
 
   load = order.filter(at => not usable[at].is_already_loaded).map(at => copy usable[at].name)
-  if not loading.runs_own_late(usable, order) { return (load, none) }
+  if not loading.runs_already_loaded_late(usable, order) { return (load, none) }
   (load, order.map(at => copy usable[at].name))
 }
 

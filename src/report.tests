@@ -115,13 +115,13 @@ fn script(name: Str, provides: List<Text>, needs: List<Text> = []) -> Fallback {
   Fallback { name, bytes: 100, provides, needs }
 }
 
-fn own(name: Str, provides: List<Text>, needs: List<Text> = []) -> Fallback {
+fn already_loaded(name: Str, provides: List<Text>, needs: List<Text> = []) -> Fallback {
   Fallback { ..script(name, provides, needs), is_already_loaded: true }
 }
 
 test "a version isn't told to load a bundle for what the site already provides" {
   var records = example()
-  records.fallbacks = [script("bundle", ["fetch", "grid"]), own("grid-shim", ["grid"])]
+  records.fallbacks = [script("bundle", ["fetch", "grid"]), already_loaded("grid-shim", ["grid"])]
   report = make(records, [zephyr("4", 1), zephyr("6", 10)])
   expect report.shipment.fallbacks == [Shipped { name: "bundle", bytes: 100, visitors: 1 }]
   expect report.audience[1].load is some([]) and report.visitors.degraded == 11
@@ -132,7 +132,7 @@ test "nor for what one of the site's provides once the rest of the load has let 
   records.fallbacks = [
     script("fetch-shim", ["fetch"]),
     script("grid-shim", ["grid"]),
-    own("grid-fetch", ["fetch"], needs: ["grid", "timers"]),
+    already_loaded("grid-fetch", ["fetch"], needs: ["grid", "timers"]),
   ]
 
   // Only Zephyr 1 lacks the timers that the site's fallback needs.
@@ -144,8 +144,8 @@ test "nor for what one of the site's provides once the rest of the load has let 
 test "two of the site's fallbacks can't vouch for each other" {
   var records = example()
   records.fallbacks = [
-    own("a", ["fetch"], needs: ["promise"]),
-    own("b", ["promise"], needs: ["fetch"]),
+    already_loaded("a", ["fetch"], needs: ["promise"]),
+    already_loaded("b", ["promise"], needs: ["fetch"]),
   ]
   report = make(records, [zephyr("3", 1), zephyr("4", 10)])
   expect report.audience[0].blocked_by is some(["fetch"]) and report.audience[1].load is some([])

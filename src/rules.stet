@@ -78,14 +78,14 @@ pub spec fn names_to_load(order: [Fallback]) -> [Text] {
   order.filter(fallback => not fallback.is_already_loaded).map(fallback => fallback.name)
 }
 
-// Whether a line tells a page to run its fallbacks in this order. Without a `run_order`, the site's
-// own come first.
+// Whether a line tells a page to run its fallbacks in this order. Without a `run_order`, the
+// already loaded ones come first.
 pub spec fn is_told(order: [Fallback], load: [Text], run_order: List<Text>?) -> Bool {
-  names = run_order else return load == names_to_load(order) and has_own_first(order)
+  names = run_order else return load == names_to_load(order) and has_already_loaded_first(order)
   load == names_to_load(order) and names == order.map(fallback => fallback.name)
 }
 
-pub spec fn has_own_first(order: [Fallback]) -> Bool {
+pub spec fn has_already_loaded_first(order: [Fallback]) -> Bool {
   every step in 1..order.size {
     if order[step].is_already_loaded { order[step - 1].is_already_loaded }
   }
@@ -290,43 +290,53 @@ pub spec fn stands_in_for(records: Catalog, order: [Fallback], feature: Text) ->
     }
 }
 
-// If a line has no `run_order`, I needn't know which of my own fallbacks it counts on. I can run
-// them in any order that works, until none has more to add, and then run `load`.
-pub proof fn my_own_can_all_run_first(records: Catalog, line: Line, mine: List<Fallback>) {
+// If a line has no `run_order`, I needn't know which already loaded fallbacks it counts on. I can
+// run them in any order that works, until none has more to add, and then run `load`.
+pub proof fn already_loaded_can_all_run_first(
+  records: Catalog,
+  line: Line,
+  already_loaded: List<Fallback>,
+) {
   require is_right_line(records, line) and line.outcome == :degraded and line.run_order is none
   require records.release(line.browser, line.version) is some(release)
-    and is_all_that_can_run(records, release, mine)
+    and is_all_that_can_run(records, release, already_loaded)
   claim records.release(line.browser, line.version) is some(release)
     and line.load is some(load)
     and any rest: List<Fallback> {
-      load == rest.map(fallback => fallback.name) and serves(records, release, mine + rest)
+      load == rest.map(fallback => fallback.name)
+        and serves(records, release, already_loaded + rest)
     }
 
   if records.release(line.browser, line.version) is some(release) and line.load is some(load) {
     prove every order: List<Fallback> {
       if is_told(order, load, none) and serves(records, release, order) {
         any rest: List<Fallback> {
-          load == rest.map(fallback => fallback.name) and serves(records, release, mine + rest)
+          load == rest.map(fallback => fallback.name)
+            and serves(records, release, already_loaded + rest)
         }
       }
     } by {
       if is_told(order, load, none) and serves(records, release, order) {
-        mine_do_as_much(records, release, mine, order)
+        already_loaded_do_as_much(records, release, already_loaded, order)
       }
     }
   }
 }
 
-// Whether these are the site's own fallbacks, which run, and leave none of those anything to add.
-pub spec fn is_all_that_can_run(records: Catalog, release: Release, mine: [Fallback]) -> Bool {
-  (every fallback in mine {
+// Whether these are already loaded fallbacks, which run, and leave none of those anything to add.
+pub spec fn is_all_that_can_run(
+  records: Catalog,
+  release: Release,
+  already_loaded: [Fallback],
+) -> Bool {
+  (every fallback in already_loaded {
     records.fallbacks.has(fallback) and fallback.is_already_loaded
   })
-    and runs(release, :certain, mine)
+    and runs(release, :certain, already_loaded)
     and every fallback in records.fallbacks {
       if fallback.is_already_loaded
-          and every need in fallback.needs { works(release, :certain, mine, need) } {
-        every feature in fallback.provides { works(release, :certain, mine, feature) }
+          and every need in fallback.needs { works(release, :certain, already_loaded, need) } {
+        every feature in fallback.provides { works(release, :certain, already_loaded, feature) }
       }
     }
 }

@@ -214,7 +214,7 @@ test "any number of those may run from the start, and twenty in each family may 
     helper = "helper-{family}"
     question.fallbacks.push(Fallback { name: helper, bytes: 1, provides: [helper], needs: [] })
     for at in 0..40 {
-      name = "own-{family}-{at}"
+      name = "loaded-{family}-{at}"
       question.needs.push(name)
       question.fallbacks.push(Fallback {
         name,

@@ -57,10 +57,16 @@ proof fn spares_none_of_the_family(
     }
   }
 
-  own = Problem { needs: family.needs, natives: problem.natives, fallbacks: family.fallbacks }
+  family_problem = Problem {
+    needs: family.needs,
+    natives: problem.natives,
+    fallbacks: family.fallbacks,
+  }
+
   prove every member, at in family.positions {
     every shortfall: Shortfall {
-      if at < selection.size and own.is_stuck_on(shortfall, chosen.with_item_at(member, false)) {
+      if at < selection.size
+          and family_problem.is_stuck_on(shortfall, chosen.with_item_at(member, false)) {
         is_stuck_without(problem, selection, at)
       }
     }
@@ -81,12 +87,19 @@ proof fn shortfall_carries_over(
   require follows(selection, family, chosen) and 0 <= member < family.positions.size
 
   spec at = family.positions[member]
-  spec own = Problem { needs: family.needs, natives: problem.natives, fallbacks: family.fallbacks }
-  claim if at < selection.size and own.is_stuck_on(shortfall, chosen.with_item_at(member, false)) {
+  spec family_problem = Problem {
+    needs: family.needs,
+    natives: problem.natives,
+    fallbacks: family.fallbacks,
+  }
+
+  claim if at < selection.size
+      and family_problem.is_stuck_on(shortfall, chosen.with_item_at(member, false)) {
     is_stuck_without(problem, selection, at)
   }
 
-  if at < selection.size and own.is_stuck_on(shortfall, chosen.with_item_at(member, false)) {
+  if at < selection.size
+      and family_problem.is_stuck_on(shortfall, chosen.with_item_at(member, false)) {
     narrowed = Shortfall {
       features: shortfall.features.filter(
         feature => catalog.is_wanted(family.needs, family.fallbacks, feature)

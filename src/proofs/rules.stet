@@ -191,21 +191,26 @@ spec fn shipped_in(order: [Fallback]) -> [Fallback] {
   order.filter(fallback => not fallback.is_already_loaded)
 }
 
-// If an order begins with some of the site's own, all that can run may stand in for those.
-proof fn mine_do_as_much(records: Catalog, release: Release, mine: [Fallback], order: [Fallback]) {
-  require is_all_that_can_run(records, release, mine)
+// If an order begins with some already loaded fallbacks, all that can run may stand in for those.
+proof fn already_loaded_do_as_much(
+  records: Catalog,
+  release: Release,
+  already_loaded: [Fallback],
+  order: [Fallback],
+) {
+  require is_all_that_can_run(records, release, already_loaded)
   require every fallback in order { records.fallbacks.has(fallback) }
-  require runs(release, :certain, order) and has_own_first(order)
-  claim runs(release, :certain, mine + shipped_in(order))
+  require runs(release, :certain, order) and has_already_loaded_first(order)
+  claim runs(release, :certain, already_loaded + shipped_in(order))
   claim every feature: Text {
     if works(release, :certain, order, feature) {
-      works(release, :certain, mine + shipped_in(order), feature)
+      works(release, :certain, already_loaded + shipped_in(order), feature)
     }
   }
 
   claim if order.last() is some(last) and last.is_already_loaded { shipped_in(order).size == 0 }
 
   if order.size > 0 {
-    mine_do_as_much(records, release, mine, order[..order.size - 1])
+    already_loaded_do_as_much(records, release, already_loaded, order[..order.size - 1])
   }
 }
