@@ -200,7 +200,7 @@ fn lines_under(
     }
   }
 
-  spares = spares_of(findings, needs, narrowed.fallbacks)
+  spares = orders.spares_of(findings, needs, narrowed.fallbacks)
   var lines = List<Line>()
   for at, line in usual {
     invariant lines.size == at

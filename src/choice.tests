@@ -1,6 +1,6 @@
 import random
 import ./examples { Feature, Few, Sketches, fallbacks_of, names, with_already_loaded }
-import ./verdict
+import ./orders
 
 fn script(name: Str, bytes: u16, provides: List<Text>, needs: List<Text> = []) -> Fallback {
   Fallback { name, bytes, provides, needs }
@@ -46,7 +46,7 @@ test "even a fallback of no size isn't chosen for what's already loaded" {
 }
 
 fn serves(needs: [Text], natives: [Set<Text>], fallbacks: [Fallback]) -> Bool {
-  natives.all(native => verdict.load_order(needs, native, fallbacks) is not none)
+  natives.all(native => orders.working_order(needs, native, fallbacks) is not none)
 }
 
 fn total_bytes(fallbacks: [Fallback]) -> Int {

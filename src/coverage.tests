@@ -1,7 +1,7 @@
 import random
 import ./examples { Feature, Few, Sketches, fallbacks_of, names, with_already_loaded }
 import ./loading
-import ./verdict
+import ./orders
 
 test "agrees with loading each version by itself" (
   needs: Few,
@@ -11,7 +11,7 @@ test "agrees with loading each version by itself" (
   (natives, fallbacks) = (versions.map(version => Set.of(names(version))), fallbacks_of(sketches))
   var coverage = Coverage(names(needs), natives, fallbacks)
   expect coverage.is_served_by(List.filled(fallbacks.size, true))
-    == natives.all(native => verdict.load_order(names(needs), native, fallbacks) is not none)
+    == natives.all(native => orders.working_order(names(needs), native, fallbacks) is not none)
 }
 
 test "one version's gap is noticed, wherever it falls in the batches" {
@@ -71,7 +71,7 @@ test "each version drops what it would by itself" (
     var kept = copy fallbacks
     for at in candidates {
       rest = kept.filter(other => other != fallbacks[at])
-      if verdict.load_order(names(needs), native, rest) is not none { kept = rest }
+      if orders.working_order(names(needs), native, rest) is not none { kept = rest }
     }
 
     for at, fallback in fallbacks { expect dropped[at].has(version) != kept.has(fallback) }

@@ -36,6 +36,10 @@ pub spec fn is_out_of_reach(native: Set<Text>, fallbacks: [Fallback], feature: T
   }
 }
 
+pub spec fn needs_more(needs: [Text], native: Set<Text>, fallbacks: [Fallback]) -> Bool {
+  any need in needs { is_out_of_reach(native, fallbacks, need) }
+}
+
 // Loads each fallback that can run and has something to add.
 pub fn load(native: Set<Text>, fallbacks: [Fallback]) -> Loaded {
   claim is_loadable(native, fallbacks, result.order)
@@ -66,14 +70,15 @@ fn all_positions(fallbacks: [Fallback]) -> List<Size> {
   List.filled_by(fallbacks.size, at => Size(at))
 }
 
-// Does as `load` does, with just the fallbacks at these positions, which are tried in order. If
-// `is_eager`, one that had to wait is loaded as soon as it can be, ahead of those that haven't been
-// tried.
+// When a fallback that had to wait is tried again, once the need that it waited for works.
+pub type Retry = after_the_rest | at_once
+
+// Does as `load` does, with just the fallbacks at these positions, which are tried in order.
 pub fn load_from(
   positions: [Size],
   native: Set<Text>,
   fallbacks: [Fallback],
-  is_eager: Bool = false,
+  retry: Retry = :after_the_rest,
 ) -> Loaded {
   claim is_loadable(native, fallbacks, result.order)
   claim every feature: Text {
@@ -87,7 +92,7 @@ pub fn load_from(
   claim result.tells_what_was_added(native, fallbacks)
 
   var order = List<Size>(), added = List<List<Text>>(), features = copy native
-  var turns = Turns(positions, is_eager), needs_met = List.filled(fallbacks.size, Size(0))
+  var turns = Turns(positions, retry), needs_met = List.filled(fallbacks.size, Size(0))
   loop {
     // A fallback is only added once its needs are met.
     invariant is_loadable(native, fallbacks, order)
@@ -127,7 +132,7 @@ pub fn load_from(
 
 // The positions of the fallbacks to try. One that can't run yet waits for one of its needs, and
 // isn't looked at until that works. So a long chain of them is quick in any order.
-type Turns { due: Deque<Size>, waiting: Map<Text, List<Size>>, is_eager: Bool }
+type Turns { due: Deque<Size>, waiting: Map<Text, List<Size>>, retry: Retry }
 
 spec fn Turns.is_due(self, at: Int) -> Bool {
   any other in @due { other == at }
@@ -143,10 +148,10 @@ spec fn Turns.remembers(self, at: Int, fallback: Fallback, features: Set<Text>) 
     or any need in fallback.needs { not features.has(need) and @is_waiting(at, need) }
 }
 
-fn Turns.new(positions: [Size], is_eager: Bool) -> Turns {
+fn Turns.new(positions: [Size], retry: Retry) -> Turns {
   claim every at in positions { result.is_due(at) }
 
-  Turns { due: Deque.of(positions), waiting: Map(), is_eager }
+  Turns { due: Deque.of(positions), waiting: Map(), retry }
 }
 
 fn Turns.next(edit self) -> Size? {
@@ -193,7 +198,7 @@ fn Turns.make_due(edit self, positions: [Size]) {
 
   claim every at in positions { @is_due(at) }
 
-  if @is_eager {
+  if @retry == :at_once {
     for at in reverse positions { @due.push_front(at) }
   } else {
     for at in positions { @due.push_back(at) }
@@ -209,102 +214,8 @@ pub spec fn Loaded.tells_what_was_added(self, native: Set<Text>, fallbacks: [Fal
   }
 }
 
-// The order of loading, without each fallback that the needs can do without.
-pub fn Loaded.order_for(
-  self,
-  needs: [Text],
-  native: ProofOnly<Set<Text>>,
-  fallbacks: [Fallback],
-) -> List<Size> {
-  proved require meets(needs, native, fallbacks, @order)
-    and @tells_what_was_added(native, fallbacks)
-  claim meets(needs, native, fallbacks, result)
-
-  // Going backward, `wanted` is what has to work before the fallbacks that have been kept.
-  var kept = List<Size>(), wanted = Set.of(needs)
-  for step, at in reverse @order {
-    invariant meets(needs, wanted, fallbacks, kept)
-    invariant every feature in wanted { works(native, fallbacks, @order[..step], feature) }
-
-    fallback = fallbacks[at]
-    prove every need in fallback.needs { works(native, fallbacks, @order[..step], need) }
-    prove every feature in wanted {
-      fallback.provides.has(feature) or works(native, fallbacks, @order[..step], feature)
-    }
-
-    if @added[step].any(feature => wanted.has(feature)) {
-      kept.insert(0, at)
-      remove_all(edit wanted, fallback.provides)
-      wanted.extend(fallback.needs)
-    }
-  }
-
-  kept
-}
-
-fn remove_all(edit features: Set<Text>, removed: [Text]) {
-  claim every feature: Text {
-    features.has(feature) == ((old features).has(feature) and not removed.has(feature))
-  }
-
-  for feature in removed { features.swap_remove(feature) }
-}
-
-// Whether an already loaded fallback comes after one that's shipped.
-pub fn runs_already_loaded_late(fallbacks: [Fallback], order: [Size]) -> Bool {
-  for step in 1..order.size {
-    if fallbacks[order[step]].is_already_loaded
-        and not fallbacks[order[step - 1]].is_already_loaded {
-      return true
-    }
-  }
-
-  false
-}
-
-// Keeps the shipped fallbacks in their order, and puts the already loaded before them all if that
-// works. If it doesn't, each of those that has something to add comes as soon as it can run.
-pub fn with_already_loaded_in_place(
-  needs: [Text],
-  native: Set<Text>,
-  fallbacks: [Fallback],
-  order: [Size],
-) -> List<Size> {
-  proved require meets(needs, native, fallbacks, order)
-  claim meets(needs, native, fallbacks, result)
-
-  if not runs_already_loaded_late(fallbacks, order) { return copy order }
-
-  already_loaded = all_positions(fallbacks).filter(at => fallbacks[at].is_already_loaded)
-  shipped = order.filter(at => not fallbacks[at].is_already_loaded)
-  eager = load_from(already_loaded + shipped, native, fallbacks, is_eager: true)
-  proof nothing_more_loads(native, fallbacks, eager.features, order)
-
-  ready = eager.order.find_where(at => not fallbacks[at].is_already_loaded) else return eager.order
-  shipped_last = eager.order[..ready] + shipped
-  if is_enough(needs, native, fallbacks, shipped_last) { shipped_last } else { eager.order }
-}
-
-fn is_enough(needs: [Text], native: Set<Text>, fallbacks: [Fallback], order: [Size]) -> Bool {
-  claim result == meets(needs, native, fallbacks, order)
-
-  var added = Set<Text>()
-  for step, at in order {
-    invariant is_loadable(native, fallbacks, order[..step])
-    invariant every feature: Text {
-      (native.has(feature) or added.has(feature))
-        == works(native, fallbacks, order[..step], feature)
-    }
-
-    if not fallbacks[at].needs.all(need => native.has(need) or added.has(need)) { return false }
-    added.extend(fallbacks[at].provides)
-  }
-
-  needs.all(need => native.has(need) or added.has(need))
-}
-
 // If none of an order's fallbacks can add to `features`, then loading it doesn't get beyond them.
-proof fn nothing_more_loads(
+pub proof fn nothing_more_loads(
   native: Set<Text>,
   fallbacks: [Fallback],
   features: Set<Text>,

@@ -1,17 +1,17 @@
 // The answer to an adopter: who is served, which fallbacks to ship, and what shuts visitors out.
-part budget, spares, proofs/budget, proofs/report
+part budget, proofs/budget, proofs/report
 
 import bitset { BitSet }
 import json { Json }
 import ./catalog { Catalog, Component, Release, is_in_play }
 import ./choice
-import ./coverage { Coverage, Shortfall }
+import ./coverage { Shortfall }
 import ./fallback { Fallback }
-import ./loading
-import ./rules { are_needs_of }
+import ./orders { Orders }
+import ./rules { are_needs_of, is_native_of }
 import ./selections { Selection, bytes_of, positions_in }
 import ./triage { Rationing }
-import ./verdict { Abilities, Verdict, has_no_repeats }
+import ./verdict { Finding, has_no_repeats }
 
 // An audience's total stays below 2^53, so that any JSON reader gets it exactly.
 pub type VisitorCount = Int where 0 <= it <= 1_000_000_000_000
@@ -62,9 +62,6 @@ pub data Line {
   in_doubt: List<Text>? = none,    // If it's unknown but recorded, the needs that may not be met.
   is_left_out: Bool? = none,       // True if only the budget keeps it from being degraded.
 }
-
-// A group whose version is in the catalog has both of these.
-data Finding { native: Set<Text>, verdict: Verdict }
 
 pub fn make(records: Catalog, audience: Audience) -> Report {
   claim result.visitors.total == audience.sum(group => group.visitors)
@@ -118,7 +115,7 @@ pub fn make(records: Catalog, audience: Audience) -> Report {
   })
 
   chosen = choice.choose(needs, to_serve, records.fallbacks)
-  spares = spares_of(findings, needs, chosen.fallbacks)
+  spares = orders.spares_of(findings, needs, chosen.fallbacks)
 
   var lines = List<Line>()
   for at, group in groups {
@@ -232,51 +229,11 @@ fn line_for(
     :unsupported(blockers) => Line { ..line, outcome: :unsupported, blocked_by: blockers }
     :unknown(in_doubt) => Line { ..line, in_doubt }
     :degraded => {
-      (load, run_order) = load_for(records, proof_only(group), found.native, needs, chosen, spares)
+      Orders { load, run_order } =
+        orders.orders_for(records, proof_only(group), found.native, needs, chosen, spares)
       Line { ..line, outcome: :degraded, load, run_order }
     }
   }
-}
-
-// Returns a line's `load` and `run_order`. The search isn't proved to ship enough, so its answer is
-// put through the loading rule.
-fn load_for(
-  records: ProofOnly<Catalog>,
-  group: ProofOnly<Group>,
-  native: Set<Text>,
-  needs: [Text],
-  usable: [Fallback],
-  spares: BitSet,
-) -> (List<Text>, List<Text>?) {
-  proved require are_needs_of(records, needs)
-  proved require every fallback in usable { records.fallbacks.has(fallback) }
-  proved require records.release(group.browser, group.version) is some(release)
-    and is_native_of(records, needs, release, native)
-  claim records.release(group.browser, group.version) is some(release)
-    and rules.is_right_load(records, release, result.0, result.1)
-  claim every name in result.0 {
-    any fallback in usable { fallback.name == name and not fallback.is_already_loaded }
-  }
-
-  found = verdict.load_order(needs, native, usable, spares)
-    else panic("the chosen fallbacks serve every version that can be served")
-  order = loading.with_already_loaded_in_place(needs, native, usable, found)
-  proof {
-    if records.release(group.browser, group.version) is some(release) {
-      loaded = order.map(at => usable[at])
-      rules.orders_agree(release, :certain, native, needs, usable, order, loaded)
-      prove rules.serves(records, release, loaded)
-      names_agree(usable, order, loaded)
-
-      // This is why a line can do without a `run_order`.
-      prove loading.runs_already_loaded_late(usable, order)
-        or rules.has_already_loaded_first(loaded)
-    }
-  }
-
-  load = order.filter(at => not usable[at].is_already_loaded).map(at => copy usable[at].name)
-  if not loading.runs_already_loaded_late(usable, order) { return (load, none) }
-  (load, order.map(at => copy usable[at].name))
 }
 
 spec fn visitors_with(outcome: Outcome, lines: [Line]) -> Int {

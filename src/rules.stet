@@ -215,6 +215,19 @@ pub spec fn are_needs_of(records: Catalog, needs: [Text]) -> Bool {
   every feature: Text { needs.has(feature) == is_needed(records.components, feature) }
 }
 
+// Whether `native` has just the features in play that the version is sure to have by itself.
+pub spec fn is_native_of(
+  records: Catalog,
+  needs: [Text],
+  release: Release,
+  native: Set<Text>,
+) -> Bool {
+  every feature: Text {
+    native.has(feature)
+      == (is_in_play(needs, records.fallbacks, feature) and release.has(:certain, feature))
+  }
+}
+
 // A report only reads the relevant fallbacks, the audience's browsers and the support of the
 // features in play. A line that's right for those is right for all of the records.
 pub proof fn the_rest_changes_nothing(excerpt: Catalog, whole: Catalog, needs: [Text], line: Line) {

@@ -1,6 +1,6 @@
 import random
 import ./examples { Feature, Few, Sketches, fallbacks_of, names, with_already_loaded }
-import ./verdict
+import ./orders
 
 data Question {
   needs: List<Text>,
@@ -12,7 +12,7 @@ data Question {
 data Score { visitors: Int, bytes: Int }
 
 fn Question.serves(self, version: Size, shipped: [Fallback]) -> Bool {
-  verdict.load_order(@needs, @natives[version], shipped) is not none
+  orders.working_order(@needs, @natives[version], shipped) is not none
 }
 
 fn Question.score(self, shipped: [Fallback]) -> Score {

@@ -1,7 +1,6 @@
 // How one version of a browser fares with a set of needs, if any of the fallbacks may be shipped.
-import bitset { BitSet }
 import ./fallback { Fallback }
-import ./loading { is_out_of_reach }
+import ./loading { is_out_of_reach, needs_more }
 
 // What a version provides by itself.
 pub data Abilities {
@@ -14,6 +13,9 @@ pub type Verdict =
   | degraded
   | unsupported(blockers: List<Text>)  // The needs that nothing could meet.
   | unknown(in_doubt: List<Text>)      // The needs that more records would settle.
+
+// A group whose version is in the catalog has both of these.
+pub data Finding { native: Set<Text>, verdict: Verdict }
 
 pub fn judge(needs: [Text], abilities: Abilities, fallbacks: [Fallback]) -> Verdict {
   claim (result is :fully_served) == every need in needs { abilities.certain.has(need) }
@@ -62,10 +64,6 @@ pub spec fn has_no_repeats(features: [Text]) -> Bool {
   }
 }
 
-spec fn needs_more(needs: [Text], native: Set<Text>, fallbacks: [Fallback]) -> Bool {
-  any need in needs { is_out_of_reach(native, fallbacks, need) }
-}
-
 fn out_of_reach(needs: [Text], native: Set<Text>, fallbacks: [Fallback]) -> List<Text> {
   claim every feature: Text {
     result.has(feature) == (needs.has(feature) and is_out_of_reach(native, fallbacks, feature))
@@ -75,25 +73,4 @@ fn out_of_reach(needs: [Text], native: Set<Text>, fallbacks: [Fallback]) -> List
 
   loaded = loading.load(native, fallbacks)
   needs.filter(need => not loaded.features.has(need))
-}
-
-// An order to load the fallbacks in that meets every need, if there is one. It has none to spare,
-// and none whose position is in `skipped`.
-pub fn load_order(
-  needs: [Text],
-  native: Set<Text>,
-  fallbacks: [Fallback],
-  skipped: BitSet = BitSet(),
-) -> List<Size>? {
-  claim if result is some(order) { loading.meets(needs, native, fallbacks, order) }
-  claim if result is none and skipped.is_empty() { needs_more(needs, native, fallbacks) }
-
-  loaded = if skipped.is_empty() {
-    loading.load(native, fallbacks)
-  } else {
-    loading.load_from(skipped.complement(fallbacks.size).list(), native, fallbacks)
-  }
-
-  if not needs.all(need => loaded.features.has(need)) { return none }
-  loaded.order_for(needs, proof_only(native), fallbacks)
 }

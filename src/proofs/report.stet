@@ -5,13 +5,6 @@ spec fn is_degraded(finding: Finding?) -> Bool {
   finding is some(Finding { verdict: :degraded, .. })
 }
 
-spec fn is_native_of(records: Catalog, needs: [Text], release: Release, native: Set<Text>) -> Bool {
-  every feature: Text {
-    native.has(feature)
-      == (is_in_play(needs, records.fallbacks, feature) and release.has(:certain, feature))
-  }
-}
-
 spec fn is_degraded_with(records: Catalog, needs: [Text], line: Line, native: Set<Text>) -> Bool {
   line.outcome == :degraded
     and records.release(line.browser, line.version) is some(release)
@@ -109,17 +102,5 @@ proof fn a_line_has_the_shortfall(
     } by {
       if rules.serves(records, release, order) { rules.shortfall_remains(release, order, features) }
     }
-  }
-}
-
-// Leaving out what's already loaded gives the same names, by positions as by fallbacks.
-proof fn names_agree(usable: [Fallback], positions: [Size], order: [Fallback]) {
-  require order.size == positions.size
-  require every step, at in positions { at < usable.size and order[step] == usable[at] }
-  claim positions.filter(at => not usable[at].is_already_loaded).map(at => usable[at].name)
-    == rules.names_to_load(order)
-
-  if order.size > 0 {
-    names_agree(usable, positions[..order.size - 1], order[..order.size - 1])
   }
 }
