@@ -1,7 +1,8 @@
 // Sends a server drawn changes and questions, and expects the replies that model.tests gives.
 import json
 import random
-import server/scenarios { TestClient, anonymous }
+import server/scenarios { TestClient }
+import ./asking { Group, Question }
 import ./model { Answer, Model, Script, Visit }
 
 const features: List<Text> = ["a", "b", "c", "d", "e"]
@@ -139,8 +140,6 @@ fn Session.put_fallback(edit self) {
   if is_valid { @model.scripts[name] = script }
 }
 
-data Group is json.Json { browser: Text, version: Text, visitors: Int }
-
 fn Session.visit(edit self) -> Visit {
   release = @release()
   version = model.versions[release.1]
@@ -151,13 +150,6 @@ fn Session.visit(edit self) -> Visit {
     version: if is_respelled and version.count(".") < 2 { "{version}.0" } else { copy version },
     visitors: [0, 1, 1, 2, 30, 1_000_000_000_000][@rng.below(6)],
   }
-}
-
-data Question is json.Json {
-  components: List<Text>,
-  audience: List<Group>,
-  max_bytes: Int? = none,
-  already_loaded: List<Text>? = none,
 }
 
 // A few names of fallbacks, which may repeat, or not be recorded.
@@ -178,22 +170,21 @@ pub fn Session.ask(edit self, already_loaded: List<Text>? = none) -> List<Answer
     visitors: visit.visitors,
   })
 
-  reply =
-    anonymous().post("/reports", json.encode(Question { components, audience, already_loaded }))
+  question = Question { components, audience, already_loaded }
+  reply = question.ask()
   asked = Model { ..@model, already_loaded: Set.of(already_loaded else []) }
   is_valid = components.all(name => @model.components.has(name))
     and asked.already_loaded.all(name => @model.scripts.has(name))
   expect reply.status() == if is_valid { 200 } else { 400 }
   if not is_valid { return [] }
 
-  usual = json.decode_strict<Answer>(reply.body)
+  usual = asking.report_in(reply)
   asked.expect_answer(components, visits, usual)
 
   // Each budget after the first is a byte too small for the shipment before it.
   var answers: List<Answer> = [usual], max_bytes = usual.shipment.bytes + @rng.below(2)
   while max_bytes >= 0 {
-    question = json.encode(Question { components, audience, max_bytes, already_loaded })
-    answer = json.decode_strict<Answer>(anonymous().post("/reports", question).body)
+    answer = question.within(max_bytes).report()
     asked.expect_answer(components, visits, answer, max_bytes)
     if usual.shipment.bytes <= max_bytes { expect Answer { ..answer, budget: none } == usual }
     max_bytes = answer.shipment.bytes - 1

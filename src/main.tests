@@ -319,38 +319,38 @@ fn record_search_box() {
 
 const fetch_shim: Str = `{"bytes":900,"provides":["fetch"],"needs":["promise"]}`
 
-// Zephyr 3 has 1 visitor, 4 has 10, and so on up to 8, which isn't recorded.
-fn ask() -> Reply {
-  anonymous().post(
-    "/reports",
-    `{"components":["search"],"audience":[`
-      + `{"browser":"zephyr","version":"3","visitors":1},`
-      + `{"browser":"zephyr","version":"4","visitors":10},`
-      + `{"browser":"Zephyr","version":"5.0","visitors":100},`
-      + `{"browser":"zephyr","version":"6","visitors":1000},`
-      + `{"browser":"zephyr","version":"7","visitors":10000},`
-      + `{"browser":"zephyr","version":"8","visitors":100000}]}`,
-  )
+// Zephyr 8 isn't recorded.
+const six_versions = Question {
+  components: ["search"],
+  audience: [
+    Group { version: "3", visitors: 1 },
+    Group { version: "4", visitors: 10 },
+    Group { browser: "Zephyr", version: "5.0", visitors: 100 },
+    Group { version: "6", visitors: 1_000 },
+    Group { version: "7", visitors: 10_000 },
+    Group { version: "8", visitors: 100_000 },
+  ],
 }
 
 test "a report follows the records as they change" {
   with_server(() => {
     record_search_box()
-    expect ask().json_at("visitors")
+    expect six_versions.ask().json_at("visitors")
       == `{"total":111111,"fully_served":10100,"degraded":0,"unsupported":1011,"unknown":100000}`
-    expect ask().json_at("blockers")
+    expect six_versions.ask().json_at("blockers")
       == `[{"feature":"fetch","visitors":1011,"sole_blocker_for":1011,"needed_by":["search"]}]`
 
     put("/fallbacks/fetch-shim", fetch_shim)
-    expect ask().json_at("visitors")
+    expect six_versions.ask().json_at("visitors")
       == `{"total":111111,"fully_served":10100,"degraded":1010,"unsupported":1,"unknown":100000}`
 
     put("/fallbacks/promise-shim", `{"bytes":500,"provides":["promise"],"needs":[]}`)
-    expect ask().int_at("visitors.unsupported") == 0 and ask().int_at("shipment.bytes") == 1_400
-    expect ask().json_at("audience.0.load") == `["promise-shim","fetch-shim"]`
+    expect six_versions.ask().int_at("visitors.unsupported") == 0
+      and six_versions.ask().int_at("shipment.bytes") == 1_400
+    expect six_versions.ask().json_at("audience.0.load") == `["promise-shim","fetch-shim"]`
 
     put("/fallbacks/standalone", `{"bytes":1399,"provides":["fetch"],"needs":[]}`)
-    expect ask().json_at("shipment")
+    expect six_versions.ask().json_at("shipment")
       == `{"bytes":1399,"is_smallest":true,"fallbacks":[{"name":"standalone","bytes":1399,"visitors":1011}]}`
   })
 }
@@ -396,26 +396,24 @@ test "the drawn catalogs give every kind of line" {
 test "odd labels are counted as unknown, and bad questions are refused" {
   with_server(() => {
     record_search_box()
-    odd = anonymous().post(
-      "/reports",
-      `{"components":["search","search"],"audience":[`
-        + `{"browser":"(not set)","version":"","visitors":1},`
-        + `{"browser":"a\u0000b","version":"5","visitors":2},`
-        + `{"browser":"zephyr","version":"99999999999999999999","visitors":4}]}`,
-    )
-    expect odd.int_at("visitors.unknown") == 7 and odd.int_at("visitors.total") == 7
-
-    group = `{"browser":"zephyr","version":"5","visitors":`
-    for (body, field) in [
-      (`{"components":["search","saerch"],"audience":[]}`, "components[1]"),
-      (`{"components":[],"audience":[]}`, "components"),
-    ] {
-      expect anonymous().post("/reports", body).text_at("field") == field
+    odd = Question {
+      components: ["search", "search"],
+      audience: [
+        Group { browser: "(not set)", version: "", visitors: 1 },
+        Group { browser: "a\0b", version: "5", visitors: 2 },
+        Group { version: "99999999999999999999", visitors: 4 },
+      ],
     }
 
+    expect totals_in(odd.report()) == "7 0 0 0 7"
+
+    misspelled = Question { components: ["search", "saerch"], audience: [] }
+    expect_refused(misspelled.ask(), "components[1]")
+    expect_refused(Question { components: [], audience: [] }.ask(), "components")
+
     for count in ["-1", "1.5", "1000000000001"] {
-      body = `{"components":["search"],"audience":[` + group + count + `}]}`
-      expect anonymous().post("/reports", body).text_at("field") == "audience[0].visitors"
+      audience = `[{"browser":"zephyr","version":"5","visitors":COUNT}]`.replace("COUNT", count)
+      expect_refused(six_versions.ask_with("audience", audience), "audience[0].visitors")
     }
   })
 }
@@ -424,17 +422,17 @@ test "a report sees a fallback as it was before a change or after it" {
   with_server(() => {
     record_search_box()
     put("/fallbacks/shim", fetch_shim)
-    before = ask().body
+    before = six_versions.ask().body
 
     during = tasks.map_index(3, at => {
       if at == 1 {
         put("/fallbacks/shim", `{"bytes":7,"provides":["fetch"],"needs":[]}`)
       }
 
-      ask().body
+      six_versions.ask().body
     })
 
-    after = ask().body
+    after = six_versions.ask().body
     expect after != before and during.all(body => body == before or body == after)
   })
 }
@@ -442,22 +440,22 @@ test "a report sees a fallback as it was before a change or after it" {
 test "small reports that come at once are all made, up to 120 a minute" {
   with_server(() => {
     record_search_box()
-    alone = ask().body
-    expect tasks.map_index(119, _ => ask().body).all(body => body == alone)
-    expect ask().status() == 429
+    alone = six_versions.ask().body
+    expect tasks.map_index(119, _ => six_versions.ask().body).all(body => body == alone)
+    expect six_versions.ask().status() == 429
   })
 }
 
 test "the records outlast the server, and no report is made without them" {
   with_server(() => {
     record_search_box()
-    before = ask().body
+    before = six_versions.ask().body
     kill()
     start([])
-    expect ask().body == before
+    expect six_versions.ask().body == before
 
     set_peer("sql", :down)
-    expect ask().status() == 503
+    expect six_versions.ask().status() == 503
   })
 }
 
@@ -466,7 +464,7 @@ test "a write whose reply is lost can be sent again" {
     record_search_box()
     _ = simulate(only: [:lost_reply], () => admin().put("/fallbacks/shim", fetch_shim))
     put("/fallbacks/shim", fetch_shim)
-    expect ask().int_at("visitors.degraded") == 1_010
+    expect six_versions.ask().int_at("visitors.degraded") == 1_010
   })
 }
 
@@ -474,7 +472,7 @@ test "a stranger changes nothing" {
   with_server(() => {
     record_search_box()
     put("/fallbacks/shim", fetch_shim)
-    before = ask().body
+    before = six_versions.ask().body
     for stranger in [anonymous(), with_token("eve", "a token that nobody issued")] {
       for method in ["PUT", "DELETE"] {
         for path in [
@@ -489,7 +487,7 @@ test "a stranger changes nothing" {
       }
     }
 
-    expect ask().body == before
+    expect six_versions.ask().body == before
   })
 }
 
@@ -534,13 +532,10 @@ fn make_fallback_need(name: Str, feature: Text) {
   put("/fallbacks/{name}", json.encode(model.Script { ..script, needs: [feature] }))
 }
 
-data Visitors is json.Json { browser: Text = "zephyr", version: Text, visitors: Int }
+const on_zephyr_1: List<Group> = [Group { version: "1", visitors: 100 }]
 
-const on_zephyr_1: List<Visitors> = [Visitors { version: "1", visitors: 100 }]
-
-fn report_on(components: [Text], audience: [Visitors] = on_zephyr_1) -> model.Answer {
-  question = json.object().put("components", components).put("audience", audience).finish()
-  json.decode_strict<model.Answer>(anonymous().post("/reports", question).body)
+fn about_widgets(count: Int, take audience: List<Group> = on_zephyr_1) -> Question {
+  Question { components: numbered("widget", 1, count), audience }
 }
 
 fn shipped_in(answer: model.Answer) -> List<Text> {
@@ -555,7 +550,7 @@ fn expect_smallest(answer: model.Answer, bytes: Int, names: [Text]) {
 test "unrelated widgets ship together just what they ship apart" {
   (count, bytes) = each((1, 1_900), (30, 57_000), (80, 152_000))
   with_widgets(count, () => {
-    answer = report_on(numbered("widget", 1, count))
+    answer = about_widgets(count).report()
     expect_smallest(answer, bytes, numbered("shim-abc", 1, count))
     expect answer.visitors["degraded"] == 100
   })
@@ -573,7 +568,7 @@ fn make_every_shim_need_promise() {
 test "a need that the whole audience has natively doesn't tie widgets together" {
   with_widgets(30, () => {
     make_every_shim_need_promise()
-    expect_smallest(report_on(numbered("widget", 1, 30)), 57_000, numbered("shim-abc", 1, 30))
+    expect_smallest(about_widgets(30).report(), 57_000, numbered("shim-abc", 1, 30))
   })
 }
 
@@ -589,23 +584,26 @@ test "a component that degrades another version doesn't add to the widgets' shar
     put("/components/table", `{"needs":["grid"]}`)
     put("/fallbacks/grid-shim", `{"bytes":500,"provides":["grid"],"needs":[]}`)
 
-    audience = on_zephyr_1 + [Visitors { version: "3", visitors: 40 }]
-    (widgets, shims) = (numbered("widget", 1, 30), numbered("shim-abc", 1, 30))
-    expect_smallest(report_on(widgets, audience), 57_000, shims)
-    expect_smallest(report_on(widgets + ["table"], audience), 57_500, shims + ["grid-shim"])
+    var question = about_widgets(30, on_zephyr_1 + [Group { version: "3", visitors: 40 }])
+    shims = numbered("shim-abc", 1, 30)
+    expect_smallest(question.report(), 57_000, shims)
+
+    question.components.push("table")
+    expect_smallest(question.report(), 57_500, shims + ["grid-shim"])
   })
 }
 
 test "a version loads only the widgets' fallbacks that it needs" {
   with_widgets(30, () => {
     record_support("b1", "3", "broken")
-    answer = report_on(numbered("widget", 1, 30), [
-      Visitors { version: "1", visitors: 100 },
-      Visitors { version: "2", visitors: 500 },
-      Visitors { version: "3", visitors: 40 },
-      Visitors { version: "9", visitors: 7 },
+    question = about_widgets(30, [
+      Group { version: "1", visitors: 100 },
+      Group { version: "2", visitors: 500 },
+      Group { version: "3", visitors: 40 },
+      Group { version: "9", visitors: 7 },
     ])
 
+    answer = question.report()
     expect json.encode(answer.visitors)
       == `{"total":647,"fully_served":500,"degraded":140,"unsupported":0,"unknown":7}`
     expect_smallest(answer, 57_000, numbered("shim-abc", 1, 30))
@@ -621,15 +619,13 @@ test "a helper is too dear for one widget, and worth it for two" {
     put("/fallbacks/helper-shim", `{"bytes":400,"provides":["helper"],"needs":[]}`)
     make_fallback_need("shim-abc1", "helper")
     expect_smallest(
-      report_on(numbered("widget", 1, 30)),
+      about_widgets(30).report(),
       57_300,
       numbered("shim-abc", 2, 30) + ["shim-ac1", "shim-b1"],
     )
 
     make_fallback_need("shim-abc2", "helper")
-    expect_smallest(report_on(["widget1", "widget2"]), 4_200, [
-      "helper-shim", "shim-abc1", "shim-abc2",
-    ])
+    expect_smallest(about_widgets(2).report(), 4_200, ["helper-shim", "shim-abc1", "shim-abc2"])
   })
 }
 
@@ -646,11 +642,14 @@ test "a family that's too large to search doesn't add to the widgets' share" {
       put("/fallbacks/bundle{at}", json.encode(script))
     }
 
-    components = numbered("widget", 1, 30) + ["tangle"]
-    answer = report_on(components)
+    var question = about_widgets(30)
+    question.components.push("tangle")
+    answer = question.report()
     expect shipped_in(answer).filter(name => name.starts_with("shim-"))
       == numbered("shim-abc", 1, 30).sorted()
-    expect report_on(components.reversed()) == answer
+
+    question.components.reverse()
+    expect question.report() == answer
   })
 }
 
@@ -674,48 +673,35 @@ fn record_shims() {
   put("/fallbacks/dialog-shim", `{"bytes":1500,"provides":["dialog"],"needs":[]}`)
 }
 
-fn search_audience(on_zephyr_5: Int = 300) -> List<Visitors> {
-  [
-    Visitors { version: "1", visitors: 5 },
-    Visitors { version: "2", visitors: 200 },
-    Visitors { version: "3", visitors: 150 },
-    Visitors { version: "4", visitors: 1_000 },
-    Visitors { version: "5", visitors: on_zephyr_5 },
-    Visitors { version: "9", visitors: 7 },
-    Visitors { browser: "comet", version: "1", visitors: 40 },
-  ]
+const search_box = Question {
+  components: ["search"],
+  audience: [
+    Group { version: "1", visitors: 5 },
+    Group { version: "2", visitors: 200 },
+    Group { version: "3", visitors: 150 },
+    Group { version: "4", visitors: 1_000 },
+    Group { version: "5", visitors: 300 },
+    Group { version: "9", visitors: 7 },
+    Group { browser: "comet", version: "1", visitors: 40 },
+  ],
 }
 
-// `budget` is the JSON of `max_bytes`, if it's to be sent.
-fn ask_within(
-  budget: Str?,
-  components: [Text] = ["search"],
-  audience: [Visitors] = search_audience(),
-) -> Reply {
-  var question = json.object().put("components", components).put("audience", audience).finish()
-  if budget is some(value) {
-    question = question.trim_suffix("}") + `,"max_bytes":` + value + "}"
-  }
-
-  anonymous().post("/reports", question)
-}
-
-fn report_within(max_bytes: Int, components: [Text], audience: [Visitors]) -> model.Answer {
-  json.decode_strict<model.Answer>(ask_within("{max_bytes}", components, audience).body)
-}
-
-// Also checks what's the same under any budget that's too small for the search box.
-fn search_within(
-  max_bytes: Int,
-  left_out: Int,
-  audience: [Visitors] = search_audience(),
-) -> model.Answer {
-  (usual, answer) =
-    (report_on(["search"], audience), report_within(max_bytes, ["search"], audience))
+// Returns the report, once it has checked what's the same under any budget that's too small for the
+// search box.
+fn expect_left_out(visitors: Int, question: Question) -> model.Answer {
+  answer = question.report()
+  usual = Question { ..question, max_bytes: none }.report()
   for at in [0, 3, 5] { expect answer.audience[at] == usual.audience[at] }
   expect answer.audience[0].blocked_by is some(["grid"])
-  expect answer.budget
-    == model.Budget { max_bytes, bytes_for_all: usual.shipment.bytes, left_out, serves_most: true }
+
+  max_bytes = question.max_bytes else panic("the question has a budget")
+  expect answer.budget == model.Budget {
+    max_bytes,
+    bytes_for_all: usual.shipment.bytes,
+    left_out: visitors,
+    serves_most: true,
+  }
+
   answer
 }
 
@@ -735,21 +721,21 @@ fn blockers_in(answer: model.Answer) -> Text {
 test "a budget that everything fits in only adds its summary to the reply" {
   with_server(() => {
     record_shims()
-    usual = ask_within(none)
+    usual = search_box.ask()
     expect usual.int_at("shipment.bytes") == 3_100
       and not usual.contains("budget")
       and not usual.contains("left_out")
     expect usual.json_at("visitors")
       == `{"total":1702,"fully_served":1000,"degraded":690,"unsupported":5,"unknown":7}`
-    for max_bytes in ["3100", "1000000000000"] {
-      expect ask_within(max_bytes).body
+    for max_bytes in [3_100, 1_000_000_000_000] {
+      expect search_box.within(max_bytes).ask().body
         == usual.body.trim_suffix("}")
           + `,"budget":{"max_bytes":`
-          + max_bytes
+          + "{max_bytes}"
           + `,"bytes_for_all":3100,"left_out":0,"serves_most":true}}`
     }
 
-    expect ask_within("null").body == usual.body
+    expect search_box.ask_with("max_bytes", "null").body == usual.body
   })
 }
 
@@ -757,8 +743,7 @@ test "a budget has to be a whole number from 0 to a trillion" {
   with_server(() => {
     record_shims()
     for max_bytes in ["-1", "1.5", `"3100"`, "1000000000001", "1e30"] {
-      reply = ask_within(max_bytes)
-      expect reply.status() == 400 and reply.text_at("field") == "max_bytes"
+      expect_refused(search_box.ask_with("max_bytes", max_bytes), "max_bytes")
     }
   })
 }
@@ -766,7 +751,7 @@ test "a budget has to be a whole number from 0 to a trillion" {
 test "a group is left out if a shipped fallback can't run there" {
   with_server(() => {
     record_shims()
-    answer = search_within(3_099, left_out: 200)
+    answer = expect_left_out(200, search_box.within(3_099))
     expect_smallest(answer, 2_400, ["dialog-shim", "fetch-shim"])
     expect left_out_in(answer) == ["zephyr 2: unsupported fetch"]
     expect totals_in(answer) == "1702 1000 490 205 7"
@@ -778,14 +763,14 @@ test "a group is left out if a shipped fallback can't run there" {
 test "several smaller groups may be served in place of the largest" {
   with_server(() => {
     record_shims()
-    answer = search_within(1_600, left_out: 300)
+    answer = expect_left_out(300, search_box.within(1_600))
     expect_smallest(answer, 1_600, ["fetch-shim", "promise-shim"])
     expect left_out_in(answer) == ["zephyr 5: unsupported dialog"]
     expect totals_in(answer) == "1702 1000 390 305 7"
 
     // The same goes when the report without a budget ships neither of those.
     put("/fallbacks/all-in-one", `{"bytes":2000,"provides":["fetch","dialog"],"needs":[]}`)
-    bundled = search_within(1_999, left_out: 300)
+    bundled = expect_left_out(300, search_box.within(1_999))
     expect bundled.budget?.bytes_for_all == 2_000
     expect (bundled.shipment, bundled.audience) == (answer.shipment, answer.audience)
   })
@@ -794,7 +779,7 @@ test "several smaller groups may be served in place of the largest" {
 test "a group that's left out is unknown if the records don't tell" {
   with_server(() => {
     record_shims()
-    answer = search_within(1_599, left_out: 390)
+    answer = expect_left_out(390, search_box.within(1_599))
     expect_smallest(answer, 1_500, ["dialog-shim"])
     expect left_out_in(answer)
       == ["zephyr 2: unsupported fetch", "zephyr 3: unsupported fetch", "comet 1: unknown fetch"]
@@ -806,7 +791,9 @@ test "a group that's left out is unknown if the records don't tell" {
 test "of two shipments that serve equally many, the smaller is chosen" {
   with_server(() => {
     record_shims()
-    answer = search_within(1_599, left_out: 390, audience: search_audience(on_zephyr_5: 190))
+    var question = search_box.within(1_599)
+    question.audience[4].visitors = 190
+    answer = expect_left_out(390, question)
     expect_smallest(answer, 900, ["fetch-shim"])
   })
 }
@@ -814,21 +801,25 @@ test "of two shipments that serve equally many, the smaller is chosen" {
 test "a fallback that fits isn't shipped if it would serve nobody" {
   with_server(() => {
     record_shims()
-    answer = search_within(899, left_out: 690)
+    answer = expect_left_out(690, search_box.within(899))
     expect_smallest(answer, 0, [])
     expect totals_in(answer) == "1702 1000 0 655 47"
-    expect model.Answer { ..search_within(0, left_out: 690), budget: answer.budget } == answer
+    expect model.Answer { ..expect_left_out(690, search_box.within(0)), budget: answer.budget }
+      == answer
   })
 }
 
 test "each widget gives its fewest bytes for the visitors who are served" {
   with_widgets(30, () => {
     for feature in numbered("b", 1, 20) { record_support(feature, "3", "broken") }
-    audience = on_zephyr_1 + [Visitors { version: "3", visitors: 40 }]
-    answer = report_within(56_999, numbered("widget", 1, 30), audience)
+    audience = on_zephyr_1 + [Group { version: "3", visitors: 40 }]
+    var question = about_widgets(30, audience).within(56_999)
+    answer = question.report()
     expect_smallest(answer, 20_000, numbered("shim-b", 1, 20))
     expect answer.budget?.left_out == 100
-    expect report_within(56_999, numbered("widget", 1, 30).reversed(), audience) == answer
+
+    question.components.reverse()
+    expect question.report() == answer
   })
 }
 
@@ -861,13 +852,14 @@ test "an ordinary library gets the best shipment for its budget" {
   test_db.run(main, database.Migrations.steps, inserts: library, () => {
     audience = List.filled_by(200, at => {
       version = at % 40 + 1
-      Visitors { browser: "b{at / 40 + 1}", version: "{version}", visitors: 1 << (version / 2) }
+      Group { browser: "b{at / 40 + 1}", version: "{version}", visitors: 1 << (version / 2) }
     })
 
-    usual = report_on(["library"], audience)
+    question = Question { components: ["library"], audience }
+    usual = question.report()
     expect shipped_in(usual) == numbered("bundle", 1, 6) and usual.visitors["degraded"] == 917_489
     for (max_bytes, bytes, left_out) in [(40_000, 36_468, 122_865), (60_000, 59_988, 49_137)] {
-      answer = report_within(max_bytes, ["library"], audience)
+      answer = question.within(max_bytes).report()
       expect (answer.shipment.bytes, answer.shipment.is_smallest) == (bytes, true)
       expect answer.budget
         == model.Budget { max_bytes, bytes_for_all: 150_000, left_out, serves_most: true }
@@ -876,20 +868,6 @@ test "an ordinary library gets the best shipment for its budget" {
 }
 
 // ## Fallbacks that a site already loads
-
-// `list` is the JSON of `already_loaded`.
-fn ask_having(list: Str, max_bytes: Int? = none) -> Reply {
-  question = json.object()
-    .put("components", ["search"])
-    .put("audience", search_audience())
-    .put("max_bytes", max_bytes)
-    .finish()
-  anonymous().post("/reports", question.trim_suffix("}") + `,"already_loaded":` + list + "}")
-}
-
-fn search_having(list: Str, max_bytes: Int? = none) -> model.Answer {
-  json.decode_strict<model.Answer>(ask_having(list, max_bytes).body)
-}
 
 fn loads_in(answer: model.Answer) -> Text {
   answer.audience
@@ -902,18 +880,18 @@ const usual_totals: Str = "1702 1000 690 5 7"
 test "a version that relies on what the site already loads is degraded, with nothing to load" {
   with_server(() => {
     record_shims()
-    answer = search_having(`["dialog-shim"]`)
+    answer = search_box.having(["dialog-shim"]).report()
     expect_smallest(answer, 1_600, ["fetch-shim", "promise-shim"])
     expect totals_in(answer) == usual_totals
     expect answer.audience[4].outcome == "degraded"
-    expect ask_having(`["dialog-shim"]`).json_at("audience.4.load") == "[]"
+    expect search_box.having(["dialog-shim"]).ask().json_at("audience.4.load") == "[]"
   })
 }
 
 test "what the site already loads meets a shipped fallback's need" {
   with_server(() => {
     record_shims()
-    answer = search_having(`["promise-shim"]`)
+    answer = search_box.having(["promise-shim"]).report()
     expect_smallest(answer, 2_400, ["dialog-shim", "fetch-shim"])
     expect totals_in(answer) == usual_totals
     expect answer.audience[1].load is some(["fetch-shim"])
@@ -924,21 +902,21 @@ test "what the site already loads meets a shipped fallback's need" {
 test "a site that already loads every fallback ships nothing, and needs no budget" {
   with_server(() => {
     record_shims()
-    all = `["fetch-shim","promise-shim","dialog-shim","fetch-shim"]`
-    answer = search_having(all)
+    question = search_box.having(["fetch-shim", "promise-shim", "dialog-shim", "fetch-shim"])
+    answer = question.report()
     expect_smallest(answer, 0, [])
     expect totals_in(answer) == usual_totals
     expect loads_in(answer) == "zephyr 2 [], zephyr 3 [], zephyr 5 [], comet 1 []"
 
     budget = model.Budget { max_bytes: 0, bytes_for_all: 0, left_out: 0, serves_most: true }
-    expect search_having(all, max_bytes: 0) == model.Answer { ..answer, budget }
+    expect question.within(0).report() == model.Answer { ..answer, budget }
   })
 }
 
 test "what the site already loads uses none of a budget" {
   with_server(() => {
     record_shims()
-    answer = search_having(`["promise-shim"]`, max_bytes: 900)
+    answer = search_box.having(["promise-shim"]).within(900).report()
     expect_smallest(answer, 900, ["fetch-shim"])
     expect answer.budget
       == model.Budget { max_bytes: 900, bytes_for_all: 2_400, left_out: 300, serves_most: true }
@@ -950,7 +928,7 @@ test "what the site already loads uses none of a budget" {
 test "what the site already loads serves its versions under a budget of nothing" {
   with_server(() => {
     record_shims()
-    answer = search_having(`["dialog-shim"]`, max_bytes: 0)
+    answer = search_box.having(["dialog-shim"]).within(0).report()
     expect_smallest(answer, 0, [])
     expect answer.budget
       == model.Budget { max_bytes: 0, bytes_for_all: 1_600, left_out: 390, serves_most: true }
@@ -966,11 +944,12 @@ test "a bundle isn't shipped if it's cheaper to add to what the site already loa
     record_shims()
     put("/fallbacks/all-in-one", `{"bytes":2000,"provides":["fetch","dialog"],"needs":[]}`)
     for list in ["null", `["promise-shim"]`] {
-      expect_smallest(search_having(list), 2_000, ["all-in-one"])
-      expect totals_in(search_having(list)) == usual_totals
+      bundled = asking.report_in(search_box.ask_with("already_loaded", list))
+      expect_smallest(bundled, 2_000, ["all-in-one"])
+      expect totals_in(bundled) == usual_totals
     }
 
-    answer = search_having(`["dialog-shim"]`)
+    answer = search_box.having(["dialog-shim"]).report()
     expect_smallest(answer, 1_600, ["fetch-shim", "promise-shim"])
     expect totals_in(answer) == usual_totals
   })
@@ -983,8 +962,9 @@ test "a list of nothing that bears on the question changes nothing" {
     put("/fallbacks/canvas-shim", `{"bytes":400,"provides":["canvas"],"needs":[]}`)
     longest = json.encode(List<Text>.filled(500, "canvas-shim"))
     for list in [`["canvas-shim"]`, "[]", "null", longest] {
-      expect ask_having(list).body == ask_within(none).body
-      expect ask_having(list, max_bytes: 1_600).body == ask_within("1600").body
+      for question in [search_box, search_box.within(1_600)] {
+        expect question.ask_with("already_loaded", list).body == question.ask().body
+      }
     }
   })
 }
@@ -999,8 +979,7 @@ test "what's already loaded has to be a list of up to 500 recorded names" {
       (`"dialog-shim"`, "already_loaded"),
       (too_long[..], "already_loaded"),
     ] {
-      reply = ask_having(list)
-      expect reply.status() == 400 and reply.text_at("field") == field
+      expect_refused(search_box.ask_with("already_loaded", list), field)
     }
   })
 }
@@ -1028,11 +1007,7 @@ test "a need that the site's own fallback meets doesn't tie widgets together" {
   with_widgets(30, () => {
     make_every_shim_need_promise()
     record_support("promise", "1", "missing")
-    question = json.object()
-      .put("components", numbered("widget", 1, 30))
-      .put("audience", on_zephyr_1)
-      .put("already_loaded", ["promise-shim"])
-    answer = json.decode_strict<model.Answer>(anonymous().post("/reports", question.finish()).body)
+    answer = about_widgets(30).having(["promise-shim"]).report()
     expect_smallest(answer, 57_000, numbered("shim-abc", 1, 30))
   })
 }
@@ -1040,23 +1015,24 @@ test "a need that the site's own fallback meets doesn't tie widgets together" {
 test "a fallback that the site already loads only counts where its own needs are met" {
   with_server(() => {
     record_shims()
-    answer = search_having(`["fetch-shim"]`)
+    answer = search_box.having(["fetch-shim"]).report()
     expect_smallest(answer, 2_200, ["dialog-shim", "promise-shim"])
     expect totals_in(answer) == usual_totals
     expect loads_in(answer)
       == "zephyr 2 [promise-shim], zephyr 3 [], zephyr 5 [dialog-shim], comet 1 []"
-    expect left_out_in(search_having(`["fetch-shim"]`, max_bytes: 1_500))
+    expect left_out_in(search_box.having(["fetch-shim"]).within(1_500).report())
       == ["zephyr 2: unsupported fetch"]
 
     expect admin().delete("/fallbacks/promise-shim").status() == 204
-    expect search_having(`["fetch-shim"]`).audience[1].blocked_by is some(["fetch"])
+    expect search_box.having(["fetch-shim"]).report().audience[1].blocked_by is some(["fetch"])
   })
 }
 
 test "a line says when one of the site's own has to run after a shipped fallback" {
   with_server(() => {
     record_shims()
-    reply = ask_having(`["fetch-shim"]`, each(none, some(700)))
+    question = search_box.having(["fetch-shim"])
+    reply = if each(false, true) { question.within(700).ask() } else { question.ask() }
     expect reply.json_at("audience.1.load") == `["promise-shim"]`
     expect reply.body.count("run_order") == 1
     expect reply.json_at("audience.1.run_order") == `["promise-shim","fetch-shim"]`
@@ -1073,10 +1049,10 @@ test "no line has a run_order if the site's own can all run first, or it's left 
   with_server(() => {
     record_shims()
     for list in ["null", `["promise-shim"]`, `["fetch-shim","promise-shim"]`] {
-      expect not ask_having(list).body.contains("run_order")
+      expect not search_box.ask_with("already_loaded", list).body.contains("run_order")
     }
 
-    answer = search_having(`["fetch-shim"]`, max_bytes: 0)
+    answer = search_box.having(["fetch-shim"]).within(0).report()
     expect answer.audience[1].is_left_out == true and run_orders_in(answer) == ""
   })
 }
@@ -1088,7 +1064,8 @@ test "a run_order has the whole load, and each of the site's own that adds to it
     put("/components/feed", `{"needs":["stream"]}`)
     put("/fallbacks/stream-shim", `{"bytes":400,"provides":["stream"],"needs":["fetch"]}`)
 
-    audience = ["2", "3"].map(version => Visitors { version, visitors: 10 })
+    audience = ["2", "3"].map(version => Group { version, visitors: 10 })
+    feed = Question { components: ["feed"], audience }
     whole = "2 [promise-shim fetch-shim stream-shim]"
     for (list, loads, run_orders) in [
       ("fetch-shim", "zephyr 2 [promise-shim stream-shim], zephyr 3 [stream-shim]", "{whole}"),
@@ -1099,12 +1076,7 @@ test "a run_order has the whole load, and each of the site's own that adds to it
         "{whole}, 3 [fetch-shim stream-shim]",
       ),
     ] {
-      question = json.object()
-        .put("components", ["feed"])
-        .put("audience", audience)
-        .put("already_loaded", list.words().list())
-      reply = anonymous().post("/reports", question.finish())
-      answer = json.decode_strict<model.Answer>(reply.body)
+      answer = feed.having(list.words().map(name => copy name)).report()
       expect loads_in(answer) == loads and run_orders_in(answer) == run_orders
     }
   })
@@ -1275,8 +1247,8 @@ fn record_one_of_each(writer: TestClient, name: Str) {
     expect writer.put(path, body.replace("NAME", name)).status() is 200 | 204
   }
 
-  question = `{"components":["NAME"],"audience":[{"browser":"NAME","version":"1","visitors":1}]}`
-  expect writer.post("/reports", question.replace("NAME", name)).status() == 200
+  group = Group { browser: name, version: "1", visitors: 1 }
+  expect Question { components: [name], audience: [group] }.ask(writer).status() == 200
 }
 
 // All of the records are shared, so a "customer" is just a contributor, beside two who lost their
