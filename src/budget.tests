@@ -1,5 +1,5 @@
-// The catalogs in drawn.tests seldom have to choose between groups. These are drawn so that they
-// do.
+// The catalogs in scenes/drawn.tests seldom have to choose between groups. These are drawn so that
+// they do.
 import json
 import random
 import ./catalog { Browser, Catalog, Component }

@@ -1,7 +1,7 @@
 // How a test asks the server for a report.
 import json { Json }
 import server/scenarios { Reply, TestClient, anonymous }
-import ./model { Answer }
+import ../model { Answer }
 
 pub data Group is Json { browser: Text = "zephyr", version: Text, visitors: Int }
 

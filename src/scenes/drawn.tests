@@ -3,7 +3,7 @@ import json
 import random
 import server/scenarios { TestClient }
 import ./asking { Group, Question }
-import ./model { Answer, Model, Script, Visit }
+import ../model { Answer, Model, Script, Visit }
 
 const features: List<Text> = ["a", "b", "c", "d", "e"]
 const browsers: List<Text> = ["zephyr", "comet"]
