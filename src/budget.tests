@@ -3,6 +3,7 @@
 import json
 import random
 import ./catalog { Browser, Catalog, Component }
+import ./examples
 import ./fallback { Fallback }
 import ./model { Answer, Model, Script, Visit }
 import ./report { Group }
@@ -57,9 +58,7 @@ fn draw_for_site(edit rng: random.Rng, script_count: Size) -> Question {
   question
 }
 
-fn version_at(at: Int) -> Version {
-  Version.parse(model.versions[at]) else panic("not a version")
-}
+fn version_at(at: Int) -> Version { examples.version(model.versions[at]) }
 
 fn Question.records(self) -> Catalog {
   var browsers = Map<Text, Browser>()

@@ -30,7 +30,7 @@ test "leaving out the other fallbacks changes no verdict" (
 }
 
 test "a version has abilities only if it's recorded" {
-  ten = Version.parse("10") else panic("not a version")
+  ten = examples.version("10")
   var zephyr = Browser { versions: Set.of([ten]) }
   zephyr.histories["a"] = [Record { version: ten, status: :supported }]
   zephyr.histories["b"] = [Record { version: ten, status: :broken }]

@@ -1,10 +1,9 @@
 import random
-import ./examples { Feature, Few, Sketches, fallbacks_of, names, with_already_loaded }
-import ./orders
-
-fn script(name: Str, bytes: u16, provides: List<Text>, needs: List<Text> = []) -> Fallback {
-  Fallback { name, bytes, provides, needs }
+import ./examples {
+  Feature, Few, Sketches, already_loaded, every_subset, fallbacks_of, names, script,
+  with_already_loaded,
 }
+import ./orders
 
 // The fallbacks that are chosen for a version with no features at all.
 fn chosen(needs: List<Text>, fallbacks: List<Fallback>) -> Text {
@@ -26,10 +25,6 @@ test "a fallback costs its helpers too" {
 }
 
 expect chosen([], [script("free", 0, ["a"])]) == ""
-
-fn already_loaded(fallback: Fallback) -> Fallback {
-  Fallback { ..fallback, is_already_loaded: true }
-}
 
 test "a fallback that's already loaded costs nothing, but its helpers still do" {
   ways: List<Fallback> = [
@@ -53,12 +48,6 @@ fn total_bytes(fallbacks: [Fallback]) -> Int {
   fallbacks.filter(fallback => not fallback.is_already_loaded).sum(fallback => Int(fallback.bytes))
 }
 
-fn subsets_of(fallbacks: [Fallback]) -> List<List<Fallback>> {
-  var subsets: List<List<Fallback>> = [[]]
-  for fallback in fallbacks { subsets += subsets.map(subset => subset + [copy fallback]) }
-  subsets
-}
-
 fn expect_none_to_spare(needs: [Text], natives: [Set<Text>], choice: Choice) {
   expect serves(needs, natives, choice.fallbacks)
   for spare in choice.fallbacks.filter(fallback => not fallback.is_already_loaded) {
@@ -71,7 +60,7 @@ fn expect_none_to_spare(needs: [Text], natives: [Set<Text>], choice: Choice) {
 fn expect_smallest(needs: [Text], versions: [Set<Text>], fallbacks: [Fallback]) -> Bool {
   natives = versions.filter(native => serves(needs, [copy native], fallbacks))
   least =
-    subsets_of(fallbacks).filter(subset => serves(needs, natives, subset)).map(total_bytes).min()
+    every_subset(fallbacks).filter(subset => serves(needs, natives, subset)).map(total_bytes).min()
 
   choice = choose(needs, natives, fallbacks)
   expect choice.is_smallest and total_bytes(choice.fallbacks) == least
@@ -106,7 +95,7 @@ test "matches trying every subset where the search has to branch" {
     fallbacks = List.filled_by(8, at => {
       provides = draw(edit rng, 3)
       needs = draw(edit rng, Size(rng.below(2)))
-      script("script-{at}", u16(10 + rng.below(10)), provides, needs)
+      script("script-{at}", 10 + rng.below(10), provides, needs)
     })
 
     // Some audiences fill more than one batch.
@@ -144,7 +133,7 @@ fn draw_clusters(edit rng: random.Rng, sizes: [Size], version_count: Size) -> Qu
     for at in 1..size {
       provides = List.filled_by(3, _ => copy (features + ["common"])[rng.below(8)])
       wanted = List.filled_by(Size(rng.below(2)), _ => copy (features[5..] + shared)[rng.below(4)])
-      fallbacks.push(script("{cluster}-{at}", u16(10 + rng.below(10)), provides, wanted))
+      fallbacks.push(script("{cluster}-{at}", 10 + rng.below(10), provides, wanted))
     }
   }
 
@@ -190,7 +179,7 @@ fn share_of(family: [Fallback], choice: Choice) -> Int {
 fn Question.could_take_less(self, family: [Fallback], choice: Choice) -> Bool {
   share = share_of(family, choice)
   outside = @fallbacks.filter(other => other.is_already_loaded or not family.has(other))
-  subsets_of(family.filter(member => not member.is_already_loaded))
+  every_subset(family.filter(member => not member.is_already_loaded))
     .any(subset => total_bytes(subset) < share and serves(@needs, @natives, outside + subset))
 }
 
@@ -305,7 +294,7 @@ fn Question.renamed(self) -> Question {
     needs: primed(@needs),
     natives: @natives.map(native => Set.of(primed(native.keys()))),
     fallbacks: @fallbacks.map(
-      one => script("{one.name}'", u16(one.bytes), primed(one.provides), primed(one.needs))
+      one => script("{one.name}'", one.bytes, primed(one.provides), primed(one.needs))
     ),
   }
 }

@@ -1,9 +1,5 @@
 import ./catalog { Browser, Component }
-import ./support { Record, Status }
-import ./version { Version }
-
-fn version(text: Str) -> Version { Version.parse(text) else panic("not a version") }
-fn record(text: Str, status: Status) -> Record { Record { version: version(text), status } }
+import ./examples { already_loaded, record, script, version }
 
 // Zephyr gains timers in 2, grid in 3, promise in 4 and fetch in 5. Grid is broken in 6 alone.
 // Nothing is recorded of Comet's features.
@@ -111,17 +107,12 @@ test "blockers that tie are in order of name" {
 
 // ## Fallbacks that the site already loads
 
-fn script(name: Str, provides: List<Text>, needs: List<Text> = []) -> Fallback {
-  Fallback { name, bytes: 100, provides, needs }
-}
-
-fn already_loaded(name: Str, provides: List<Text>, needs: List<Text> = []) -> Fallback {
-  Fallback { ..script(name, provides, needs), is_already_loaded: true }
-}
-
 test "a version isn't told to load a bundle for what the site already provides" {
   var records = example()
-  records.fallbacks = [script("bundle", ["fetch", "grid"]), already_loaded("grid-shim", ["grid"])]
+  records.fallbacks = [
+    script("bundle", 100, ["fetch", "grid"]),
+    already_loaded(script("grid-shim", 100, ["grid"])),
+  ]
   report = make(records, [zephyr("4", 1), zephyr("6", 10)])
   expect report.shipment.fallbacks == [Shipped { name: "bundle", bytes: 100, visitors: 1 }]
   expect report.audience[1].load is some([]) and report.visitors.degraded == 11
@@ -130,9 +121,9 @@ test "a version isn't told to load a bundle for what the site already provides" 
 test "nor for what one of the site's provides once the rest of the load has let it run" {
   var records = example()
   records.fallbacks = [
-    script("fetch-shim", ["fetch"]),
-    script("grid-shim", ["grid"]),
-    already_loaded("grid-fetch", ["fetch"], needs: ["grid", "timers"]),
+    script("fetch-shim", 100, ["fetch"]),
+    script("grid-shim", 100, ["grid"]),
+    already_loaded(script("grid-fetch", 100, ["fetch"], needs: ["grid", "timers"])),
   ]
 
   // Only Zephyr 1 lacks the timers that the site's fallback needs.
@@ -144,8 +135,8 @@ test "nor for what one of the site's provides once the rest of the load has let 
 test "two of the site's fallbacks can't vouch for each other" {
   var records = example()
   records.fallbacks = [
-    already_loaded("a", ["fetch"], needs: ["promise"]),
-    already_loaded("b", ["promise"], needs: ["fetch"]),
+    already_loaded(script("a", 100, ["fetch"], needs: ["promise"])),
+    already_loaded(script("b", 100, ["promise"], needs: ["fetch"])),
   ]
   report = make(records, [zephyr("3", 1), zephyr("4", 10)])
   expect report.audience[0].blocked_by is some(["fetch"]) and report.audience[1].load is some([])

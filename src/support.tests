@@ -1,5 +1,4 @@
-fn version(text: Str) -> Version { Version.parse(text) else panic("not a version") }
-fn record(text: Str, status: Status) -> Record { Record { version: version(text), status } }
+import ./examples { record, version }
 
 test "a record stands until the next, in whatever order they come" {
   var history = [

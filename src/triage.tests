@@ -1,5 +1,5 @@
 import random
-import ./examples { Feature, Few, Sketches, fallbacks_of, names, with_already_loaded }
+import ./examples { Feature, Few, Sketches, every_subset, fallbacks_of, names, with_already_loaded }
 import ./orders
 
 data Question {
@@ -26,9 +26,7 @@ fn Question.score(self, shipped: [Fallback]) -> Score {
 }
 
 fn Question.score_of_every_subset(self) -> List<Score> {
-  var subsets: List<List<Fallback>> = [[]]
-  for fallback in @fallbacks { subsets += subsets.map(subset => subset + [copy fallback]) }
-  subsets.map(subset => @score(subset))
+  every_subset(@fallbacks).map(subset => @score(subset))
 }
 
 fn best_within(scores: [Score], max_bytes: Int) -> Score {

@@ -1,4 +1,4 @@
-fn version(text: Str) -> Version { Version.parse(text) else panic("not a version") }
+import ./examples { version }
 
 test "versions compare as numbers" {
   texts = ["0", "0.0.1", "1.9", "1.9.999999", "1.10", "9", "10", "999999.999999.999999"]
