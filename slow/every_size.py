@@ -4,25 +4,22 @@ import pathlib
 import sys
 
 sys.path.insert(0, str(pathlib.Path(__file__).resolve().parent.parent / "test"))
-from full_size import AUDIENCE, COMPONENTS, FEATURES, call, fill, fill_fallbacks, run
+from built_server import ask, run
+from full_size import BROWSERS, FEATURES, MOST_NEEDED, MOST_PROVIDED, QUESTION, fill_fallbacks, fill_records
 
 
 def check_sizes():
     # Every line loads every fallback, so both the work and the JSON grow with the audience.
     adds, native = FEATURES[:500], FEATURES[500:]
-    fill("support", (
-        (name, f"browser-{browser}", 1, status)
+    fill_records(support=(
+        (name, browser, 1, status)
         for names, status in [(adds, "missing"), (native, "supported")]
         for name in names
-        for browser in range(10)
+        for browser in BROWSERS
     ))
-    fill_fallbacks([(native[:49] + [name], native[-20:]) for name in adds])
-    statuses = {
-        size: call("POST", "/reports", {"components": COMPONENTS, "audience": AUDIENCE[:size]})[0]
-        for size in range(10, 1001, 10)
-    }
-    refused = {size: status for size, status in statuses.items() if status != 200}
-    assert not refused, refused
+    fill_fallbacks([(native[:MOST_PROVIDED - 1] + [name], native[-MOST_NEEDED:]) for name in adds])
+    for size in range(10, 1001, 10):
+        ask({**QUESTION, "audience": QUESTION["audience"][:size]}, f"{size} groups")
 
 
 run(check_sizes)

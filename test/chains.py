@@ -1,14 +1,13 @@
 #!/usr/bin/env python3
 """Asks for full-size reports on long chains of fallbacks, in drawn shapes. Each has to be made."""
-from full_size import FEATURES, fill, report_with, rng, run
-
-LINKS = range(0, len(FEATURES), 2)
+from built_server import ask, fill, run
+from full_size import (
+    BROWSERS, FEATURES, MOST_NEEDED, MOST_PROVIDED, QUESTION, chain, fill_fallbacks, fill_records, rng,
+)
 
 
 def one_way(features):
-    """Each link adds two features, repeats some earlier ones, and needs the latest few."""
-    repeated, needed = rng.randint(30, 48), rng.randint(10, 20)
-    return [(features[max(n - repeated, 0):n + 2], features[max(n - needed, 0):n]) for n in LINKS]
+    return chain(features, provided=rng.randint(32, MOST_PROVIDED), needed=rng.randint(10, MOST_NEEDED))
 
 
 def both_ways(features):
@@ -16,7 +15,7 @@ def both_ways(features):
     def neighbors(n):
         return features[max(n - 2, 0):n][:1] + features[n + 3:n + 4]
 
-    return [(features[n:n + 2], neighbors(n)) for n in LINKS]
+    return [(features[n:n + 2], neighbors(n)) for n in range(0, len(features), 2)]
 
 
 def record(features, has):
@@ -30,9 +29,9 @@ def record(features, has):
             last = status
 
     fill("support", (
-        (feature, f"browser-{browser}", version, status)
+        (feature, BROWSERS[browser], version, status)
         for at, feature in enumerate(features)
-        for browser in range(10)
+        for browser in range(len(BROWSERS))
         for version, status in changes(at, browser)
     ))
 
@@ -50,6 +49,7 @@ def one_direction(at, browser, version):
 
 
 def check_chains():
+    fill_records(support=[])
     for shape, has in [(one_way, nothing), (one_way, more_with_each_version), (both_ways, one_direction)]:
         for is_shuffled in [False, True]:
             features = rng.sample(FEATURES, len(FEATURES)) if is_shuffled else FEATURES
@@ -58,7 +58,8 @@ def check_chains():
                 rng.shuffle(links)
 
             record(features, has)
-            report = report_with(f"{shape.__name__}, {has.__name__}, shuffled: {is_shuffled}", links)
+            fill_fallbacks(links)
+            report = ask(QUESTION, f"{shape.__name__}, {has.__name__}, shuffled: {is_shuffled}")
             assert report["visitors"]["degraded"] == 10**15
 
 

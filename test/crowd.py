@@ -3,9 +3,8 @@
 import time
 from concurrent.futures import ThreadPoolExecutor
 
-from full_size import (
-    AUDIENCE, COMPONENTS, FEATURES, QUESTION, bundles, call, check_consistent, fill_fallbacks, run,
-)
+from built_server import call, check_consistent, run
+from full_size import COMPONENTS, FEATURES, QUESTION, bundles, fill_fallbacks, fill_records
 
 
 def ask_at_once(addresses, fewest_made, meanwhile):
@@ -21,7 +20,7 @@ def ask_at_once(addresses, fewest_made, meanwhile):
     print(f"{len(made)} of {len(crowd)} made")
     assert refusals == {(503, "busy")}, refusals
     assert len(made) >= fewest_made and all(report == made[0] for report in made)
-    check_consistent(made[0])
+    check_consistent(QUESTION, made[0])
 
 
 def use_the_records():
@@ -30,11 +29,12 @@ def use_the_records():
 
 
 def ask_from_elsewhere():
-    small = {"components": COMPONENTS[:1], "audience": AUDIENCE[:1]}
+    small = {"components": COMPONENTS[:1], "audience": QUESTION["audience"][:1]}
     assert call("POST", "/reports", small, address="127.0.0.2")[0] == 200
 
 
 def check_crowds():
+    fill_records()
     fill_fallbacks(bundles())
     ask_at_once(["127.0.0.1"] * 60, fewest_made=2, meanwhile=ask_from_elsewhere)
     ask_at_once([f"127.0.{n}.1" for n in range(1, 61)], fewest_made=3, meanwhile=use_the_records)

@@ -1,33 +1,41 @@
 #!/usr/bin/env python3
 """Fills every quota, and asks the built server for the largest reports that the limits allow."""
-from full_size import AUDIENCE, COMPONENTS, FALLBACKS, FEATURES, bundles, call, fill, report_with, run
+from built_server import ask, call, run
+from full_size import (
+    BROWSERS, COMPONENTS, FALLBACKS, FEATURES, MOST_NEEDED, MOST_PROVIDED, QUESTION, bundles, chain,
+    fill_fallbacks, fill_records,
+)
 
 
 def check_reports():
-    report = report_with("no fallbacks", [])
-    assert len(report["blockers"]) == len(FEATURES)
+    fill_records()
+    assert len(ask(QUESTION, "no fallbacks")["blockers"]) == len(FEATURES)
 
-    assert report_with("overlapping bundles", bundles())["visitors"]["degraded"] > 0
+    fill_fallbacks(bundles())
+    assert ask(QUESTION, "overlapping bundles")["visitors"]["degraded"] > 0
 
-    chain = [(FEATURES[n:n + 2], FEATURES[max(n - 20, 0):n]) for n in range(0, 1000, 2)]
-    assert report_with("one long chain", chain[::-1])["visitors"]["degraded"] == 10**15
+    fill_fallbacks(chain(provided=2)[::-1])
+    assert ask(QUESTION, "one long chain")["visitors"]["degraded"] == 10**15
 
     # Each link of this chain can be crossed either way, so no one order suits every version.
     groups = [FEATURES[n:n + 4] for n in range(0, 1000, 4)]
     circles = [(groups[n], groups[n - 1]) for n in range(250)]
     circles += [(needs, provides) for provides, needs in circles]
-    assert report_with("circles", circles)["visitors"]["degraded"] > 0
+    fill_fallbacks(circles)
+    assert ask(QUESTION, "circles")["visitors"]["degraded"] > 0
 
 
 def check_cumulative_bundles():
     """Each bundle needs what the ones before it add, and has a copy of that too."""
-    fill("support", ((name, f"browser-{n}", 1, "missing") for name in FEATURES for n in range(10)))
-    links = [(FEATURES[max(n - 48, 0):n + 2], FEATURES[max(n - 20, 0):n]) for n in range(0, 1000, 2)]
-    assert report_with("cumulative bundles", links)["visitors"]["degraded"] == 10**15
+    fill_records(support=((name, browser, 1, "missing") for name in FEATURES for browser in BROWSERS))
+    fill_fallbacks(chain())
+    assert ask(QUESTION, "cumulative bundles")["visitors"]["degraded"] == 10**15
 
 
 def check_limits():
-    script = {"bytes": 10**9, "provides": FEATURES[:50], "needs": FEATURES[-20:]}
+    fill_records()
+    fill_fallbacks(chain(), sizes=[1000] * len(FALLBACKS))
+    script = {"bytes": 10**9, "provides": FEATURES[:MOST_PROVIDED], "needs": FEATURES[-MOST_NEEDED:]}
     support = f"/features/{FEATURES[0]}/support"
     for path, body in [
         ("/features/one-more", {}),
@@ -45,7 +53,7 @@ def check_limits():
     ]:
         assert len(call("GET", path)[1]["items"]) == size, path
 
-    too_many = {"components": COMPONENTS, "audience": AUDIENCE + AUDIENCE[:1]}
+    too_many = {**QUESTION, "audience": QUESTION["audience"] + QUESTION["audience"][:1]}
     assert call("POST", "/reports", too_many)[0] == 400
 
 

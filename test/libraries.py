@@ -4,7 +4,8 @@ The search can't rule out every shipment there, but it has to serve 95% as many 
 import statistics
 import sys
 
-from full_size import COMPONENTS, FEATURES, call, fill, fill_fallbacks, rng, run, server_seconds
+from built_server import ask, run
+from full_size import COMPONENTS, FEATURES, fill_fallbacks, fill_records, rng
 
 BROWSERS, VERSIONS = range(8), range(1, 41)
 
@@ -12,34 +13,32 @@ BROWSERS, VERSIONS = range(8), range(1, 41)
 def record(arrivals, shims, bundles):
     """`arrivals` has each browser's first version with each feature, and `shims` each feature's
     size. A bundle is a size and the positions of its features."""
-    fill("browser_version", ((f"b{browser}", version) for browser in BROWSERS for version in VERSIONS))
-    fill("component_need", ((COMPONENTS[0], feature) for feature in FEATURES[:80]))
-    fill("support", (
-        (feature, f"b{browser}", version, "supported")
-        for browser in BROWSERS
-        for feature, version in zip(FEATURES, arrivals[browser])
-    ))
+    fill_records(
+        versions=((f"b{browser}", version) for browser in BROWSERS for version in VERSIONS),
+        needs=((COMPONENTS[0], feature) for feature in FEATURES[:80]),
+        support=(
+            (feature, f"b{browser}", version, "supported")
+            for browser in BROWSERS
+            for feature, version in zip(FEATURES, arrivals[browser])
+        ),
+    )
     fill_fallbacks(
         [([name], []) for name in FEATURES[:80]] + [([FEATURES[at] for at in some], []) for _, some in bundles],
         sizes=shims + [size for size, _ in bundles],
     )
 
 
-def ask(visitors, max_bytes, best, times):
+def check_budget(visitors, max_bytes, best, times):
     """`visitors` has those on each version of each browser."""
     audience = [
         {"browser": f"b{browser}", "version": str(version), "visitors": count}
         for browser in BROWSERS
         for version, count in zip(VERSIONS, visitors[browser])
     ]
-    question = {"components": COMPONENTS[:1], "audience": audience, "max_bytes": max_bytes}
-    began = server_seconds()
-    status, report = call("POST", "/reports", question)
-    times.append(server_seconds() - began)
-    assert status == 200, (status, report)
+    report = ask({"components": COMPONENTS[:1], "audience": audience, "max_bytes": max_bytes})
+    times.append(report.seconds)
 
     served = report["visitors"]["degraded"]
-    assert report["shipment"]["bytes"] <= max_bytes
     assert 0.95 * best <= served <= best, (max_bytes, served, best)
     assert served == best or not report["budget"]["serves_most"]
     return report
@@ -59,14 +58,14 @@ def check_known_library():
     )
 
     times, even, squares = [], [[100] * 40] * 8, [[version**2 for version in VERSIONS]] * 8
-    report = ask(even, 120_000, 2900, times)
+    report = check_budget(even, 120_000, 2900, times)
     assert (report["visitors"]["degraded"], report["shipment"]["bytes"]) == (2900, 119_800)
     for thousands, best in [
         (130, 3100), (150, 3600), (170, 4500), (190, 5600), (200, 5900), (220, 6900), (240, 7900)
     ]:
-        ask(even, 1000 * thousands, best, times)
+        check_budget(even, 1000 * thousands, best, times)
     for thousands, best in [(150, 44_023), (180, 55_393), (210, 69_166)]:
-        ask(squares, 1000 * thousands, best, times)
+        check_budget(squares, 1000 * thousands, best, times)
     check_times("a known library", times)
 
 
@@ -143,7 +142,7 @@ def check_drawn_libraries(count):
         for percent in [rng.randrange(15, 50), rng.randrange(50, 65), rng.randrange(65, 80)]:
             max_bytes = sum(shims) * percent // 100
             best = most_served(arrivals, shims, bundles, visitors, max_bytes)
-            shares.append(ask(visitors, max_bytes, best, times)["visitors"]["degraded"] / best)
+            shares.append(check_budget(visitors, max_bytes, best, times)["visitors"]["degraded"] / best)
 
     print(f"{shares.count(1)} of {len(shares)} served the most, and the worst {min(shares):.1%} of that")
     check_times("drawn libraries", times)

@@ -3,13 +3,15 @@
 import time
 from concurrent.futures import ThreadPoolExecutor
 
-from full_size import FEATURES, call, run
+from built_server import call, run
+from full_size import FEATURES, fill_records
 
 WRITERS = 24
 MOST_EACH = 100
 
 
 def check_removal():
+    fill_records()
     token = call("POST", "/contributors/eve/token")[1]["token"]
     saved = []
 

@@ -1,15 +1,14 @@
 #!/usr/bin/env python3
-"""Asks for reports where the site's own fallbacks wait in chains, behind a few to choose from."""
+"""Asks for reports where already loaded fallbacks wait in chains, behind a few to choose from."""
 import itertools
 
-from full_size import call, fill, rng, run, server_seconds
+from built_server import ask, fill, run, shipped_in
+from full_size import MANY_BROWSERS, MOST_NEEDED, MOST_PROVIDED, fill_fallbacks, groups, rng
 
-BROWSERS = [f"browser-{n}" for n in range(200)]
-AUDIENCE = [
-    {"browser": browser, "version": str(version), "visitors": 1}
-    for browser in BROWSERS
-    for version in range(1, 6)
-]
+AUDIENCE = groups(MANY_BROWSERS, 5, lambda _: 1)
+
+# A link provides an `a`, and needs another and the gate. This many `c`s take it to the limits.
+PROVIDED, NEEDED = MOST_PROVIDED - 1, MOST_NEEDED - 2
 
 
 def record(fallbacks, needs, natives):
@@ -26,26 +25,14 @@ def record(fallbacks, needs, natives):
     fill("support", ((*key, version, "supported") for key, version in first.items()))
     fill("component", [["page"]])
     fill("component_need", (("page", need) for need in needs))
-    fill("fallback", ((name, 1000) for name in fallbacks))
-    fill("fallback_link", (
-        (name, relation, feature)
-        for name, (provides, wanted) in fallbacks.items()
-        for relation, some in [("provides", provides), ("needs", wanted)]
-        for feature in some
-    ))
+    fill_fallbacks(fallbacks.values(), sizes=[1000] * len(fallbacks), names=fallbacks)
 
 
-def ask(title, already_loaded, **budget):
-    question = {"components": ["page"], "audience": AUDIENCE, "already_loaded": already_loaded, **budget}
-    began = server_seconds()
-    status, report = call("POST", "/reports", question)
-    seconds = server_seconds() - began
-    assert status == 200, (title, status, report)
-    print(f"{title}: {seconds:.1f} s, {report['shipment']['bytes']} bytes, {report.get('budget')}")
+def check_in_time(title, already_loaded, **budget):
+    report = ask({"components": ["page"], "audience": AUDIENCE, "already_loaded": already_loaded, **budget}, title)
 
     # It should take about 10 seconds at most, and this allows for a slower machine.
-    assert seconds < 18
-    assert report["shipment"]["bytes"] <= budget.get("max_bytes", 10**12)
+    assert report.seconds < 18
     return report
 
 
@@ -53,15 +40,19 @@ def numbered(letter, first, last):
     return [f"{letter}{n:03}" for n in range(max(first, 0), last + 1)]
 
 
+def latest(count, letter, last):
+    return numbered(letter, last - count + 1, last)
+
+
 def record_chain(starters, length):
     """Each starter opens the gate if the browser has its key. The `a`s list the links backward, and
     versions join the chain at many points. Returns the links' names."""
     links = {
-        f"link{i}": ([f"a{i - 1:03}"] + numbered("c", i - 48, i), ["gate", f"a{i:03}"] + numbered("c", i - 18, i - 1))
+        f"link{i}": ([f"a{i - 1:03}"] + latest(PROVIDED, "c", i), ["gate", f"a{i:03}"] + latest(NEEDED, "c", i - 1))
         for i in range(1, length + 1)
     }
     keys = itertools.cycle(itertools.combinations(range(starters), 3))
-    keys_of = [[f"key{k}" for k in next(keys)] for _ in BROWSERS]
+    keys_of = [[f"key{k}" for k in next(keys)] for _ in MANY_BROWSERS]
     record(
         {f"starter{k}": (["gate"], [f"key{k}"]) for k in range(starters)} | links,
         ["a000", f"c{length:03}"],
@@ -72,39 +63,39 @@ def record_chain(starters, length):
 
 def check_long_chain():
     links = record_chain(10, 490)
-    report = ask("a long chain", links)
+    report = check_in_time("a long chain", links)
     assert (report["visitors"]["degraded"], report["shipment"]["bytes"]) == (1000, 8000)
     for line in report["audience"]:
         assert len(line["load"]) == 1 and line["run_order"][0] == line["load"][0]
 
-    assert ask("and a budget", links, max_bytes=6000)["visitors"]["degraded"] >= 960
+    assert check_in_time("and a budget", links, max_bytes=6000)["visitors"]["degraded"] >= 960
 
 
 def check_short_chain():
-    budget = ask("a short chain", record_chain(12, 100), max_bytes=4000)["budget"]
+    budget = check_in_time("a short chain", record_chain(12, 100), max_bytes=4000)["budget"]
     assert budget["left_out"] == 180 or (budget["left_out"] > 180 and not budget["serves_most"])
 
 
 def check_drawn(family_count, starters, length, idle=0):
     """Each family is a chain like those, with drawn keys, which some of the browsers need. With 20
     waiting in each or fewer, the promises on small families and on twelve fallbacks have to hold.
-    The site also has `idle` fallbacks that need the first chain, for what every version has."""
+    There are also `idle` already loaded ones, which need the first chain for what every version has."""
     families, step = range(family_count), max(1, 45 // (family_count * length))
     fallbacks = {
         f"starter{f}-{k}": ([f"gate{f}"], [f"key{k}"]) for f in families for k in range(starters)
     }
     links = {
         f"link{f}-{i}": (
-            [f"a{f}-{i - 1:03}"] + numbered(f"c{f}-", step * i - 48, step * i),
-            [f"gate{f}", f"a{f}-{i:03}"] + numbered(f"c{f}-", step * (i - 1) - 17, step * (i - 1)),
+            [f"a{f}-{i - 1:03}"] + latest(PROVIDED, f"c{f}-", step * i),
+            [f"gate{f}", f"a{f}-{i:03}"] + latest(NEEDED, f"c{f}-", step * (i - 1)),
         )
         for f in families
         for i in range(1, length + 1)
     }
     for n in range(idle):
         links[f"idle{n}"] = (["common"], [f"c0-{step * i:03}" for i in range(1, 21)])
-    keys_of = [rng.sample(range(starters), min(starters, 3)) for _ in BROWSERS]
-    needed_by = [rng.sample(families, min(family_count, 3) if starters == 1 else family_count) for _ in BROWSERS]
+    keys_of = [rng.sample(range(starters), min(starters, 3)) for _ in MANY_BROWSERS]
+    needed_by = [rng.sample(families, min(family_count, 3) if starters == 1 else family_count) for _ in MANY_BROWSERS]
 
     def native(n):
         features = ["common"] + [f"key{k}" for k in keys_of[n // 5]]
@@ -123,14 +114,14 @@ def check_drawn(family_count, starters, length, idle=0):
         )
 
     title = f"{family_count} of {starters} starters, {length} links and {idle} idle"
-    report = ask(title, list(links))
+    report = check_in_time(title, list(links))
     assert report["visitors"]["degraded"] == 1000
     assert report["shipment"]["is_smallest"] or starters > 10 or length > 20
 
     count = report["shipment"]["bytes"] // 1500
-    report = ask("and a budget", list(links), max_bytes=1000 * count)
+    report = check_in_time("and a budget", list(links), max_bytes=1000 * count)
     served, is_best = report["visitors"]["degraded"], report["budget"]["serves_most"]
-    assert served == served_by({fallback["name"] for fallback in report["shipment"]["fallbacks"]})
+    assert served == served_by(shipped_in(report))
     if len(fallbacks) <= 12:
         assert is_best or length > 20
         assert not is_best or served == max(map(served_by, itertools.combinations(fallbacks, count)))
