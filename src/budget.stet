@@ -16,6 +16,7 @@ pub fn make_within(
   max_bytes: MaxBytes,
   work_limit: Int = triage.usual_work_limit,
 ) -> Report {
+  claim keeps_every_promise(result, records, audience)
   claim result.shipment.bytes <= max_bytes
   claim compares_with(result, make(records, audience), max_bytes)
   claim every line in result.audience {
@@ -25,31 +26,6 @@ pub fn make_within(
       rules.is_rightly_left_out(records, result.shipment, line)
     }
   }
-
-  // The rest is as `make` claims.
-  claim result.visitors.total == audience.sum(group => group.visitors)
-  claim result.visitors.fully_served
-      + result.visitors.degraded
-      + result.visitors.unsupported
-      + result.visitors.unknown
-    == audience.sum(group => group.visitors)
-  claim are_lines_of(result.audience, audience.filter(group => group.visitors > 0))
-  claim are_totals_of(result.visitors, result.audience)
-  claim every line in result.audience {
-    every name in line.load else [] { result.shipment.has(name) }
-  }
-
-  claim every shipped in result.shipment.fallbacks { is_one_of(shipped, records.fallbacks) }
-  claim result.shipment.bytes == result.shipment.fallbacks.sum(shipped => shipped.bytes)
-  claim if rules.have_distinct_names(records.fallbacks) {
-    rules.has_none_to_spare(records, result.shipment, result.audience)
-  }
-
-  claim if rules.have_distinct_names(records.fallbacks) {
-    rules.ships_nothing_again(records, result.shipment)
-  }
-
-  claim are_blockers_of(result.blockers, result.audience)
 
   usual = make(records, audience)
   budget = Budget { max_bytes, bytes_for_all: usual.shipment.bytes, left_out: 0, serves_most: true }

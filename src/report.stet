@@ -51,8 +51,8 @@ pub type Outcome = fully_served | degraded | unsupported | unknown
 
 // What becomes of one group of the audience.
 pub data Line {
-  browser: Text,
-  version: Text,
+  browser: Label,
+  version: Label,
   visitors: VisitorCount,
   outcome: Outcome,
   is_recorded: Bool = true,        // Whether the catalog has this version.
@@ -63,43 +63,45 @@ pub data Line {
   is_left_out: Bool? = none,       // True if only the budget keeps it from being degraded.
 }
 
+// What every report promises, with a budget or without.
+spec fn keeps_every_promise(report: Report, records: Catalog, audience: Audience) -> Bool {
+  counts_everyone_once(report, audience)
+    and ships_just_what_it_takes(report, records)
+    and are_blockers_of(report.blockers, report.audience)
+}
+
+// Each group that has visitors gets one line, in order. Each outcome's total is the sum of its own
+// lines, and the four add up to the submitted total.
+spec fn counts_everyone_once(report: Report, audience: Audience) -> Bool {
+  totals = report.visitors
+  submitted = audience.sum(group => group.visitors)
+  are_lines_of(report.audience, audience.filter(group => group.visitors > 0))
+    and are_totals_of(totals, report.audience)
+    and totals.fully_served + totals.degraded + totals.unsupported + totals.unknown == submitted
+    and totals.total == submitted
+}
+
+// The shipment has every fallback that a line loads, each at its recorded size. It has none that
+// the audience could do without, even if the search stopped early, and none that's already loaded.
+spec fn ships_just_what_it_takes(report: Report, records: Catalog) -> Bool {
+  shipment = report.shipment
+  (every line in report.audience {
+    every name in line.load else [] { shipment.has(name) }
+  })
+    and (every shipped in shipment.fallbacks { is_one_of(shipped, records.fallbacks) })
+    and shipment.bytes == shipment.fallbacks.sum(shipped => shipped.bytes)
+    and if rules.have_distinct_names(records.fallbacks) {
+      rules.has_none_to_spare(records, shipment, report.audience)
+        and rules.ships_nothing_again(records, shipment)
+    }
+}
+
 pub fn make(records: Catalog, audience: Audience) -> Report {
-  claim result.visitors.total == audience.sum(group => group.visitors)
-  claim result.visitors.fully_served
-      + result.visitors.degraded
-      + result.visitors.unsupported
-      + result.visitors.unknown
-    == audience.sum(group => group.visitors)
+  claim keeps_every_promise(result, records, audience)
 
-  // Each group that has visitors gets one line, in order, and it says what the records call for.
-  claim are_lines_of(result.audience, audience.filter(group => group.visitors > 0))
+  // Each line says what the records call for.
   claim every line in result.audience { rules.is_right_line(records, line) }
-
-  // Each outcome's total is the sum of its own lines.
-  claim are_totals_of(result.visitors, result.audience)
-
-  // The shipment has every fallback that a line loads, each at its recorded size.
-  claim every line in result.audience {
-    every name in line.load else [] { result.shipment.has(name) }
-  }
-
-  claim every shipped in result.shipment.fallbacks { is_one_of(shipped, records.fallbacks) }
-  claim result.shipment.bytes == result.shipment.fallbacks.sum(shipped => shipped.bytes)
-
-  // Nothing is shipped that the audience could do without, even if the search stopped early.
-  claim if rules.have_distinct_names(records.fallbacks) {
-    rules.has_none_to_spare(records, result.shipment, result.audience)
-  }
-
-  // Nothing is shipped, or charged for, that the site already loads.
-  claim if rules.have_distinct_names(records.fallbacks) {
-    rules.ships_nothing_again(records, result.shipment)
-  }
-
-  // The blockers are those of the lines, with their visitors, and the largest comes first.
-  claim are_blockers_of(result.blockers, result.audience)
   claim every line in result.audience { has_no_repeats(line.blocked_by else []) }
-
   claim result.budget is none and every line in result.audience { line.is_left_out is none }
 
   needs = catalog.needs_of(records.components)
@@ -160,10 +162,7 @@ spec fn is_right_finding(records: Catalog, group: Group, needs: [Text], finding:
   finding is some(found)
     and rules.is_right_verdict(records, release, found.verdict)
     and (if found.verdict is :unsupported(blockers) { has_no_repeats(blockers) })
-    and every feature: Text {
-      found.native.has(feature)
-        == (is_in_play(needs, records.fallbacks, feature) and release.has(:certain, feature))
-    }
+    and is_native_of(records, needs, release, found.native)
 }
 
 fn examine(records: Catalog, group: Group, needs: [Text], features: [Text]) -> Finding? {
@@ -309,6 +308,7 @@ spec fn shut_out_by(feature: Text, lines: [Line]) -> Int {
   lines.sum(line => if is_blocked_by(line, feature) { line.visitors } else { 0 })
 }
 
+// The blockers are those of the lines, with their visitors, and the largest comes first.
 spec fn are_blockers_of(blockers: [Blocker], lines: [Line]) -> Bool {
   (every blocker in blockers { blocker.visitors == shut_out_by(blocker.feature, lines) })
     and (every feature: Text {

@@ -7,16 +7,10 @@ spec fn is_usual(records: Catalog, line: Line) -> Bool {
     and has_no_repeats(line.blocked_by else [])
 }
 
-spec fn is_same_group(line: Line, usual: Line) -> Bool {
-  line.browser == usual.browser
-    and line.version == usual.version
-    and line.visitors == usual.visitors
-}
-
 // Whether `line` is what becomes of the usual one, if only the narrowed catalog's fallbacks are
 // shipped.
 spec fn is_under(narrowed: Catalog, records: Catalog, line: Line, usual: Line) -> Bool {
-  is_same_group(line, usual)
+  is_line_of(line, usual.group())
     and follows_from(line, usual)
     and loads_only(line, narrowed.fallbacks)
     and has_no_repeats(line.blocked_by else [])
@@ -32,7 +26,7 @@ spec fn is_under(narrowed: Catalog, records: Catalog, line: Line, usual: Line) -
 }
 
 proof fn is_judged_again(narrowed: Catalog, records: Catalog, line: Line, usual: Line) {
-  require rules.is_narrowed(narrowed, records) and is_same_group(line, usual)
+  require rules.is_narrowed(narrowed, records) and is_line_of(line, usual.group())
   require rules.is_right_line(records, usual) and usual.load is not none
   require rules.is_right_line(narrowed, line)
   require if line.outcome == :degraded {
