@@ -250,6 +250,7 @@ pub proof fn the_rest_changes_nothing(excerpt: Catalog, whole: Catalog, needs: [
     prove every order: List<Fallback> {
       if serves(excerpt, partial, order) { serves(whole, full, order) }
     } by {
+      // An order of the kept fallbacks only depends on the features in play.
       runs_alike(partial, full, :certain, needs, excerpt.fallbacks, order)
     }
   }
