@@ -10,6 +10,7 @@ data Branch {
 
 // Returns the best plan that it meets before the work runs out, which is no worse than `start`.
 fn branch_and_bound(rationing: Rationing, edit coverage: Coverage, start: Selection) -> Plan {
+  // Scoring the start counts as work, so the order of these three affects where a search stops.
   coverage.start_with_already_loaded()
   var best = rationing.plan_of(start, edit coverage)
   coverage.skip_idle()
