@@ -27,7 +27,7 @@ pub data Choice {
 type Kind = small | large | crowded
 
 fn kind_of(family: Family) -> Kind {
-  if selections.to_decide(family.fallbacks).size > largest_small_family { return :large }
+  if selections.count_to_decide(family.fallbacks) > largest_small_family { return :large }
   if family.has_many_waiting() { :crowded } else { :small }
 }
 
@@ -70,7 +70,7 @@ pub fn choose(
 
   var selection = List.filled(fallbacks.size, true), is_smallest = true, work_left = work_limit
   by_size = families.split(needs, natives, fallbacks)
-    .sorted_by(family => (Int(kind_of(family)), selections.to_decide(family.fallbacks).size))
+    .sorted_by(family => (Int(kind_of(family)), selections.count_to_decide(family.fallbacks)))
   spec problem = Problem { needs, natives, fallbacks }
   for done, family in by_size {
     invariant selection.size == fallbacks.size and every at in 0..selection.size {

@@ -15,6 +15,7 @@ pub type Gaps = List<u64>
 data Script {
   provides: List<Size>,
   needs: List<Size>,
+  is_already_loaded: Bool,
   is_skipped: Bool = false,  // If so, no version lacks anything that it provides.
 }
 
@@ -43,7 +44,6 @@ pub type Coverage {
   scripts: List<Script>,
   providers: List<List<Size>>,   // For each feature, the scripts that provide it, each once.
   dependents: List<List<Size>>,  // For each feature, the scripts that need it.
-  already_loaded: Selection,
   batches: List<Gaps>,
   version_count: Size,
   pub readonly work: Int = 0,  // Roughly how many steps have been taken so far.
@@ -68,6 +68,7 @@ pub fn Coverage.new(needs: [Text], natives: [Set<Text>], fallbacks: [Fallback]) 
   scripts = fallbacks.map(fallback => Script {
     provides: numbers_of(fallback.provides, names),
     needs: numbers_of(fallback.needs, names),
+    is_already_loaded: fallback.is_already_loaded,
   })
 
   var providers = List.filled(names.size, List<Size>())
@@ -80,7 +81,6 @@ pub fn Coverage.new(needs: [Text], natives: [Set<Text>], fallbacks: [Fallback]) 
     scripts,
     providers,
     dependents: dependents_of(scripts, names.size),
-    already_loaded: selections.shipping_nothing(fallbacks),
     batches: batches_of(natives, names),
     version_count: natives.size,
     problem: proof_only(Problem { needs, natives, fallbacks }),
@@ -254,7 +254,7 @@ pub fn Coverage.is_served_by(edit self, selection: Selection) -> Bool {
 // From now on, each version starts with what the already loaded fallbacks give it. That isn't
 // counted as work.
 pub fn Coverage.start_with_already_loaded(edit self) {
-  (work, selection) = (@work, copy @already_loaded)
+  (work, selection) = (@work, @scripts.map(script => script.is_already_loaded))
   for batch in 0..@batches.size { @batches[batch] = @gaps_after(batch, selection) }
   @work = work
 }
@@ -262,7 +262,9 @@ pub fn Coverage.start_with_already_loaded(edit self) {
 // From now on, no work is spent on an already loaded fallback that's idle, because every version
 // starts with all that it provides. That doesn't change whom any selection serves.
 pub fn Coverage.skip_idle(edit self) {
-  for at in selections.positions_in(@already_loaded) {
+  for at in 0..@scripts.size {
+    if not @scripts[at].is_already_loaded { continue }
+
     if @batches.all(gaps => @scripts[at].provides.all(feature => gaps[feature] == 0)) {
       @scripts[at].is_skipped = true
     }

@@ -32,8 +32,7 @@ pub type Decision = open | selected | left_out
 
 // Only what might be shipped is open.
 pub fn first_decisions(fallbacks: [Fallback]) -> List<Decision> {
-  shipping_nothing(fallbacks)
-    .map(is_selected => if is_selected { Decision.selected } else { :open })
+  fallbacks.map(fallback => if fallback.is_already_loaded { Decision.selected } else { :open })
 }
 
 pub fn selected_by(decisions: [Decision]) -> Selection { decisions.map(it => it == :selected) }
@@ -41,4 +40,8 @@ pub fn selected_by(decisions: [Decision]) -> Selection { decisions.map(it => it 
 // The positions of the fallbacks that might be shipped.
 pub fn to_decide(fallbacks: [Fallback]) -> List<Size> {
   positions_in(fallbacks.map(fallback => not fallback.is_already_loaded))
+}
+
+pub fn count_to_decide(fallbacks: [Fallback]) -> Size {
+  fallbacks.count(fallback => not fallback.is_already_loaded)
 }

@@ -15,7 +15,7 @@ data Subset {
 // Returns the best plan, or none if trying every subset could take too long.
 fn best_subset(rationing: Rationing, edit coverage: Coverage) -> Plan? {
   fallbacks = rationing.fallbacks
-  if selections.to_decide(fallbacks).size > most_for_a_full_search { return none }
+  if selections.count_to_decide(fallbacks) > most_for_a_full_search { return none }
 
   all = families.split(rationing.needs, rationing.natives, fallbacks)
   if all.any(family => family.has_many_waiting()) { return none }
